@@ -1,0 +1,109 @@
+// A tune is one order of the five chimes, and a change turns one tune into the next.
+
+pub const chime_count = 5
+
+pub type Chime = Int where 1 <= it <= chime_count
+
+// A position in a tune, where 0 sounds first.
+pub type Place = Int where 0 <= it < chime_count
+
+pub const all_chimes: [Chime; chime_count] = [1, 2, 3, 4, 5]
+
+pub type Tune { pub readonly chimes: [Chime; chime_count] }
+  // Every tune has each chime once.
+  claim has_each_chime_once(@chimes)
+
+pub spec fn has_each_chime_once(chimes: [Chime; chime_count]) -> Bool {
+  (every chime in all_chimes {
+    any place in 0..chime_count { chimes[place] == chime }
+  })
+    and every later in 0..chime_count {
+      every earlier in 0..later { chimes[earlier] != chimes[later] }
+    }
+}
+
+// Every table starts and ends on this tune.
+pub const home_tune = Tune { chimes: all_chimes }
+
+pub fn Tune.of(chimes: [Chime; chime_count]) -> Tune? {
+  claim (result is not none) == has_each_chime_once(chimes)
+  claim if result is some(tune) { tune.chimes == chimes }
+
+  if all_chimes.all(chime => chimes.has(chime)) { Tune { chimes } } else { none }
+}
+
+pub fn Tune.place_of(self, chime: Chime) -> Place {
+  claim @chimes[result] == chime
+
+  @chimes.find(chime) else panic("a tune has every chime")
+}
+
+// The tune as people write it, such as "2 1 3 5 4".
+pub fn Tune.text(self) -> Text { @chimes.map(chime => "{chime}").join(" ") }
+
+// The seven ways to swap one or more neighboring pairs, named by the places that swap. `sources`
+// says which place each chime of the next tune comes from.
+pub table Change | sources: [Place; chime_count] | pairs: Int {
+  swap_12        | [1, 0, 2, 3, 4]               | 1
+  swap_23        | [0, 2, 1, 3, 4]               | 1
+  swap_34        | [0, 1, 3, 2, 4]               | 1
+  swap_45        | [0, 1, 2, 4, 3]               | 1
+  swap_12_34     | [1, 0, 3, 2, 4]               | 2
+  swap_12_45     | [1, 0, 2, 4, 3]               | 2
+  swap_23_45     | [0, 2, 1, 4, 3]               | 2
+}
+
+// Making the same change twice gives the first tune back, so this also looks up the table.
+pub fn Tune.after(self, change: Change) -> Tune {
+  [a, b, c, d, e] = change.sources
+  Tune { chimes: [@chimes[a], @chimes[b], @chimes[c], @chimes[d], @chimes[e]] }
+}
+
+pub fn Tune.leads_to(self, next: Tune) -> Bool {
+  // The two ways of putting the rule agree: to swap neighbors is to change the order while no
+  // chime moves more than one place.
+  claim result == (self != next and moves_one_place_at_most(self, next))
+
+  proof small_moves_are_swaps(self, next)
+  Change.all.any(change => @after(change) == next)
+}
+
+proof fn small_moves_are_swaps(tune: Tune, next: Tune) {
+  claim if tune != next and moves_one_place_at_most(tune, next) {
+    Change.all.any(change => tune.after(change) == next)
+  }
+
+  if tune == next or not moves_one_place_at_most(tune, next) { return }
+  (from, to) = (tune.chimes, next.chimes)
+  prove to[0] == from[0] or to[0] == from[1]
+  prove to[1] == from[0] or to[1] == from[1] or to[1] == from[2]
+  prove to[2] == from[1] or to[2] == from[2] or to[2] == from[3]
+  prove to[3] == from[2] or to[3] == from[3] or to[3] == from[4]
+  prove to[4] == from[3] or to[4] == from[4]
+}
+
+pub spec fn moves_one_place_at_most(tune: Tune, next: Tune) -> Bool {
+  every from in 0..chime_count {
+    every to in 0..chime_count {
+      if tune.chimes[from] == next.chimes[to] { -1 <= to - from <= 1 }
+    }
+  }
+}
+
+// All 120 tunes, in counting order.
+pub const all_tunes = list_tunes()
+
+fn list_tunes() -> List<Tune> {
+  var tunes = List<Tune>()
+  for number in 0..chime_count.pow(chime_count) {
+    var chimes = all_chimes, rest = number
+    for place in reverse 0..chime_count {
+      chimes[place] = rest % chime_count + 1
+      rest /= chime_count
+    }
+
+    if Tune.of(chimes) is some(tune) { tunes.push(tune) }
+  }
+
+  tunes
+}
