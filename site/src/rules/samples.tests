@@ -1,5 +1,6 @@
 // Short ways to write tunes and tables in tests.
-import ./tune { Tune, all_tunes }
+import ./grid { Line, empty_line }
+import ./tune { Chime, Tune, all_tunes }
 
 // Reads a tune such as "21354".
 pub fn tune(digits: Str) -> Tune {
@@ -8,3 +9,12 @@ pub fn tune(digits: Str) -> Tune {
 
 // Reads rows such as "12345 21354".
 pub fn tunes(rows: Str) -> List<Tune> { rows.split(' ').list().map(digits => tune(digits)) }
+
+// Reads rows such as "12345 2..5.", where a dot is a gap.
+pub fn lines(rows: Str) -> List<Line> {
+  rows.split(' ').list().map(digits => {
+    var line = empty_line
+    for place, digit in digits.bytes { line[place] = Chime.of(Int(digit) - Int('0')) }
+    line
+  })
+}

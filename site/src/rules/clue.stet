@@ -1,0 +1,68 @@
+// Clues are the extra rules of one puzzle.
+import ./tune { Chime, Place, Tune, chime_count }
+
+pub type Clue =
+  | apart(Chime, Chime)
+  | ahead(Chime, Chime)
+  | never_at(Chime, Place)
+  | restless(Chime)
+  | swaps(row: Size, pairs: Int)  // This many pairs swap on the way to that row.
+
+pub fn Clue.allows(self, tune: Tune) -> Bool {
+  match self {
+    :apart(a, b) => (tune.place_of(a) - tune.place_of(b)).abs() != 1
+    :ahead(a, b) => tune.place_of(a) < tune.place_of(b)
+    :never_at(chime, place) => tune.chimes[place] != chime
+    :restless(_) | :swaps(_, _) => true
+  }
+}
+
+// Whether `tune` may be in this row when `above` is in the row before it.
+pub fn Clue.allows_change(self, row: Int, above: Tune, tune: Tune) -> Bool {
+  match self {
+    :restless(chime) => above.place_of(chime) != tune.place_of(chime)
+    :swaps(at, pairs) => at != row or chimes_moved(above, tune) == 2 * pairs
+    :apart(_, _) | :ahead(_, _) | :never_at(_, _) => true
+  }
+}
+
+pub fn chimes_moved(above: Tune, tune: Tune) -> Int {
+  var moved = 0
+  for place in 0..chime_count {
+    if above.chimes[place] != tune.chimes[place] { moved += 1 }
+  }
+
+  moved
+}
+
+pub fn Clue.holds_in(self, rows: [Tune]) -> Bool {
+  claim result
+    == ((every tune in rows { @allows(tune) })
+      and every row in 1..rows.size { @allows_change(row, rows[row - 1], rows[row]) })
+
+  for row, tune in rows {
+    if not @allows(tune) { return false }
+    if row > 0 and not @allows_change(row, rows[row - 1], tune) { return false }
+  }
+
+  true
+}
+
+pub fn Clue.text(self) -> Text {
+  match self {
+    :apart(a, b) => "Chimes {a} and {b} never sound one straight after the other."
+    :ahead(a, b) => "Chime {a} always sounds somewhere before chime {b}."
+    :never_at(chime, place) => "Chime {chime} never sounds {ordinal(place)}."
+    :restless(chime) => "Chime {chime} moves at every change."
+    :swaps(row, 1) => "One pair swaps between rows {row} and {row + 1}."
+    :swaps(row, _) => "Two pairs swap between rows {row} and {row + 1}."
+  }
+}
+
+pub table ordinal(place: Place) -> Str {
+  0 => "first"
+  1 => "second"
+  2 => "third"
+  3 => "fourth"
+  4 => "last"
+}

@@ -1,0 +1,36 @@
+// A grid is a table that's being filled in, so it may have gaps and mistakes.
+import ./tune { Chime, Place, Tune, chime_count }
+
+pub type Line = [Chime?; chime_count]
+
+pub const empty_line: Line = [none; chime_count]
+
+pub data Cell { row: Size, place: Place }
+
+pub fn line_of(tune: Tune) -> Line {
+  [a, b, c, d, e] = tune.chimes
+  [a, b, c, d, e]
+}
+
+// Whether the tune agrees with every chime that the line has.
+pub fn fits(tune: Tune, line: Line) -> Bool {
+  for place, placed in line {
+    if placed is some(chime) and chime != tune.chimes[place] { return false }
+  }
+
+  true
+}
+
+// Whether these rows are one way to fill the gaps in the grid.
+pub spec fn completes(rows: [Tune], grid: [Line]) -> Bool {
+  rows.size == grid.size and every row in 0..grid.size { fits(rows[row], grid[row]) }
+}
+
+// It's none if the line has a gap, or has a chime twice.
+pub fn tune_in(line: Line) -> Tune? {
+  claim every tune: Tune { (result == tune) == (line == line_of(tune)) }
+
+  Tune.of([try line[0], try line[1], try line[2], try line[3], try line[4]])
+}
+
+pub fn gaps_in(grid: [Line]) -> Int { grid.sum(line => line.count(placed => placed is none)) }

@@ -1,0 +1,113 @@
+// Decides whether a grid is solved, and finds what's visibly wrong with one that isn't.
+import ./clue { Clue }
+import ./grid { Cell, Line, completes, line_of, tune_in }
+import ./peal { Peal, is_peal }
+import ./tune { Chime, Tune, all_chimes, chime_count }
+
+// Whether these rows are a right answer to the grid and its clues.
+pub spec fn answers(rows: [Tune], grid: [Line], clues: [Clue]) -> Bool {
+  completes(rows, grid) and is_peal(rows) and every clue in clues { clue.holds_in(rows) }
+}
+
+// Returns the grid's rows if it's full and right.
+pub fn solved_rows(grid: [Line], clues: [Clue]) -> Peal? {
+  claim if result is some(peal) {
+    answers(peal.rows, grid, clues) and grid == peal.rows.map(line_of)
+  }
+
+  claim every rows: List<Tune> {
+    if grid == rows.map(line_of) and answers(rows, grid, clues) { result is not none }
+  }
+
+  var rows = List<Tune>()
+  for line in grid { rows.push(try tune_in(line)) }
+  if clues.all(clue => clue.holds_in(rows)) { Peal.of(rows) } else { none }
+}
+
+// A fault between two neighboring rows is filed under the lower one.
+pub type Fault =
+  | twice(row: Size, chime: Chime)
+  | leap(row: Size, chime: Chime)
+  | repeat(row: Size, earlier: Size)
+  | broken(row: Size, clue: Clue)
+
+// Lists the rules that the chimes already break, from the top of the grid down.
+pub fn faults_in(grid: [Line], clues: [Clue]) -> List<Fault> {
+  var faults = List<Fault>()
+  for row, line in grid {
+    for chime in all_chimes {
+      if any_pair(line, chime, line, chime, (a, b) => a != b) { faults.push(:twice(row, chime)) }
+      if row > 0 and any_pair(grid[row - 1], chime, line, chime, (a, b) => (a - b).abs() > 1) {
+        faults.push(:leap(row, chime))
+      }
+    }
+
+    for earlier in 0..row {
+      if is_repeat(grid, earlier, row) { faults.push(:repeat(row, earlier)) }
+    }
+
+    for clue in clues {
+      if is_broken(clue, grid, row) { faults.push(:broken(row, clue)) }
+    }
+  }
+
+  faults
+}
+
+// Whether one line has `chime`, and the other has `other_chime`, at two places that pass the test.
+fn any_pair(
+  line: Line,
+  chime: Chime,
+  other_line: Line,
+  other_chime: Chime,
+  passes: fn(Int, Int) -> Bool,
+) -> Bool {
+  for a in 0..chime_count {
+    for b in 0..chime_count {
+      if line[a] == chime and other_line[b] == other_chime and passes(a, b) { return true }
+    }
+  }
+
+  false
+}
+
+fn is_repeat(grid: [Line], earlier: Size, row: Size) -> Bool {
+  are_ends = earlier == 0 and row == grid.size - 1
+  not are_ends and tune_in(grid[row]) is not none and grid[earlier] == grid[row]
+}
+
+fn is_broken(clue: Clue, grid: [Line], row: Size) -> Bool {
+  line = grid[row]
+  match clue {
+    :apart(first, second) => any_pair(line, first, line, second, (a, b) => (a - b).abs() == 1)
+    :ahead(first, second) => any_pair(line, first, line, second, (a, b) => a >= b)
+    :never_at(chime, place) => line[place] == chime
+    :restless(chime) => row > 0 and any_pair(grid[row - 1], chime, line, chime, (a, b) => a == b)
+    :swaps(_, _) => row > 0
+      and tune_in(grid[row - 1]) is some(above)
+      and tune_in(line) is some(tune)
+      and not clue.allows_change(row, above, tune)
+  }
+}
+
+// Whether the chime that's in this cell is part of the fault.
+pub fn Fault.involves(self, cell: Cell, chime: Chime) -> Bool {
+  match self {
+    :twice(row, it) => cell.row == row and chime == it
+    :leap(row, it) | :broken(row, :restless(it)) => row - 1 <= cell.row <= row and chime == it
+    :repeat(row, earlier) => cell.row == row or cell.row == earlier
+    :broken(row, :apart(a, b) | :ahead(a, b)) => cell.row == row and (chime == a or chime == b)
+    :broken(row, :never_at(_, place)) => cell.row == row and cell.place == place
+    :broken(row, :swaps(_, _)) => cell.row == row
+  }
+}
+
+// People count rows from 1.
+pub fn Fault.text(self) -> Text {
+  match self {
+    :twice(row, chime) => "Row {row + 1} has chime {chime} more than once."
+    :leap(row, chime) => "Chime {chime} moves more than one place between rows {row} and {row + 1}."
+    :repeat(row, earlier) => "Row {row + 1} repeats the tune of row {earlier + 1}."
+    :broken(row, clue) => "Row {row + 1} breaks a clue: {clue.text()}"
+  }
+}
