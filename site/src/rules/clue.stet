@@ -1,12 +1,12 @@
 // Clues are the extra rules of one puzzle.
-import ./tune { Chime, Place, Tune, chime_count }
+import ./tune { Chime, Pairs, Place, Tune, chime_count }
 
 pub type Clue =
   | apart(Chime, Chime)
   | ahead(Chime, Chime)
   | never_at(Chime, Place)
   | restless(Chime)
-  | swaps(row: Size, pairs: Int)  // This many pairs swap on the way to that row.
+  | swaps(row: Size, pairs: Pairs)  // This many pairs swap on the way to that row.
 
 pub fn Clue.allows(self, tune: Tune) -> Bool {
   match self {

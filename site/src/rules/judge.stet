@@ -1,6 +1,6 @@
 // Decides whether a grid is solved, and finds what's visibly wrong with one that isn't.
 import ./clue { Clue }
-import ./grid { Cell, Line, completes, line_of, tune_in }
+import ./grid { Cell, Line, completes, fits, line_of, tune_in }
 import ./peal { Peal, is_peal }
 import ./tune { Chime, Tune, all_chimes, chime_count }
 
@@ -33,25 +33,49 @@ pub type Fault =
 
 // Lists the rules that the chimes already break, from the top of the grid down.
 pub fn faults_in(grid: [Line], clues: [Clue]) -> List<Fault> {
+  // Nobody is told of a mistake while their grid can still be finished.
+  claim every rows: List<Tune> {
+    if answers(rows, grid, clues) { result.is_empty() }
+  }
+
   var faults = List<Fault>()
-  for row, line in grid {
-    for chime in all_chimes {
-      if any_pair(line, chime, line, chime, (a, b) => a != b) { faults.push(:twice(row, chime)) }
-      if row > 0 and any_pair(grid[row - 1], chime, line, chime, (a, b) => (a - b).abs() > 1) {
-        faults.push(:leap(row, chime))
-      }
-    }
+  for row in 0..grid.size { faults.append(faults_in_row(grid, clues, row)) }
+  faults
+}
 
-    for earlier in 0..row {
-      if is_repeat(grid, earlier, row) { faults.push(:repeat(row, earlier)) }
-    }
+fn faults_in_row(grid: [Line], clues: [Clue], row: Size) -> List<Fault> {
+  require row < grid.size
+  claim every rows: List<Tune> {
+    if answers(rows, grid, clues) { result.is_empty() }
+  }
 
-    for clue in clues {
-      if is_broken(clue, grid, row) { faults.push(:broken(row, clue)) }
-    }
+  var faults = List<Fault>()
+  for chime in all_chimes {
+    if is_twice(grid[row], chime) { faults.push(:twice(row, chime)) }
+    if row > 0 and leaps(grid[row - 1], grid[row], chime) { faults.push(:leap(row, chime)) }
+  }
+
+  for earlier in 0..row {
+    if is_repeat(grid, earlier, row) { faults.push(:repeat(row, earlier)) }
+  }
+
+  for clue in clues {
+    if is_broken(clue, grid, row) { faults.push(:broken(row, clue)) }
   }
 
   faults
+}
+
+fn is_twice(line: Line, chime: Chime) -> Bool {
+  claim every tune: Tune {
+    if fits(tune, line) { not result }
+  }
+
+  any_pair(line, chime, line, chime, (a, b) => a != b)
+}
+
+fn leaps(above: Line, line: Line, chime: Chime) -> Bool {
+  any_pair(above, chime, line, chime, (a, b) => (a - b).abs() > 1)
 }
 
 // Whether one line has `chime`, and the other has `other_chime`, at two places that pass the test.
@@ -72,11 +96,21 @@ fn any_pair(
 }
 
 fn is_repeat(grid: [Line], earlier: Size, row: Size) -> Bool {
+  require earlier < row < grid.size
+  claim every rows: List<Tune> {
+    if completes(rows, grid) and is_peal(rows) { not result }
+  }
+
   are_ends = earlier == 0 and row == grid.size - 1
   not are_ends and tune_in(grid[row]) is not none and grid[earlier] == grid[row]
 }
 
 fn is_broken(clue: Clue, grid: [Line], row: Size) -> Bool {
+  require row < grid.size
+  claim every rows: List<Tune> {
+    if completes(rows, grid) and clue.holds_in(rows) { not result }
+  }
+
   line = grid[row]
   match clue {
     :apart(first, second) => any_pair(line, first, line, second, (a, b) => (a - b).abs() == 1)

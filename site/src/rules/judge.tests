@@ -1,4 +1,5 @@
 import ./samples { lines }
+import ./tune { Change, Place, home_tune }
 
 fn complaints(rows: Str, clues: [Clue] = []) -> List<Text> {
   faults_in(lines(rows), clues).map(fault => fault.text())
@@ -48,4 +49,18 @@ test "a fault marks just the chimes that make it" {
   expect marked("12345 213.. ...3.", [:restless(3)]) == "..3.. ..3.. ....."
   expect marked("12345 213.. 1....", [:never_at(1, 1)]) == "..... .1... ....."
   expect marked("12345 21345 1....", [:swaps(1, 2)]) == "..... 21345 ....."
+}
+
+// A walk by changes is mostly legal, so its faults are the subtle ones.
+test "a full grid that isn't solved always has a fault to show" (
+  changes: [Change; 3],
+  clue: Clue,
+  spoiled: (Place, Place, Chime)?,
+) {
+  var rows: List<Tune> = [home_tune]
+  for change in changes { rows.push(rows[rows.size - 1].after(change)) }
+  rows.push(home_tune)
+  var grid = rows.map(line_of)
+  if spoiled is some((row, place, chime)) and 0 < row < 4 { grid[row][place] = chime }
+  expect faults_in(grid, [clue]).is_empty() == (solved_rows(grid, [clue]) is not none)
 }

@@ -41,9 +41,12 @@ pub fn Tune.place_of(self, chime: Chime) -> Place {
 // The tune as people write it, such as "2 1 3 5 4".
 pub fn Tune.text(self) -> Text { @chimes.map(chime => "{chime}").join(" ") }
 
+// Five chimes have room for two pairs at most.
+pub type Pairs = Int where 1 <= it <= 2
+
 // The seven ways to swap one or more neighboring pairs, named by the places that swap. `sources`
 // says which place each chime of the next tune comes from.
-pub table Change | sources: [Place; chime_count] | pairs: Int {
+pub table Change | sources: [Place; chime_count] | pairs: Pairs {
   swap_12        | [1, 0, 2, 3, 4]               | 1
   swap_23        | [0, 2, 1, 3, 4]               | 1
   swap_34        | [0, 1, 3, 2, 4]               | 1
