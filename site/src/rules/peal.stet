@@ -29,7 +29,7 @@ pub fn Peal.of(rows: [Tune]) -> Peal? {
 
   if rows.size < 2 { return none }
   for later in 1..rows.size {
-    if not rows[later - 1].leads_to(rows[later]) { return none }
+    if not rows[later - 1].neighbors().has(rows[later]) { return none }
     for earlier in 0..later {
       are_ends = earlier == 0 and later == rows.size - 1
       if (rows[earlier] == rows[later]) != are_ends { return none }

@@ -1,11 +1,9 @@
 // Short ways to write tunes and tables in tests.
-import ./grid { Line, empty_line }
-import ./tune { Chime, Tune, all_tunes }
+import ./grid { Line, empty_line, tune_in }
+import ./tune { Chime, Tune }
 
 // Reads a tune such as "21354".
-pub fn tune(digits: Str) -> Tune {
-  all_tunes.first_where(it => it.text().replace(" ", "") == digits) else panic("isn't a tune")
-}
+pub fn tune(digits: Str) -> Tune { tune_in(lines(digits)[0]) else panic("isn't a tune") }
 
 // Reads rows such as "12345 21354".
 pub fn tunes(rows: Str) -> List<Tune> { rows.split(' ').list().map(digits => tune(digits)) }

@@ -62,13 +62,27 @@ pub fn Tune.after(self, change: Change) -> Tune {
   Tune { chimes: [@chimes[a], @chimes[b], @chimes[c], @chimes[d], @chimes[e]] }
 }
 
-pub fn Tune.leads_to(self, next: Tune) -> Bool {
+// The seven tunes that are one change away, which can go in the row above or the row below.
+pub fn Tune.neighbors(self) -> List<Tune> {
   // The two ways of putting the rule agree: to swap neighbors is to change the order while no
   // chime moves more than one place.
-  claim result == (self != next and moves_one_place_at_most(self, next))
+  claim every next: Tune {
+    result.has(next) == (self != next and moves_one_place_at_most(self, next))
+  }
 
-  proof small_moves_are_swaps(self, next)
-  Change.all.any(change => @after(change) == next)
+  claim every above: Tune {
+    if self != above and moves_one_place_at_most(above, self) { result.has(above) }
+  }
+
+  prove every next: Tune {
+    if self != next and moves_one_place_at_most(self, next) {
+      Change.all.any(change => @after(change) == next)
+    }
+  } by {
+    small_moves_are_swaps(self, next)
+  }
+
+  Change.all.map(change => @after(change))
 }
 
 proof fn small_moves_are_swaps(tune: Tune, next: Tune) {
@@ -91,22 +105,4 @@ pub spec fn moves_one_place_at_most(tune: Tune, next: Tune) -> Bool {
       if tune.chimes[from] == next.chimes[to] { -1 <= to - from <= 1 }
     }
   }
-}
-
-// All 120 tunes, in counting order.
-pub const all_tunes = list_tunes()
-
-fn list_tunes() -> List<Tune> {
-  var tunes = List<Tune>()
-  for number in 0..chime_count.pow(chime_count) {
-    var chimes = all_chimes, rest = number
-    for place in reverse 0..chime_count {
-      chimes[place] = rest % chime_count + 1
-      rest /= chime_count
-    }
-
-    if Tune.of(chimes) is some(tune) { tunes.push(tune) }
-  }
-
-  tunes
 }
