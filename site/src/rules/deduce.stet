@@ -1,0 +1,155 @@
+// Solves a grid in steps that a person could follow. Hints are these steps, and a puzzle is only
+// set if they finish it, so nobody has to guess.
+import ./clue { Clue }
+import ./grid { Line, empty_line, fits }
+import ./judge { answers }
+import ./reach { reach_in }
+import ./shortlist { Option, Skill, objection_to, shortlist }
+import ./tune { Chime, Tune, all_chimes, chime_count }
+
+// A full row has seven neighbors, and nobody is asked to weigh more tunes than that at once.
+const longest_shortlist = 7
+
+pub type Reason = only_place(Chime) | shortlist(List<Option>)
+
+// `found` has just the chimes that the step adds to its row.
+pub data Step { row: Size, found: Line, reason: Reason }
+
+// Whether every answer to the grid has the step's chimes where the step puts them.
+pub spec fn is_certain(step: Step, grid: [Line], clues: [Clue]) -> Bool {
+  step.row < grid.size and every rows: List<Tune> {
+    if answers(rows, grid, clues) { fits(rows[step.row], step.found) }
+  }
+}
+
+// The step that takes the least skill, and then the least weighing, and is then the highest.
+pub fn easiest_step(grid: [Line], clues: [Clue]) -> Step? {
+  claim if result is some(step) { is_certain(step, grid, clues) }
+
+  for skill in Skill.all {
+    var easiest: Step? = none
+    for row in 1..grid.size - 1 {
+      invariant if easiest is some(best) { is_certain(best, grid, clues) }
+
+      step = step_in(grid, clues, row, skill) else continue
+      if easiest is some(best) and best.effort() <= step.effort() { continue }
+      easiest = step
+    }
+
+    if easiest is not none { return easiest }
+  }
+
+  none
+}
+
+fn Step.effort(self) -> Int {
+  match @reason {
+    :only_place(_) => 0
+    :shortlist(options) => options.size
+  }
+}
+
+// Takes steps until there are none left at this skill.
+pub fn work_out(givens: [Line], clues: [Clue], skill: Skill) -> List<Line> {
+  claim every rows: List<Tune> {
+    if answers(rows, givens, clues) { answers(rows, result, clues) }
+  }
+
+  var grid: List<Line> = givens, is_moving = true
+  while is_moving {
+    invariant grid.size == givens.size
+    invariant every rows: List<Tune> {
+      if answers(rows, givens, clues) { answers(rows, grid, clues) }
+    }
+
+    is_moving = false
+    for row in 1..givens.size - 1 {
+      invariant grid.size == givens.size
+      invariant every rows: List<Tune> {
+        if answers(rows, givens, clues) { answers(rows, grid, clues) }
+      }
+
+      step = step_in(grid, clues, row, skill) else continue
+      grid[row] = merged(grid[row], step.found)
+      is_moving = true
+    }
+  }
+
+  grid
+}
+
+pub fn merged(line: Line, found: Line) -> Line {
+  claim every tune: Tune {
+    if fits(tune, line) and fits(tune, found) { fits(tune, result) }
+  }
+
+  var both = line
+  for place in 0..chime_count {
+    if found[place] is not none { both[place] = found[place] }
+  }
+
+  both
+}
+
+fn step_in(grid: [Line], clues: [Clue], row: Size, skill: Skill) -> Step? {
+  require 0 < row < grid.size - 1
+  claim if result is some(step) { step.row == row and is_certain(step, grid, clues) }
+
+  if not grid[row].has(none) { return none }
+  if step_by_reach(grid, clues, row) is some(step) { return step }
+  step_by_shortlist(grid, clues, row, skill)
+}
+
+fn step_by_reach(grid: [Line], clues: [Clue], row: Size) -> Step? {
+  require row < grid.size
+  claim if result is some(step) { step.row == row and is_certain(step, grid, clues) }
+
+  reach = reach_in(grid, row)
+  for chime in all_chimes {
+    place = reach.only_place(chime) else continue
+    if grid[row][place] is not none { continue }
+    var found = empty_line
+    found[place] = chime
+    return Step { row, found, reason: :only_place(chime) }
+  }
+
+  none
+}
+
+fn step_by_shortlist(grid: [Line], clues: [Clue], row: Size, skill: Skill) -> Step? {
+  require 0 < row < grid.size - 1
+  claim if result is some(step) { step.row == row and is_certain(step, grid, clues) }
+
+  tunes = shortlist(grid, row)
+  if tunes.size > longest_shortlist { return none }
+  var options = List<Option>(), left = List<Tune>()
+  for at, tune in tunes {
+    invariant every rows: List<Tune> {
+      if answers(rows, grid, clues) and tunes[..at].has(rows[row]) { left.has(rows[row]) }
+    }
+
+    objection = objection_to(tune, grid, clues, row, skill)
+    if objection is none { left.push(tune) }
+    options.push(Option { tune, objection })
+  }
+
+  found = agreed_by(left, grid[row])
+  if found == empty_line { none } else { Step { row, found, reason: :shortlist(options) } }
+}
+
+// The chimes that all of the tunes put in the same gap of the line.
+fn agreed_by(tunes: [Tune], line: Line) -> Line {
+  claim every tune in tunes { fits(tune, result) }
+
+  first = tunes.first() else return empty_line
+  var agreed = empty_line
+  for place, chime in first.chimes {
+    invariant every tune in tunes { fits(tune, agreed) }
+
+    if line[place] is none and tunes.all(tune => tune.chimes[place] == chime) {
+      agreed[place] = chime
+    }
+  }
+
+  agreed
+}

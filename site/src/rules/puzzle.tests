@@ -1,0 +1,15 @@
+import ./samples { lines, tunes }
+
+test "a grid with two answers, or with none, isn't a puzzle" (skill: Skill) {
+  expect Puzzle.of(lines("12345 ..... 21354 ..... 12345"), [], skill) is none
+  expect Puzzle.of(lines("12345 21345 21354 21345 12345"), [], skill) is none
+}
+
+test "a puzzle has a decoy just when a repeat would let another table through" {
+  tricky = Puzzle.of(lines("12345 21345 21354 ..... 12345"), [], :memory) else panic("no puzzle")
+  expect tricky.answer.rows == tunes("12345 21345 21354 12354 12345")
+  expect tricky.decoy == tunes("12345 21345 21354 21345 12345")
+
+  plain = Puzzle.of(lines("12345 21345 21354 1.... 12345"), [], :clues) else panic("no puzzle")
+  expect plain.answer == tricky.answer and plain.decoy is none
+}
