@@ -48,6 +48,9 @@ pub fn Clue.holds_in(self, rows: [Tune]) -> Bool {
   true
 }
 
+// A mark is drawn beside its two rows, and any other clue is listed as a sentence.
+pub fn Clue.is_mark(self) -> Bool { self is :swaps(_, _) }
+
 pub fn Clue.text(self) -> Text {
   match self {
     :apart(a, b) => "Chimes {a} and {b} never sound one straight after the other."

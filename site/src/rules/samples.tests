@@ -16,3 +16,10 @@ pub fn lines(rows: Str) -> List<Line> {
     line
   })
 }
+
+// Writes a grid as `lines` reads it.
+pub fn digits_of(grid: [Line]) -> Text {
+  grid
+    .map(line => line.map(it => if it is some(chime) { "{chime}" } else { "." }).join(""))
+    .join(" ")
+}

@@ -1,0 +1,89 @@
+import ./deduce { easiest_step, merged }
+import ./door { doors_per_street }
+import ./samples { digits_of }
+
+// This plain search shares none of the page's reasoning. Its rows are texts such as "21354".
+fn tables_for(puzzle: Puzzle) -> List<List<Text>> {
+  var tables: List<List<Text>> = [["12345"]]
+  for pattern in digits_of(puzzle.givens).split(' ').list()[1..] {
+    tables = tables.flat_map(rows => {
+      swapped(rows[rows.size - 1])
+        .filter(
+          next => matches(next, pattern) and puzzle.clues.all(clue => keeps(clue, rows, next))
+        )
+        .map(next => rows + [next])
+    })
+  }
+
+  tables
+}
+
+fn swapped(row: Str) -> List<Text> {
+  ["10234", "02134", "01324", "01243", "10324", "10243", "02143"].map(order => {
+    order.bytes.map(digit => "{Char(row[digit - '0'])}").join("")
+  })
+}
+
+fn matches(row: Str, pattern: Str) -> Bool {
+  [0, 1, 2, 3, 4].all(place => pattern[place] == '.' or pattern[place] == row[place])
+}
+
+fn keeps(clue: Clue, rows: [Text], next: Str) -> Bool {
+  above = rows[rows.size - 1]
+  match clue {
+    :apart(a, b) => not next.contains("{a}{b}") and not next.contains("{b}{a}")
+    :ahead(a, b) => next.cut_text("{b}").0.contains("{a}")
+    :never_at(chime, place) => next[place..place + 1] != "{chime}"
+    :restless(chime) => above.find_bytes("{chime}") != next.find_bytes("{chime}")
+    :swaps(row, pairs) =>
+      row != rows.size or [0, 1, 2, 3, 4].count(at => above[at] != next[at]) == 2 * pairs
+  }
+}
+
+// Follows the hints from the start, and counts those that cross out an earlier tune.
+fn repeats_in_hints(puzzle: Puzzle) -> Int {
+  var grid = copy puzzle.givens, count = 0
+  while easiest_step(grid, puzzle.clues) is some(step) {
+    grid[step.row] = merged(grid[step.row], step.found)
+    if step.reason is :shortlist(options) and options.any(it => it.objection is some(:repeats(_))) {
+      count += 1
+    }
+  }
+
+  if grid != puzzle.answer.rows.map(line_of) { panic("the hints stop short of the answer") }
+  count
+}
+
+test "every door's puzzle has one answer, and is as hard as its street says" {
+  set_time_limit(120s)
+  street = each(Street.larkspur, Street.market, Street.echo, Street.belfry)
+  var seen = Set<Text>()
+  for number in 1..=doors_per_street {
+    puzzle = puzzle_at(Door { street, number })
+    tables = tables_for(puzzle)
+    without_repeats = tables.filter(rows => Set.of(rows).size == rows.size - 1)
+    expect without_repeats.map(rows => rows.join(" "))
+      == [digits_of(puzzle.answer.rows.map(line_of))]
+    expect puzzle.givens.size == street.rows
+    expect 1 <= puzzle.clues.count(clue => not clue.is_mark()) <= street.sentences
+
+    is_hard = street is :echo | :belfry
+    expect (tables.size > 1) == is_hard
+    expect (repeats_in_hints(puzzle) > 0) == is_hard
+    seen.add(digits_of(puzzle.givens))
+  }
+
+  expect seen.size == doors_per_street
+}
+
+// Saved work and shared links name only a door, so its puzzle has to stay as it is.
+test "a door's puzzle doesn't change" {
+  gentle = puzzle_at(Door { street: :larkspur, number: 1 })
+  expect digits_of(gentle.givens) == "12345 .1..5 1..5. ....3 .2... .1.4. 12345"
+  expect gentle.clues == [:apart(2, 5)]
+
+  hard = puzzle_at(Door { street: :belfry, number: 2 })
+  expect digits_of(hard.givens)
+    == "12345 ..... ..... ...1. ..... .3.1. ..... ..... ..... 2.... 2.4.. ..... 12345"
+  expect hard.clues == [:ahead(2, 3), :never_at(5, 2), :swaps(8, 2), :swaps(4, 2), :swaps(3, 2)]
+}
