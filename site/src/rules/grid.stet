@@ -34,3 +34,8 @@ pub fn tune_in(line: Line) -> Tune? {
 }
 
 pub fn gaps_in(grid: [Line]) -> Int { grid.sum(line => line.count(placed => placed is none)) }
+
+// It's none for a gap, or for a cell that's below the last row.
+pub fn chime_at(grid: [Line], cell: Cell) -> Chime? {
+  if cell.row < grid.size { grid[cell.row][cell.place] } else { none }
+}

@@ -1,0 +1,95 @@
+/* The table is a paper card. Its rows shrink until the longest puzzle fits the window. */
+.board {
+  --paper: #fbf4e4;
+  --square-width: clamp(2.9rem, 13.5vw, 4.1rem);
+  --row-height: clamp(2.9rem, (100dvh - 8.5rem) / var(--rows), 4.3rem);
+  --gutter: clamp(2.5rem, 11vw, 3.4rem);
+  --padding: 0.75rem;
+
+  position: relative;
+  padding-block: var(--padding);
+  border-radius: 1rem;
+  background: var(--paper);
+  color: #3a2f22;
+  box-shadow: 0 0 0 1px #e9d9b4, 0 0 0 5px #ffffff12, 0 1.5rem 4rem #0009;
+  user-select: none;
+  -webkit-user-select: none;
+}
+
+.braid {
+  position: absolute;
+  top: var(--padding);
+  left: var(--gutter);
+  z-index: 1;
+  width: calc(5 * var(--square-width));
+  max-width: none;
+  height: calc(var(--rows) * var(--row-height));
+  pointer-events: none;
+}
+
+.strand path {
+  fill: none;
+  vector-effect: non-scaling-stroke;
+}
+
+/* The casing hides the thread that's underneath a crossing. */
+.casing { stroke: var(--paper); stroke-width: 12px; }
+.thread { stroke: var(--chime); stroke-width: 6px; }
+.leap .casing { display: none; }
+.leap .thread { stroke: var(--wrong); stroke-width: 2px; stroke-dasharray: 5 5; }
+
+.tune {
+  display: grid;
+  grid-template-columns: var(--gutter) repeat(5, var(--square-width)) var(--gutter);
+  height: var(--row-height);
+}
+
+.gutter {
+  position: relative;
+  display: grid;
+  place-items: center;
+}
+
+.row-number {
+  color: #7a6a50;
+  font: italic 0.95rem var(--font-heading);
+}
+
+.gutter .swap-mark {
+  position: absolute;
+  top: 0;
+  translate: 0 -50%;
+}
+
+.square {
+  position: relative;
+  display: grid;
+  place-items: center;
+  font-size: min(var(--row-height) * 0.36, 1.3rem);
+}
+
+.square > :global(*) {
+  position: relative;
+  z-index: 2;
+  grid-area: 1 / 1;
+}
+
+.square :global(.disc) {
+  width: 1.8em;
+  height: 1.8em;
+  font-size: 1em;
+}
+
+/* The player's own chimes are rings, and those that came with the puzzle are solid. */
+.square:not(.given) :global(.disc) {
+  background: #fffdf7;
+  color: color-mix(in oklab, var(--chime), black 25%);
+  box-shadow: inset 0 0 0 3px var(--chime);
+}
+
+.gap {
+  width: 1.8em;
+  height: 1.8em;
+  border: 1.5px dashed #bfae8a;
+  border-radius: 50%;
+}

@@ -1,0 +1,35 @@
+h2 {
+  margin: 0 0 0.5rem;
+  color: var(--brass);
+  font: 600 0.75rem var(--font-sans);
+  letter-spacing: 0.12em;
+  text-transform: uppercase;
+}
+
+ul {
+  display: grid;
+  gap: 0.4rem;
+  margin: 0;
+  padding: 0;
+  list-style: none;
+}
+
+li { margin: 0; }
+
+.clue {
+  padding: 0.5rem 0.75rem;
+  border: 1px solid #ffffff1f;
+  border-radius: 0.6rem;
+  background: #ffffff0f;
+  line-height: 1.5;
+}
+
+.key, .rules li {
+  color: var(--soft);
+  font-size: 0.875rem;
+}
+
+.rules li {
+  padding-left: 0.7rem;
+  border-left: 2px solid #ffffff26;
+}

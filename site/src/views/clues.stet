@@ -1,0 +1,31 @@
+// What the player has to go on: this door's clues, and the rules of every door.
+import ../game
+import ./chime { Sentence }
+
+pub view Clues() {
+  <section class="clues">
+    <h2>"Clues for this door"</h2>
+    <ul>
+      for clue in game.puzzle.clues if not clue.is_mark() key clue {
+        <li class="clue"><Sentence text={clue.text()}/></li>
+      }
+      if game.puzzle.clues.any(clue => clue.is_mark()) {
+        <li class="key">
+          "Between two rows, " <span class="swap-mark">"×"</span> " means that one pair swaps, and "
+          <span class="swap-mark">"××"</span> " that two do."
+        </li>
+      }
+    </ul>
+  </section>
+}
+
+pub view Rules() {
+  <section class="rules">
+    <h2>"At every door"</h2>
+    <ul>
+      <li>"Each row has every chime once."</li>
+      <li>"From one row to the next, neighbors swap, so no chime moves more than one place."</li>
+      <li>"No tune comes twice. Only the first and last rows match."</li>
+    </ul>
+  </section>
+}
