@@ -76,7 +76,7 @@
   padding: 0.5rem 1.25rem 1.5rem;
 }
 
-.brief {
+.brief, .dock {
   display: grid;
   gap: 1.25rem;
 }

@@ -1,10 +1,14 @@
 import widgets/tooltips
 import ./game
+import ./keys
 import ./views/board { Board }
+import ./views/chimes { Chimes }
 import ./views/clues { Clues, Rules }
+import ./views/status { Status }
+import ./views/tools { Tools }
 
 view Page() {
-  <div class="page dark">
+  <div class="page dark" on.keydown={keys.press(event)}>
     <header class="masthead">
       <h1>"The Doorbell " <em>"Never Repeats"</em></h1>
     </header>
@@ -15,6 +19,11 @@ view Page() {
         <Rules/>
       </div>
       <Board/>
+      <div class="dock">
+        <Chimes/>
+        <Tools/>
+        <Status/>
+      </div>
     </main>
     <tooltips.Tooltips/>
   </div>

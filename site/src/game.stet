@@ -1,10 +1,50 @@
-// The puzzle that's being played.
+// The puzzle that's being played, and what the player does to it.
 import ./rules/compose { puzzle_at }
+import ./rules/cursor { Direction, first_gap, gap_after, gap_before, moved }
 import ./rules/door { first_door }
 import ./rules/grid { Cell, chime_at }
+import ./rules/judge { faults_in, solved_rows }
+import ./rules/sheet { Sheet }
+import ./rules/tune { Chime }
 
 pub var door = first_door
 pub live puzzle = puzzle_at(@door)
-pub live grid = @puzzle.givens
+
+var sheet = Sheet {}
+pub live grid = @sheet.over(@puzzle.givens)
+pub live faults = faults_in(@grid, @puzzle.clues)
+pub live is_solved = solved_rows(@grid, @puzzle.clues) is not none
+
+pub var selected = starting_cell()
+
+fn starting_cell() -> Cell { first_gap(@grid) else Cell { row: 0, place: 0 } }
 
 pub fn is_given(cell: Cell) -> Bool { chime_at(@puzzle.givens, cell) is not none }
+
+pub fn can_change(cell: Cell) -> Bool { not @is_solved and not is_given(cell) }
+
+pub fn select(cell: Cell) { @selected = cell }
+
+pub fn move_selection(direction: Direction) { @selected = moved(@selected, direction, @grid.size) }
+
+// The selection then moves along the row, so that a whole tune can be typed in one go.
+pub fn enter(chime: Chime) {
+  cell = @selected
+  if not can_change(cell) { return }
+  @sheet.place(cell, chime)
+  @selected = gap_after(cell, @grid) else cell
+}
+
+pub fn erase() {
+  if can_change(@selected) { @sheet.erase(@selected) }
+}
+
+// From an empty square this steps back first, as in text, to take back the chime that was just
+// typed.
+pub fn backspace() {
+  if chime_at(@grid, @selected) is none {
+    @selected = gap_before(@selected, @puzzle.givens) else @selected
+  }
+
+  erase()
+}

@@ -6,3 +6,27 @@ pub fn shown(tab: BrowserTab) -> Text {
   squares = tab.texts(css(".square")).map(text => if text.is_empty() { "." } else { copy text })
   squares.chunks(5).map(row => row.join("")).join(" ")
 }
+
+// Rows and places count from 1 here, as they do on the page.
+pub fn square(row: Int, place: Int) -> Text { css("#square-{row - 1}-{place - 1}") }
+
+pub fn status(tab: BrowserTab) -> Text { tab.texts(css(".standing")).join("") }
+
+pub fn put(tab: BrowserTab, row: Int, place: Int, chime: Int) {
+  tab.click(square(row, place))
+  tab.click("Chime {chime}")
+}
+
+// Puts in each chime of a table, written as `shown` writes it, that isn't there yet.
+pub fn fill(tab: BrowserTab, table: Str) {
+  before = shown(tab)
+  for at, digit in table.bytes {
+    if digit.is_digit() and digit != before[at] {
+      put(tab, at / 6 + 1, at % 6 + 1, Int(digit - '0'))
+    }
+  }
+}
+
+// These are for 1 Larkspur Lane.
+pub const first_givens = "12345 .1..5 1..5. ....3 .2... .1.4. 12345"
+pub const first_answer = "12345 21435 12453 21453 12435 21345 12345"

@@ -65,7 +65,9 @@
   position: relative;
   display: grid;
   place-items: center;
-  font-size: min(var(--row-height) * 0.36, 1.3rem);
+  font-size: min(var(--row-height) * 0.33, 1.15rem);
+  outline: none;
+  cursor: pointer;
 }
 
 .square > :global(*) {
@@ -86,6 +88,36 @@
   color: color-mix(in oklab, var(--chime), black 25%);
   box-shadow: inset 0 0 0 3px var(--chime);
 }
+
+.square[aria-invalid="true"] :global(.disc) {
+  outline: 3px solid var(--wrong);
+  outline-offset: 2px;
+}
+
+.swap-mark.broken {
+  background: var(--wrong);
+  color: white;
+}
+
+/* The selection lies over the braid and under the chime. */
+.square::before {
+  content: "";
+  position: absolute;
+  inset: 2px 4px;
+  z-index: 1;
+  border-radius: 0.7rem;
+}
+
+@media (hover: hover) {
+  .square:hover::before { background: #3a2f220f; }
+}
+
+.square[aria-selected="true"]::before {
+  background: #ffcf5a45;
+  box-shadow: inset 0 0 0 2px #b9871c;
+}
+
+.square:focus-visible::before { box-shadow: inset 0 0 0 2.5px #3a2f22; }
 
 .gap {
   width: 1.8em;

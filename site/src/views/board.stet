@@ -4,7 +4,8 @@ import ../rules/braid { strands_in }
 import ../rules/clue { Clue, ordinal }
 import ../rules/grid { Cell, chime_at }
 import ../rules/tune { chime_count }
-import ./chime { Disc }
+import ./clues { is_broken }
+import ./disc { Disc }
 
 pub view Board() {
   <div class="board light" style.--rows="{game.grid.size}">
@@ -13,6 +14,10 @@ pub view Board() {
       for row in 0..game.grid.size { <Row row={row}/> }
     </div>
   </div>
+}
+
+pub fn focus_selection() {
+  Window.focus("square-{game.selected.row}-{game.selected.place}")
 }
 
 view Braid() {
@@ -44,7 +49,13 @@ view Row(row: Size) {
 }
 
 view SwapMark(clue: Clue, pairs: Int) {
-  <span class="swap-mark" role="img" aria-label={clue.text()} data-tip={clue.text()}>
+  <span
+    class="swap-mark"
+    class.broken={is_broken(clue)}
+    role="img"
+    aria-label={clue.text()}
+    data-tip={clue.text()}
+  >
     {"×".repeat(pairs)}
   </span>
 }
@@ -52,14 +63,21 @@ view SwapMark(clue: Clue, pairs: Int) {
 view Square(cell: Cell) {
   live placed = chime_at(game.grid, cell)
   live is_given = game.is_given(cell)
+  live is_selected = game.selected == cell
+  live is_wrong = @placed is some(chime) and game.faults.any(fault => fault.involves(cell, chime))
   live contents = if @placed is some(chime) { "chime {chime}" } else { "empty" }
 
   <div
     role="gridcell"
+    id="square-{cell.row}-{cell.place}"
     class="square"
+    tabindex={if @is_selected { 0 } else { -1 }}
     class.given={@is_given}
     aria-label="Row {cell.row + 1}, {ordinal(cell.place)}: {@contents}"
-    aria-readonly={@is_given}
+    aria-readonly={not game.can_change(cell)}
+    aria-selected={@is_selected}
+    aria-invalid={@is_wrong}
+    on.click={game.select(cell)}
   >
     if @placed is some(chime) { <Disc chime={chime}/> } else { <span class="gap"></span> }
   </div>

@@ -24,6 +24,11 @@ li { margin: 0; }
   line-height: 1.5;
 }
 
+.clue.broken {
+  border-color: #ff8794;
+  background: #d3203f38;
+}
+
 .key, .rules li {
   color: var(--soft);
   font-size: 0.875rem;

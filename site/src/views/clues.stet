@@ -1,13 +1,14 @@
 // What the player has to go on: this door's clues, and the rules of every door.
 import ../game
-import ./chime { Sentence }
+import ../rules/clue { Clue }
+import ./disc { Sentence }
 
 pub view Clues() {
   <section class="clues">
     <h2>"Clues for this door"</h2>
     <ul>
       for clue in game.puzzle.clues if not clue.is_mark() key clue {
-        <li class="clue"><Sentence text={clue.text()}/></li>
+        <li class="clue" class.broken={is_broken(clue)}><Sentence text={clue.text()}/></li>
       }
       if game.puzzle.clues.any(clue => clue.is_mark()) {
         <li class="key">
@@ -17,6 +18,10 @@ pub view Clues() {
       }
     </ul>
   </section>
+}
+
+pub fn is_broken(clue: Clue) -> Bool {
+  game.faults.any(fault => fault is :broken(_, it) and it == clue)
 }
 
 pub view Rules() {

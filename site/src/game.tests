@@ -1,0 +1,83 @@
+import test_tabs { css, open_tab }
+import ./player { fill, first_answer, first_givens, put, shown, square, status }
+
+with test_tabs
+
+test "a struck chime goes in the selected spot, and can be erased" {
+  tab = open_tab("/")
+  expect status(tab) == "Pick an empty spot, then strike a chime or type its number."
+  put(tab, 4, 4, 5)
+  expect shown(tab) == "12345 .1..5 1..5. ...53 .2... .1.4. 12345"
+  expect status(tab) == "16 chimes to place."
+  expect tab.count(css(".strand.chime-5")) == 3
+  tab.click("Erase")
+  expect shown(tab) == first_givens and tab.is_disabled("Erase")
+}
+
+test "a row can be typed in one go, and Backspace takes the last chime back" {
+  tab = open_tab("/")
+  for key in ["2", "4"] { tab.press(key) }
+  expect shown(tab).starts_with("12345 214.5") and tab.is_focused(square(2, 4))
+  tab.press("backspace")
+  expect shown(tab).starts_with("12345 21..5") and tab.is_focused(square(2, 3))
+  tab.press("backspace")
+  expect shown(tab) == first_givens and tab.is_focused(square(2, 1))
+}
+
+test "the arrows move the selection, and stop at the edges" {
+  tab = open_tab("/")
+  for key in ["left", "up", "up", "right"] { tab.press(key) }
+  expect tab.is_focused(square(1, 2))
+  for _ in 0..9 { tab.press("down") }
+  expect tab.attribute(square(7, 2), "aria-selected") == "true"
+}
+
+test "a given chime can't be replaced or erased" {
+  tab = open_tab("/")
+  put(tab, 2, 2, 3)
+  tab.press("delete")
+  tab.press("backspace")
+  expect shown(tab) == first_givens
+}
+
+test "a chime that's put in a row again moves there" {
+  tab = open_tab("/")
+  put(tab, 4, 1, 2)
+  put(tab, 4, 2, 2)
+  expect shown(tab) == "12345 .1..5 1..5. .2..3 .2... .1.4. 12345"
+}
+
+test "a leap is named and marked until it's mended" {
+  tab = open_tab("/")
+  put(tab, 2, 4, 2)
+  expect status(tab).starts_with("Chime 2 moves more than one place between rows 1 and 2.")
+  expect tab.attribute(square(1, 2), "aria-invalid") == "true"
+  expect tab.count(css(".strand.leap")) == 1
+  put(tab, 2, 1, 2)
+  expect tab.count(css(".strand.leap")) == 0 and tab.count(css("[aria-invalid=true]")) == 0
+}
+
+test "a broken clue is marked in the list" {
+  tab = open_tab("/")
+  expect tab.count(css(".clue.broken")) == 0
+  put(tab, 5, 3, 5)
+  expect status(tab)
+    == "Row 5 breaks a clue: Chimes 2 and 5 never sound one straight after the other."
+  expect tab.texts(css("[aria-invalid=true]")) == ["2", "5"] and tab.count(css(".clue.broken")) == 1
+}
+
+test "a repeated tune marks both of its rows" {
+  tab = open_tab("/")
+  fill(tab, "12345 21345 ..... ..... ..... 21345 12345")
+  expect status(tab) == "Row 6 repeats the tune of row 2."
+  expect tab.texts(css("[aria-invalid=true]")).join("") == "2134521345"
+}
+
+test "the right table is accepted, and then stays as it is" {
+  tab = open_tab("/")
+  fill(tab, first_answer)
+  expect status(tab) == "Every tune is different, and the bell is home again."
+  expect tab.count(css(".strand")) == 30
+  put(tab, 2, 1, 4)
+  expect shown(tab) == first_answer
+}

@@ -1,0 +1,36 @@
+// The keyboard's shortcuts.
+import widgets/shortcuts { Command }
+import ./game
+import ./rules/cursor { Direction }
+import ./rules/tune { Chime }
+import ./views/board
+
+type Shortcut = enter(Chime) | move(Direction) | backspace | erase
+
+const typing: List<Command<Shortcut>> = [
+  Command { id: :enter(1), label: "Place chime 1", keys: "1" },
+  Command { id: :enter(2), label: "Place chime 2", keys: "2" },
+  Command { id: :enter(3), label: "Place chime 3", keys: "3" },
+  Command { id: :enter(4), label: "Place chime 4", keys: "4" },
+  Command { id: :enter(5), label: "Place chime 5", keys: "5" },
+  Command { id: :move(:up), label: "Move up", keys: "up" },
+  Command { id: :move(:down), label: "Move down", keys: "down" },
+  Command { id: :move(:left), label: "Move left", keys: "left" },
+  Command { id: :move(:right), label: "Move right", keys: "right" },
+  Command { id: :backspace, label: "Take back a chime", keys: "backspace" },
+  Command { id: :erase, label: "Erase", keys: "delete" },
+]
+
+var listener = shortcuts.Listener()
+
+pub fn press(event: KeyEvent) {
+  shortcut = @listener.press(event, typing) else return
+  match shortcut {
+    :enter(chime) => game.enter(chime)
+    :move(direction) => game.move_selection(direction)
+    :backspace => game.backspace()
+    :erase => game.erase()
+  }
+
+  board.focus_selection()
+}

@@ -1,0 +1,42 @@
+// Where the cursor goes next.
+import ./grid { Cell, Line }
+import ./tune { chime_count }
+
+pub table Direction | down_by: Int | right_by: Int {
+  up                | -1           | 0
+  down              | 1            | 0
+  left              | 0            | -1
+  right             | 0            | 1
+}
+
+// The cursor stops at the edges.
+pub fn moved(cell: Cell, direction: Direction, row_count: Size) -> Cell {
+  require row_count > 0
+  claim result.row < row_count
+
+  Cell {
+    row: (cell.row + direction.down_by).clamp(0, row_count - 1),
+    place: (cell.place + direction.right_by).clamp(0, chime_count - 1),
+  }
+}
+
+pub fn first_gap(grid: [Line]) -> Cell? {
+  row = try grid.find_where(line => line.has(none))
+  Cell { row, place: try grid[row].find(none) }
+}
+
+pub fn gap_after(cell: Cell, grid: [Line]) -> Cell? {
+  for place in cell.place + 1..chime_count {
+    if grid[cell.row][place] is none { return Cell { ..cell, place } }
+  }
+
+  none
+}
+
+pub fn gap_before(cell: Cell, grid: [Line]) -> Cell? {
+  for place in reverse 0..cell.place {
+    if grid[cell.row][place] is none { return Cell { ..cell, place } }
+  }
+
+  none
+}

@@ -1,0 +1,47 @@
+// A sheet is what the player has written at one door. It's kept apart from the puzzle's own chimes,
+// so nothing that's done to it can disturb them.
+import ./grid { Cell, Line }
+import ./tune { Chime, chime_count }
+
+pub data Sheet { chimes: Map<Cell, Chime> = Map() }
+
+pub fn Sheet.over(self, givens: [Line]) -> List<Line> {
+  // A given chime is always there, and each other cell has what the player put in it.
+  claim result.size == givens.size
+  claim every row in 0..givens.size {
+    every place in 0..chime_count {
+      result[row][place]
+        == if givens[row][place] is none {
+          @chimes.get(Cell { row, place })
+        } else {
+          givens[row][place]
+        }
+    }
+  }
+
+  List.filled_by(givens.size, row => @line_over(givens[row], row))
+}
+
+fn Sheet.line_over(self, given: Line, row: Size) -> Line {
+  var line = given
+  for place in 0..chime_count {
+    if given[place] is none { line[place] = @chimes.get(Cell { row, place }) }
+  }
+
+  line
+}
+
+// If the player has this chime elsewhere in the row, it moves.
+pub fn Sheet.place(edit self, cell: Cell, chime: Chime) {
+  claim @chimes.get(cell) == chime
+  claim every other, had in old @chimes {
+    if other != cell {
+      (@chimes.get(other) == had) == (other.row != cell.row or had != chime)
+    }
+  }
+
+  @chimes.retain((other, had) => other.row != cell.row or had != chime)
+  @chimes[cell] = chime
+}
+
+pub fn Sheet.erase(edit self, cell: Cell) { _ = @chimes.swap_remove(cell) }

@@ -1,0 +1,10 @@
+.standing {
+  min-height: 3em;
+  margin: 0;
+  color: var(--soft);
+  font-size: 0.925rem;
+  line-height: 1.5;
+  text-align: center;
+}
+
+.wrong { color: #ffb3ba; }

@@ -1,0 +1,21 @@
+// One line that says how things stand.
+import ../game
+import ../rules/grid { gaps_in }
+import ./disc { Sentence }
+
+pub view Status() {
+  live others = game.faults.size - 1
+
+  <p class="standing" class.wrong={not game.faults.is_empty()} role="status">
+    if game.is_solved {
+      "Every tune is different, and the bell is home again."
+    } else if game.faults.first() is some(fault) {
+      <Sentence text={fault.text()}/>
+      if @others > 0 { " There's more to mend, too." }
+    } else if game.grid == game.puzzle.givens {
+      "Pick an empty spot, then strike a chime or type its number."
+    } else {
+      "{gaps_in(game.grid).with_noun("chime", "chimes")} to place."
+    }
+  </p>
+}

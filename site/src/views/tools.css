@@ -1,0 +1,20 @@
+.tools {
+  display: grid;
+  grid-auto-columns: 1fr;
+  grid-auto-flow: column;
+  gap: 0.35rem;
+}
+
+button {
+  flex-direction: column;
+  gap: 0.15rem;
+  height: auto;
+  min-width: 0;
+  padding: 0.45rem 0;
+  border-color: #ffffff1f;
+  background: #ffffff0f;
+  font-size: 0.775rem;
+  touch-action: manipulation;
+}
+
+button:hover:enabled { background: #ffffff24; }

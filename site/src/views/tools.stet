@@ -1,0 +1,14 @@
+// The buttons under the chimes.
+import icons { Icon }
+import ../game
+import ../rules/grid { chime_at }
+
+pub view Tools() {
+  live can_erase = game.can_change(game.selected) and chime_at(game.grid, game.selected) is not none
+
+  <div class="tools">
+    <button disabled={not @can_erase} on.click={game.erase()}>
+      <Icon name={icons.eraser}/>"Erase"
+    </button>
+  </div>
+}
