@@ -49,23 +49,6 @@
   color: #f4f1ea;
 }
 
-.masthead {
-  display: flex;
-  align-items: center;
-  justify-content: space-between;
-  gap: 0.5rem;
-  width: min(100%, 74rem);
-  margin-inline: auto;
-  padding: 0.9rem 1.25rem;
-}
-
-.masthead h1 {
-  margin: 0;
-  font: 500 clamp(1.15rem, 4.6vw, 1.7rem) / 1.1 var(--font-heading);
-}
-
-.masthead em { color: var(--brass); }
-
 .play {
   display: grid;
   grid-template-columns: minmax(0, 1fr) auto minmax(0, 1fr);

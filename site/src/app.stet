@@ -1,17 +1,19 @@
 import widgets/tooltips
 import ./game
 import ./keys
+import ./speaker { Speaker, WebAudio }
 import ./views/board { Board }
 import ./views/chimes { Chimes }
 import ./views/clues { Clues, Rules }
+import ./views/masthead { Masthead }
 import ./views/status { Status }
 import ./views/tools { Tools }
 
+with Speaker = WebAudio {}
+
 view Page() {
   <div class="page dark" on.keydown={keys.press(event)}>
-    <header class="masthead">
-      <h1>"The Doorbell " <em>"Never Repeats"</em></h1>
-    </header>
+    <Masthead/>
     <main class="play">
       <div class="brief">
         <h2 class="address">{game.door.address()}</h2>

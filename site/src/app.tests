@@ -1,4 +1,4 @@
-import test_tabs { css, open_tab }
+import test_tabs { css, open_tab, role, wait }
 import ./player { shown }
 
 with test_tabs
@@ -17,4 +17,12 @@ test "the braid joins the chimes that are in neighboring rows" {
   expect tab.count(css(".strand.chime-1")) == 3
   expect tab.attribute(css(".strand.chime-4 .thread"), "d") == "M350 550C350 600 350 600 350 650"
   expect tab.count(css(`.strand.chime-5 .thread[d="M450 150C450 200 350 200 350 250"]`)) == 1
+}
+
+// The other tests have a silent speaker. This one runs the real synthesizer, in Chromium.
+test "the browser plays a row without complaint" {
+  tab = open_tab("/")
+  tab.click("Ring row 2")
+  wait(2s)
+  expect tab.browser_messages().is_empty() and tab.count(role(:alert)) == 0
 }

@@ -1,4 +1,5 @@
 // The puzzle that's being played, and what the player does to it.
+import ./ringing
 import ./rules/compose { puzzle_at }
 import ./rules/cursor { Direction, first_gap, gap_after, gap_before, moved }
 import ./rules/door { first_door }
@@ -29,10 +30,12 @@ pub fn move_selection(direction: Direction) { @selected = moved(@selected, direc
 
 // The selection then moves along the row, so that a whole tune can be typed in one go.
 pub fn enter(chime: Chime) {
+  ringing.echo(chime)
   cell = @selected
   if not can_change(cell) { return }
   @sheet.place(cell, chime)
   @selected = gap_after(cell, @grid) else cell
+  if @is_solved { ringing.celebrate() }
 }
 
 pub fn erase() {

@@ -1,7 +1,8 @@
 import test_tabs { css, open_tab }
-import ./player { fill, first_answer, first_givens, put, shown, square, status }
+import ./speaker { Speaker }
+import ./player { SilentSpeaker, fill, first_answer, first_givens, put, shown, square, status }
 
-with test_tabs
+with test_tabs, Speaker = SilentSpeaker {}
 
 test "a struck chime goes in the selected spot, and can be erased" {
   tab = open_tab("/")

@@ -1,11 +1,12 @@
 // The keyboard's shortcuts.
 import widgets/shortcuts { Command }
 import ./game
+import ./ringing
 import ./rules/cursor { Direction }
 import ./rules/tune { Chime }
 import ./views/board
 
-type Shortcut = enter(Chime) | move(Direction) | backspace | erase
+type Shortcut = enter(Chime) | move(Direction) | backspace | erase | ring_row | ring_table
 
 const typing: List<Command<Shortcut>> = [
   Command { id: :enter(1), label: "Place chime 1", keys: "1" },
@@ -21,15 +22,22 @@ const typing: List<Command<Shortcut>> = [
   Command { id: :erase, label: "Erase", keys: "delete" },
 ]
 
+const others: List<Command<Shortcut>> = [
+  Command { id: :ring_row, label: "Ring this row", keys: "r" },
+  Command { id: :ring_table, label: "Ring every row, or stop", keys: "a" },
+]
+
 var listener = shortcuts.Listener()
 
 pub fn press(event: KeyEvent) {
-  shortcut = @listener.press(event, typing) else return
+  shortcut = @listener.press(event, typing + others) else return
   match shortcut {
     :enter(chime) => game.enter(chime)
     :move(direction) => game.move_selection(direction)
     :backspace => game.backspace()
     :erase => game.erase()
+    :ring_row => ringing.ring_row(game.selected.row)
+    :ring_table => ringing.toggle_table()
   }
 
   board.focus_selection()

@@ -1,5 +1,7 @@
 // What page tests do and read, as a player would.
 import test_tabs { BrowserTab, css }
+import ./rules/tune { Chime }
+import ./speaker { Speaker }
 
 // The table as it shows, such as "12345 .1..5", where a dot is a gap.
 pub fn shown(tab: BrowserTab) -> Text {
@@ -30,3 +32,10 @@ pub fn fill(tab: BrowserTab, table: Str) {
 // These are for 1 Larkspur Lane.
 pub const first_givens = "12345 .1..5 1..5. ....3 .2... .1.4. 12345"
 pub const first_answer = "12345 21435 12453 21453 12435 21345 12345"
+
+pub data SilentSpeaker {}
+
+pub SilentSpeaker is Speaker {
+  fn strike(self, _chime: Chime) {}
+  fn knock(self) {}
+}

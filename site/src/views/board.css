@@ -80,6 +80,7 @@
   width: 1.8em;
   height: 1.8em;
   font-size: 1em;
+  transition: scale 0.35s;
 }
 
 /* The player's own chimes are rings, and those that came with the puzzle are solid. */
@@ -125,3 +126,26 @@
   border: 1.5px dashed #bfae8a;
   border-radius: 50%;
 }
+
+.bell {
+  display: grid;
+  place-items: center;
+  width: 2.1rem;
+  height: 2.1rem;
+  min-height: 0;
+  padding: 0;
+  border-radius: 50%;
+  background: radial-gradient(circle at 35% 30%, #fbebb4, #ddb257);
+  color: #5a3f0e;
+  box-shadow: inset 0 0 0 1px #b98d33, 0 1px 2px #0004;
+  cursor: pointer;
+  touch-action: manipulation;
+}
+
+.bell:hover { filter: brightness(1.06); }
+.bell:active { scale: 0.92; }
+.ringing .bell { box-shadow: inset 0 0 0 1px #b98d33, 0 0 0 5px #ffcf5a80; }
+.ringing .row-number { color: #3a2f22; font-weight: 700; }
+
+.sounding :global(.disc) { scale: 1.3; transition-duration: 0.04s; }
+.sounding .gap { background: #bfae8a66; }

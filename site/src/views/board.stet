@@ -1,5 +1,7 @@
 // The table of chimes, with the braid behind it.
+import icons { Icon }
 import ../game
+import ../ringing
 import ../rules/braid { strands_in }
 import ../rules/clue { Clue, ordinal }
 import ../rules/grid { Cell, chime_at }
@@ -37,7 +39,7 @@ view Braid() {
 }
 
 view Row(row: Size) {
-  <div role="row" class="tune">
+  <div role="row" class="tune" class.ringing={ringing.playhead?.row == row}>
     <div role="rowheader" class="gutter">
       <span class="row-number">"{row + 1}"</span>
       for clue in game.puzzle.clues key clue {
@@ -45,6 +47,11 @@ view Row(row: Size) {
       }
     </div>
     for place in 0..chime_count { <Square cell={Cell { row, place }}/> }
+    <div role="gridcell" class="gutter">
+      <button class="plain bell" aria-label="Ring row {row + 1}" on.click={ringing.ring_row(row)}>
+        <Icon name={icons.bell}/>
+      </button>
+    </div>
   </div>
 }
 
@@ -72,6 +79,7 @@ view Square(cell: Cell) {
     id="square-{cell.row}-{cell.place}"
     class="square"
     tabindex={if @is_selected { 0 } else { -1 }}
+    class.sounding={ringing.playhead == cell}
     class.given={@is_given}
     aria-label="Row {cell.row + 1}, {ordinal(cell.place)}: {@contents}"
     aria-readonly={not game.can_change(cell)}

@@ -44,6 +44,7 @@
   font-size: 1.45rem;
   transform-origin: 50% calc(-1 * var(--cord));
   transition: filter 0.15s;
+  pointer-events: none;
 }
 
 .tube::before {
@@ -61,4 +62,16 @@
 
 @media (hover: hover) {
   .hanger:hover .tube { filter: brightness(1.15); }
+}
+
+@media (prefers-reduced-motion: no-preference) {
+  .struck { animation: swing 1.6s ease-out; }
+}
+
+@keyframes swing {
+  0% { filter: brightness(1.6) drop-shadow(0 0 0.6rem var(--lamp)); }
+  10% { rotate: 6deg; }
+  30% { rotate: -4deg; }
+  50% { rotate: 2.5deg; filter: none; }
+  72% { rotate: -1deg; }
 }

@@ -1,6 +1,7 @@
 // The buttons under the chimes.
 import icons { Icon }
 import ../game
+import ../ringing
 import ../rules/grid { chime_at }
 
 pub view Tools() {
@@ -9,6 +10,13 @@ pub view Tools() {
   <div class="tools">
     <button disabled={not @can_erase} on.click={game.erase()}>
       <Icon name={icons.eraser}/>"Erase"
+    </button>
+    <button on.click={ringing.toggle_table()}>
+      if ringing.is_ringing {
+        <Icon name={icons.square}/>"Stop"
+      } else {
+        <Icon name={icons.bell_ring}/>"Ring all"
+      }
     </button>
   </div>
 }

@@ -1,0 +1,61 @@
+import test_tabs { css, open_tab, wait }
+import ./player { SilentSpeaker, fill, first_answer, square }
+
+with test_tabs, Speaker = SilentSpeaker {}
+
+fn heard() -> Text {
+  Speaker.strike.calls.map(call => "{call.args.chime}").join("")
+}
+
+test "a row's bell plays its chimes in order, with a knock for each gap" {
+  tab = open_tab("/")
+  tab.click("Ring row 6")
+  expect heard() == "" and Speaker.knock.calls.size == 1
+  wait(300ms)
+  expect heard() == "1" and tab.attribute(css(".sounding"), "id") == "square-5-1"
+  wait(5s)
+  expect heard() == "14" and Speaker.knock.calls.size == 3
+  expect tab.count(css(".sounding")) == 0
+}
+
+test "a second bell cuts the first one short" {
+  tab = open_tab("/")
+  tab.click("Ring row 1")
+  wait(300ms)
+  tab.click(square(3, 1))
+  tab.press("r")
+  wait(5s)
+  expect heard() == "1215"
+}
+
+test "Ring all plays every row, and Stop ends it" {
+  tab = open_tab("/")
+  tab.click("Ring all")
+  wait(20s)
+  expect heard() == "12345" + "15" + "15" + "3" + "2" + "14" + "12345"
+  tab.click("Ring all")
+  tab.click("Stop")
+  wait(20s)
+  expect Speaker.strike.calls.size == 19 and tab.count(css(".sounding")) == 0
+}
+
+test "each chime sounds as it's placed, and a solved table rings through" {
+  tab = open_tab("/")
+  fill(tab, first_answer)
+  placed = "243" + "243" + "2145" + "1435" + "235"
+  expect heard() == placed
+  wait(20s)
+  expect heard() == placed + first_answer.replace(" ", "")
+}
+
+test "placing can be made silent, for good, and the bells still ring" {
+  tab = open_tab("/")
+  tab.click("Place chimes silently")
+  tab.reload()
+  fill(tab, first_answer)
+  wait(20s)
+  expect heard() == ""
+  tab.click("Ring row 2")
+  wait(5s)
+  expect heard() == "21435"
+}

@@ -1,0 +1,15 @@
+.masthead {
+  display: flex;
+  align-items: center;
+  gap: 0.5rem;
+  width: min(100%, 74rem);
+  margin-inline: auto;
+  padding: 0.9rem 1.25rem;
+}
+
+h1 {
+  margin: 0 auto 0 0;
+  font: 500 clamp(1.15rem, 4.6vw, 1.7rem) / 1.1 var(--font-heading);
+}
+
+em { color: var(--brass); }

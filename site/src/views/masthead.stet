@@ -1,0 +1,18 @@
+// The title, and the buttons that aren't about one puzzle.
+import icons { Icon }
+import ../ringing
+
+pub view Masthead() {
+  <header class="masthead">
+    <h1>"The Doorbell " <em>"Never Repeats"</em></h1>
+    <button
+      class="ghost icon"
+      aria-label="Place chimes silently"
+      aria-pressed={ringing.is_quiet}
+      data-tip="Place chimes silently"
+      on.click={ringing.toggle_quiet()}
+    >
+      <Icon name={if ringing.is_quiet { icons.volume_x } else { icons.volume_2 }}/>
+    </button>
+  </header>
+}
