@@ -1,3 +1,4 @@
+import widgets/toasts
 import widgets/tooltips
 import ./game
 import ./keys
@@ -27,6 +28,7 @@ view Page() {
         <Status/>
       </div>
     </main>
+    <toasts.ToastList/>
     <tooltips.Tooltips/>
   </div>
 }

@@ -1,17 +1,30 @@
 // The puzzle that's being played, and what the player does to it.
+import storage
+import extra/undo
+import widgets/toasts
 import ./ringing
 import ./rules/compose { puzzle_at }
 import ./rules/cursor { Direction, first_gap, gap_after, gap_before, moved }
 import ./rules/door { first_door }
 import ./rules/grid { Cell, chime_at }
 import ./rules/judge { faults_in, solved_rows }
+import ./rules/progress { Progress }
 import ./rules/sheet { Sheet }
 import ./rules/tune { Chime }
 
 pub var door = first_door
 pub live puzzle = puzzle_at(@door)
 
-var sheet = Sheet {}
+var history = undo.History<Sheet>.new()
+pub live can_undo = @history.can_undo()
+pub live can_redo = @history.can_redo()
+
+// Once another tab has saved, Undo here could erase its work.
+live saved = storage.slot("progress", Progress {}, on.outside_change: @history.clear())
+pub live progress = @saved.value
+
+live sheet = @progress.sheet_at(@door)
+pub live is_untouched = @sheet == Sheet {}
 pub live grid = @sheet.over(@puzzle.givens)
 pub live faults = faults_in(@grid, @puzzle.clues)
 pub live is_solved = solved_rows(@grid, @puzzle.clues) is not none
@@ -33,13 +46,14 @@ pub fn enter(chime: Chime) {
   ringing.echo(chime)
   cell = @selected
   if not can_change(cell) { return }
-  @sheet.place(cell, chime)
+  change(it => it.place(cell, chime))
   @selected = gap_after(cell, @grid) else cell
   if @is_solved { ringing.celebrate() }
 }
 
 pub fn erase() {
-  if can_change(@selected) { @sheet.erase(@selected) }
+  cell = @selected
+  if can_change(cell) { change(it => it.erase(cell)) }
 }
 
 // From an empty square this steps back first, as in text, to take back the chime that was just
@@ -50,4 +64,35 @@ pub fn backspace() {
   }
 
   erase()
+}
+
+pub fn start_over() {
+  ringing.stop()
+  change(it => it = Sheet {})
+  @selected = starting_cell()
+  toasts.show("The table is clear. Undo brings your chimes back.")
+}
+
+pub fn undo_change() {
+  var earlier = copy @sheet
+  if @history.undo(edit earlier) { save(earlier) }
+}
+
+pub fn redo_change() {
+  var later = copy @sheet
+  if @history.redo(edit later) { save(later) }
+}
+
+fn change(make_change: fn(edit Sheet)) {
+  var changed = copy @sheet
+  make_change(edit changed)
+  if changed == @sheet { return }
+  @history.record(@sheet)
+  save(changed)
+}
+
+fn save(changed: Sheet) {
+  here = @door
+  solves = solved_rows(changed.over(@puzzle.givens), @puzzle.clues) is not none
+  @saved.change(it => it.record(here, changed, solves))
 }

@@ -6,7 +6,15 @@ import ./rules/cursor { Direction }
 import ./rules/tune { Chime }
 import ./views/board
 
-type Shortcut = enter(Chime) | move(Direction) | backspace | erase | ring_row | ring_table
+type Shortcut =
+  | enter(Chime)
+  | move(Direction)
+  | backspace
+  | erase
+  | ring_row
+  | ring_table
+  | undo
+  | redo
 
 const typing: List<Command<Shortcut>> = [
   Command { id: :enter(1), label: "Place chime 1", keys: "1" },
@@ -25,6 +33,8 @@ const typing: List<Command<Shortcut>> = [
 const others: List<Command<Shortcut>> = [
   Command { id: :ring_row, label: "Ring this row", keys: "r" },
   Command { id: :ring_table, label: "Ring every row, or stop", keys: "a" },
+  Command { id: :undo, label: "Undo", keys: "mod+z" },
+  Command { id: :redo, label: "Redo", keys: "mod+shift+z" },
 ]
 
 var listener = shortcuts.Listener()
@@ -38,6 +48,8 @@ pub fn press(event: KeyEvent) {
     :erase => game.erase()
     :ring_row => ringing.ring_row(game.selected.row)
     :ring_table => ringing.toggle_table()
+    :undo => game.undo_change()
+    :redo => game.redo_change()
   }
 
   board.focus_selection()

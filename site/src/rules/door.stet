@@ -1,4 +1,5 @@
 // Each puzzle belongs to a door, and each street is harder than the one before it.
+import json { Json }
 import ./shortlist { Skill }
 
 // `givens` is the fewest chimes that are placed between the first and last rows. `sentences` is the
@@ -19,7 +20,7 @@ pub const doors_per_street = 30
 
 pub type DoorNumber = Int where 1 <= it <= doors_per_street
 
-pub data Door { street: Street, number: DoorNumber }
+pub data Door is Json { street: Street, number: DoorNumber }
 
 pub const first_door = Door { street: :larkspur, number: 1 }
 

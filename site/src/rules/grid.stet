@@ -1,11 +1,12 @@
 // A grid is a table that's being filled in, so it may have gaps and mistakes.
+import json { Json }
 import ./tune { Chime, Place, Tune, chime_count }
 
 pub type Line = [Chime?; chime_count]
 
 pub const empty_line: Line = [none; chime_count]
 
-pub data Cell { row: Size, place: Place }
+pub data Cell is Json { row: Size, place: Place }
 
 pub fn line_of(tune: Tune) -> Line {
   [a, b, c, d, e] = tune.chimes

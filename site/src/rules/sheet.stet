@@ -1,9 +1,10 @@
 // A sheet is what the player has written at one door. It's kept apart from the puzzle's own chimes,
 // so nothing that's done to it can disturb them.
+import json { Json }
 import ./grid { Cell, Line }
 import ./tune { Chime, chime_count }
 
-pub data Sheet { chimes: Map<Cell, Chime> = Map() }
+pub data Sheet is Json { chimes: Map<Cell, Chime> = Map() }
 
 pub fn Sheet.over(self, givens: [Line]) -> List<Line> {
   // A given chime is always there, and each other cell has what the player put in it.

@@ -1,10 +1,20 @@
 // The title, and the buttons that aren't about one puzzle.
 import icons { Icon }
+import ../game
 import ../ringing
 
 pub view Masthead() {
   <header class="masthead">
     <h1>"The Doorbell " <em>"Never Repeats"</em></h1>
+    <button
+      class="ghost icon"
+      aria-label="Start over"
+      data-tip="Start over"
+      disabled={game.is_untouched}
+      on.click={game.start_over()}
+    >
+      <Icon name={icons.rotate_ccw}/>
+    </button>
     <button
       class="ghost icon"
       aria-label="Place chimes silently"

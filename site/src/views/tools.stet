@@ -11,6 +11,12 @@ pub view Tools() {
     <button disabled={not @can_erase} on.click={game.erase()}>
       <Icon name={icons.eraser}/>"Erase"
     </button>
+    <button disabled={not game.can_undo} on.click={game.undo_change()}>
+      <Icon name={icons.undo_2}/>"Undo"
+    </button>
+    <button disabled={not game.can_redo} on.click={game.redo_change()}>
+      <Icon name={icons.redo_2}/>"Redo"
+    </button>
     <button on.click={ringing.toggle_table()}>
       if ringing.is_ringing {
         <Icon name={icons.square}/>"Stop"

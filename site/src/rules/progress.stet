@@ -1,0 +1,24 @@
+// All that the browser keeps of a player's work.
+import json { Json }
+import ./door { Door }
+import ./sheet { Sheet }
+
+pub data Progress is Json { sheets: Map<Door, Sheet> = Map(), opened: Set<Door> = Set() }
+
+pub fn Progress.sheet_at(self, door: Door) -> Sheet { @sheets.get(door) else Sheet {} }
+
+pub fn Progress.record(edit self, door: Door, sheet: Sheet, is_solved: Bool) {
+  claim @sheets.get(door) == sheet
+
+  // Work at one door never touches another's, and a door that has been opened stays open.
+  claim every other: Door {
+    if other != door { @sheets.get(other) == old @sheets.get(other) }
+  }
+
+  claim every other: Door {
+    @opened.has(other) == (old @opened.has(other) or (other == door and is_solved))
+  }
+
+  @sheets[door] = sheet
+  if is_solved { @opened.add(door) }
+}
