@@ -8,12 +8,14 @@ import ./views/chimes { Chimes }
 import ./views/clues { Clues, Rules }
 import ./views/masthead { Masthead }
 import ./views/status { Status }
+import ./views/streets { Streets }
 import ./views/tools { Tools }
 
 with Speaker = WebAudio {}
 
 view Page() {
-  <div class="page dark" on.keydown={keys.press(event)}>
+  <title>"{game.door.address()} · The Doorbell Never Repeats"</title>
+  <div id="top" class="page dark" on.keydown={keys.press(event)}>
     <Masthead/>
     <main class="play">
       <div class="brief">
@@ -28,6 +30,7 @@ view Page() {
         <Status/>
       </div>
     </main>
+    <Streets/>
     <toasts.ToastList/>
     <tooltips.Tooltips/>
   </div>

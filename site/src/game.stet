@@ -2,17 +2,18 @@
 import storage
 import extra/undo
 import widgets/toasts
+import ./address
 import ./ringing
 import ./rules/compose { puzzle_at }
 import ./rules/cursor { Direction, first_gap, gap_after, gap_before, moved }
-import ./rules/door { first_door }
+import ./rules/door { Door }
 import ./rules/grid { Cell, chime_at }
 import ./rules/judge { faults_in, solved_rows }
 import ./rules/progress { Progress }
 import ./rules/sheet { Sheet }
 import ./rules/tune { Chime }
 
-pub var door = first_door
+pub var door = address.wanted_door()
 pub live puzzle = puzzle_at(@door)
 
 var history = undo.History<Sheet>.new()
@@ -24,7 +25,7 @@ live saved = storage.slot("progress", Progress {}, on.outside_change: @history.c
 pub live progress = @saved.value
 
 live sheet = @progress.sheet_at(@door)
-pub live is_untouched = @sheet == Sheet {}
+pub live is_untouched = @sheet.is_blank()
 pub live grid = @sheet.over(@puzzle.givens)
 pub live faults = faults_in(@grid, @puzzle.clues)
 pub live is_solved = solved_rows(@grid, @puzzle.clues) is not none
@@ -32,6 +33,13 @@ pub live is_solved = solved_rows(@grid, @puzzle.clues) is not none
 pub var selected = starting_cell()
 
 fn starting_cell() -> Cell { first_gap(@grid) else Cell { row: 0, place: 0 } }
+
+pub fn visit(next: Door) {
+  ringing.stop()
+  @door = next
+  @history.clear()
+  @selected = starting_cell()
+}
 
 pub fn is_given(cell: Cell) -> Bool { chime_at(@puzzle.givens, cell) is not none }
 
@@ -41,7 +49,7 @@ pub fn select(cell: Cell) { @selected = cell }
 
 pub fn move_selection(direction: Direction) { @selected = moved(@selected, direction, @grid.size) }
 
-// The selection then moves along the row, so that a whole tune can be typed in one go.
+// The selection then moves along the row, so that its gaps can be filled in one go.
 pub fn enter(chime: Chime) {
   ringing.echo(chime)
   cell = @selected

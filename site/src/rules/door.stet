@@ -4,12 +4,12 @@ import ./shortlist { Skill }
 
 // `givens` is the fewest chimes that are placed between the first and last rows. `sentences` is the
 // most clues that are in words, and `marks` is the most that say how many pairs swap.
-pub table Street | title: Str | rows: Size | skill: Skill | givens: Int | sentences: Int
-    | marks: Int {
-  larkspur | "Larkspur Lane" | 7  | :clues     | 8 | 1 | 0
-  market   | "Market Row"    | 9  | :clues     | 7 | 2 | 3
-  echo     | "Echo Hill"     | 11 | :memory    | 0 | 2 | 4
-  belfry   | "Belfry Close"  | 13 | :foresight | 0 | 3 | 5
+pub table Street | title: Str | level: Str | rows: Size | skill: Skill | givens: Int
+    | sentences: Int | marks: Int {
+  larkspur | "Larkspur Lane" | "Gentle"  | 7  | :clues     | 8 | 1 | 0
+  market   | "Market Row"    | "Steady"  | 9  | :clues     | 7 | 2 | 3
+  echo     | "Echo Hill"     | "Hard"    | 11 | :memory    | 0 | 2 | 4
+  belfry   | "Belfry Close"  | "Hardest" | 13 | :foresight | 0 | 3 | 5
 }
 
 // Clues that a puzzle doesn't need are dropped, and it's rare for one to need all that it may have.
@@ -25,3 +25,11 @@ pub data Door is Json { street: Street, number: DoorNumber }
 pub const first_door = Door { street: :larkspur, number: 1 }
 
 pub fn Door.address(self) -> Text { "{@number} {@street.title}" }
+
+// The door's name in a link, such as "echo-12".
+pub fn Door.code(self) -> Text { "{@street.name}-{@number}" }
+
+pub fn Door.from_code(code: Str) -> Door? {
+  (street, some(number)) = code.cut('-') else return none
+  Door { street: try Street.from_name(street), number: try DoorNumber.of(try number.to_int()) }
+}

@@ -1,11 +1,15 @@
 // All that the browser keeps of a player's work.
 import json { Json }
-import ./door { Door }
+import ./door { Door, Street }
 import ./sheet { Sheet }
 
 pub data Progress is Json { sheets: Map<Door, Sheet> = Map(), opened: Set<Door> = Set() }
 
 pub fn Progress.sheet_at(self, door: Door) -> Sheet { @sheets.get(door) else Sheet {} }
+
+pub fn Progress.opened_on(self, street: Street) -> Int {
+  @opened.count(door => door.street == street)
+}
 
 pub fn Progress.record(edit self, door: Door, sheet: Sheet, is_solved: Bool) {
   claim @sheets.get(door) == sheet

@@ -6,6 +6,8 @@ import ./tune { Chime, chime_count }
 
 pub data Sheet is Json { chimes: Map<Cell, Chime> = Map() }
 
+pub fn Sheet.is_blank(self) -> Bool { self == Sheet {} }
+
 pub fn Sheet.over(self, givens: [Line]) -> List<Line> {
   // A given chime is always there, and each other cell has what the player put in it.
   claim result.size == givens.size

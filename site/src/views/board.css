@@ -2,7 +2,7 @@
 .board {
   --paper: #fbf4e4;
   --square-width: clamp(2.9rem, 13.5vw, 4.1rem);
-  --row-height: clamp(2.9rem, (100dvh - 8.5rem) / var(--rows), 4.3rem);
+  --row-height: clamp(2.9rem, (100dvh - 17.5rem) / var(--rows), 4.3rem);
   --gutter: clamp(2.5rem, 11vw, 3.4rem);
   --padding: 0.75rem;
 
