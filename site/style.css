@@ -59,7 +59,12 @@
   padding: 0.5rem 1.25rem 1.5rem;
 }
 
-.brief, .dock {
+.brief {
   display: grid;
   gap: 1.25rem;
+}
+
+.dock {
+  display: grid;
+  gap: 0.75rem;
 }

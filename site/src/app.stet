@@ -6,6 +6,7 @@ import ./speaker { Speaker, WebAudio }
 import ./views/board { Board }
 import ./views/chimes { Chimes }
 import ./views/clues { Clues, Rules }
+import ./views/hint_card { HintCard }
 import ./views/masthead { Masthead }
 import ./views/status { Status }
 import ./views/streets { Streets }
@@ -24,10 +25,13 @@ view Page() {
         <Rules/>
       </div>
       <Board/>
-      <div class="dock">
-        <Chimes/>
-        <Tools/>
-        <Status/>
+      <div class="aids">
+        <div class="dock">
+          <Chimes/>
+          <Tools/>
+          <Status/>
+        </div>
+        <HintCard/>
       </div>
     </main>
     <Streets/>

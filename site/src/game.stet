@@ -7,7 +7,7 @@ import ./ringing
 import ./rules/compose { puzzle_at }
 import ./rules/cursor { Direction, first_gap, gap_after, gap_before, moved }
 import ./rules/door { Door }
-import ./rules/grid { Cell, chime_at }
+import ./rules/grid { Cell, Line, chime_at }
 import ./rules/judge { faults_in, solved_rows }
 import ./rules/progress { Progress }
 import ./rules/sheet { Sheet }
@@ -59,8 +59,19 @@ pub fn enter(chime: Chime) {
   if @is_solved { ringing.celebrate() }
 }
 
-pub fn erase() {
-  cell = @selected
+pub fn fill_row(row: Size, chimes: Line) {
+  change(it => {
+    for place, found in chimes {
+      if found is some(chime) { it.place(Cell { row, place }, chime) }
+    }
+  })
+
+  if @is_solved { ringing.celebrate() }
+}
+
+pub fn erase() { erase_at(@selected) }
+
+pub fn erase_at(cell: Cell) {
   if can_change(cell) { change(it => it.erase(cell)) }
 }
 

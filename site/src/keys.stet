@@ -1,6 +1,7 @@
 // The keyboard's shortcuts.
 import widgets/shortcuts { Command }
 import ./game
+import ./hints
 import ./ringing
 import ./rules/cursor { Direction }
 import ./rules/tune { Chime }
@@ -13,6 +14,7 @@ type Shortcut =
   | erase
   | ring_row
   | ring_table
+  | hint
   | undo
   | redo
 
@@ -33,6 +35,7 @@ const typing: List<Command<Shortcut>> = [
 const others: List<Command<Shortcut>> = [
   Command { id: :ring_row, label: "Ring this row", keys: "r" },
   Command { id: :ring_table, label: "Ring every row, or stop", keys: "a" },
+  Command { id: :hint, label: "Hint", keys: "h" },
   Command { id: :undo, label: "Undo", keys: "mod+z" },
   Command { id: :redo, label: "Redo", keys: "mod+shift+z" },
 ]
@@ -48,6 +51,7 @@ pub fn press(event: KeyEvent) {
     :erase => game.erase()
     :ring_row => ringing.ring_row(game.selected.row)
     :ring_table => ringing.toggle_table()
+    :hint => return hints.ask()
     :undo => game.undo_change()
     :redo => game.redo_change()
   }

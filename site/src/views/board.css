@@ -44,6 +44,11 @@
   height: var(--row-height);
 }
 
+.hinted {
+  border-radius: 0.6rem;
+  box-shadow: inset 0 0 0 2px #2f9ad0;
+}
+
 .gutter {
   position: relative;
   display: grid;

@@ -1,6 +1,7 @@
 // The table of chimes, with the braid behind it.
 import icons { Icon }
 import ../game
+import ../hints
 import ../ringing
 import ../rules/braid { strands_in }
 import ../rules/clue { Clue, ordinal }
@@ -39,7 +40,12 @@ view Braid() {
 }
 
 view Row(row: Size) {
-  <div role="row" class="tune" class.ringing={ringing.playhead?.row == row}>
+  <div
+    role="row"
+    class="tune"
+    class.hinted={hints.current?.row() == row}
+    class.ringing={ringing.playhead?.row == row}
+  >
     <div role="rowheader" class="gutter">
       <span class="row-number">"{row + 1}"</span>
       for clue in game.puzzle.clues key clue {

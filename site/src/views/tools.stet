@@ -1,6 +1,7 @@
 // The buttons under the chimes.
 import icons { Icon }
 import ../game
+import ../hints
 import ../ringing
 import ../rules/grid { chime_at }
 
@@ -16,6 +17,9 @@ pub view Tools() {
     </button>
     <button disabled={not game.can_redo} on.click={game.redo_change()}>
       <Icon name={icons.redo_2}/>"Redo"
+    </button>
+    <button disabled={game.is_solved} on.click={hints.ask()}>
+      <Icon name={icons.lightbulb}/>"Hint"
     </button>
     <button on.click={ringing.toggle_table()}>
       if ringing.is_ringing {

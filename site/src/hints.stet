@@ -1,0 +1,46 @@
+// The hint that the player has asked for.
+import ./game
+import ./rules/door { Door }
+import ./rules/grid { Line }
+import ./rules/hint { Hint, hint_for }
+
+data Asked { door: Door, grid: List<Line>, hint: Hint }
+
+var asked: Asked? = none
+pub var is_explained = false
+
+pub live current: Hint? = if @asked is some(it)
+    and it.door == game.door
+    and it.hint.still_helps(it.grid, game.grid) {
+  it.hint
+} else {
+  none
+}
+
+// Otherwise Undo would bring an old hint back.
+task forget_when_done {
+  restart on @current
+  if @current is none { dismiss() }
+}
+
+// Asking again gives more away.
+pub fn ask() {
+  if @current is not none {
+    @is_explained = true
+  } else if hint_for(game.puzzle, game.grid) is some(hint) {
+    @asked = Asked { door: game.door, grid: game.grid, hint }
+    @is_explained = false
+  }
+
+  Window.scroll_into_view("hint")
+}
+
+pub fn follow() {
+  hint = @current else return
+  match hint {
+    :mistake(cell, _) => game.erase_at(cell)
+    :step(step) => game.fill_row(step.row, step.found)
+  }
+}
+
+pub fn dismiss() { @asked = none }

@@ -1,0 +1,77 @@
+import test_tabs { BrowserTab, css, open_tab }
+import ./player { SilentSpeaker, fill, first_givens, put, shown, square }
+import ./speaker { Speaker }
+
+with test_tabs, Speaker = SilentSpeaker {}
+
+fn said(tab: BrowserTab) -> List<Text> { tab.texts(css(".hint p")) }
+
+test "a hint nudges, then explains, and changes nothing until it's told to" {
+  tab = open_tab("/")
+  tab.click("Hint")
+  expect said(tab) == ["Look at row 3. Where can chime 3 get to?"]
+  expect tab.texts(css(".hinted .row-number")) == ["3"]
+  tab.click("Show me")
+  expect said(tab)[1] == "So chime 3 is last." and shown(tab) == first_givens
+  tab.click("Fill it in")
+  expect shown(tab).starts_with("12345 .1..5 1..53") and said(tab).is_empty()
+  tab.click("Undo")
+  expect shown(tab) == first_givens and said(tab).is_empty()
+}
+
+test "a hint finds a wrong chime that breaks no rule yet" {
+  tab = open_tab("/")
+  put(tab, 4, 1, 1)
+  expect tab.count(css("[aria-invalid=true]")) == 0
+  tab.press("h")
+  expect said(tab) == ["One of your chimes in row 4 isn't in the answer."]
+  tab.press("h")
+  expect said(tab) == ["In the answer, chime 1 doesn't sound first in row 4."]
+  tab.click("Take it out")
+  expect shown(tab) == first_givens
+}
+
+test "a hard door's hint crosses out a tune that has already rung" {
+  tab = open_tab("/?door=echo-1")
+  fill(tab, "12345 ..3.. 123.. ...3. ..... ..... ..... 42153 24153 21435 12345")
+  tab.click("Hint")
+  expect said(tab) == ["Look at row 3. Of the tunes that could go there, which have already rung?"]
+  tab.click("Show me")
+  expect tab.texts(css(".hint li")) == ["1 2 3 4 5 already rang in row 1", "1 2 3 5 4 fits so far"]
+  expect tab.texts(css(".hint .crossed .order")) == ["1 2 3 4 5"]
+  expect said(tab) == [
+    "Given the chimes around it, swaps can bring just 2 tunes to row 3.",
+    "So chime 5 is fourth and chime 4 is last.",
+  ]
+}
+
+test "a hint stays while other chimes go in, and goes with a chime that it rests on" {
+  tab = open_tab("/")
+  put(tab, 4, 4, 5)
+  tab.click("Hint")
+  put(tab, 5, 1, 1)
+  expect said(tab).size == 1
+  tab.click(square(4, 4))
+  tab.click("Erase")
+  expect said(tab).is_empty()
+}
+
+test "a hint can be closed, and doesn't follow the player to another door" {
+  tab = open_tab("/")
+  tab.click("Hint")
+  tab.click("Close the hint")
+  expect said(tab).is_empty()
+  tab.click("Hint")
+  tab.click("2 Larkspur Lane")
+  expect said(tab).is_empty()
+}
+
+test "hints alone finish one of the hardest doors" {
+  tab = open_tab("/?door=belfry-2")
+  while tab.is_enabled("Hint") {
+    for label in ["Hint", "Show me", "Fill it in"] { tab.click(label) }
+  }
+
+  expect shown(tab)
+    == "12345 21435 24135 42315 24351 23415 23451 24315 42135 24153 21453 12435 12345"
+}
