@@ -24,7 +24,7 @@ view Page() {
         <Clues/>
         <Rules/>
       </div>
-      <Board/>
+      <Board key={game.door}/>
       <div class="aids">
         <div class="dock">
           <Chimes/>

@@ -56,7 +56,14 @@ pub fn enter(chime: Chime) {
   if not can_change(cell) { return }
   change(it => it.place(cell, chime))
   @selected = gap_after(cell, @grid) else cell
-  if @is_solved { ringing.celebrate() }
+}
+
+// Puts a dragged chime in an empty spot, unless the puzzle has already placed it in that row.
+pub fn lay(cell: Cell, chime: Chime, is_same_step: Bool = false) -> Bool {
+  if chime_at(@grid, cell) is not none or @puzzle.givens[cell.row].has(chime) { return false }
+  ringing.echo(chime)
+  change(it => it.place(cell, chime), is_same_step: is_same_step)
+  true
 }
 
 pub fn fill_row(row: Size, chimes: Line) {
@@ -65,8 +72,6 @@ pub fn fill_row(row: Size, chimes: Line) {
       if found is some(chime) { it.place(Cell { row, place }, chime) }
     }
   })
-
-  if @is_solved { ringing.celebrate() }
 }
 
 pub fn erase() { erase_at(@selected) }
@@ -102,12 +107,13 @@ pub fn redo_change() {
   if @history.redo(edit later) { save(later) }
 }
 
-fn change(make_change: fn(edit Sheet)) {
+fn change(make_change: fn(edit Sheet), is_same_step: Bool = false) {
   var changed = copy @sheet
   make_change(edit changed)
   if changed == @sheet { return }
-  @history.record(@sheet)
+  if not is_same_step { @history.record(@sheet) }
   save(changed)
+  if @is_solved { ringing.celebrate() }
 }
 
 fn save(changed: Sheet) {

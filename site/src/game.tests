@@ -6,7 +6,7 @@ with test_tabs, Speaker = SilentSpeaker {}
 
 test "a struck chime goes in the selected spot, and can be erased" {
   tab = open_tab("/")
-  expect status(tab) == "Pick an empty spot, then strike a chime or type its number."
+  expect status(tab) == "Pick an empty spot and strike a chime, or drag a chime along its path."
   put(tab, 4, 4, 5)
   expect shown(tab) == "12345 .1..5 1..5. ...53 .2... .1.4. 12345"
   expect status(tab) == "16 chimes to place."

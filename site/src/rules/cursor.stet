@@ -1,6 +1,6 @@
 // Where the cursor goes next.
 import ./grid { Cell, Line }
-import ./tune { chime_count }
+import ./tune { Place, chime_count }
 
 pub table Direction | down_by: Int | right_by: Int {
   up                | -1           | 0
@@ -39,4 +39,19 @@ pub fn gap_before(cell: Cell, grid: [Line]) -> Cell? {
   }
 
   none
+}
+
+// A drag from one square to a diagonal neighbor clips the corners of two others, so only a circle
+// of this radius, in squares, counts as being in one.
+const catch_radius = 0.42
+
+// Finds the cell at a point that's measured in squares from the top left corner of `start`.
+pub fn cell_under(start: Cell, across: F64, down: F64, row_count: Size) -> Cell? {
+  claim if result is some(cell) { cell.row < row_count }
+
+  (off_x, off_y) = (across - across.floor() - 0.5, down - down.floor() - 0.5)
+  if off_x * off_x + off_y * off_y > catch_radius * catch_radius { return none }
+  row = try start.row.checked_add(try down.floor().to_int())
+  place = try start.place.checked_add(try across.floor().to_int())
+  if 0 <= row < row_count { Cell { row, place: try Place.of(place) } } else { none }
 }

@@ -125,6 +125,12 @@
 
 .square:focus-visible::before { box-shadow: inset 0 0 0 2.5px #3a2f22; }
 
+/* A finger on a chime drags its thread, and anywhere else it scrolls the page. */
+.draggable :global(.disc) {
+  cursor: grab;
+  touch-action: none;
+}
+
 .gap {
   width: 1.8em;
   height: 1.8em;

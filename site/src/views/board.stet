@@ -7,6 +7,7 @@ import ../rules/braid { strands_in }
 import ../rules/clue { Clue, ordinal }
 import ../rules/grid { Cell, chime_at }
 import ../rules/tune { chime_count }
+import ../weaving { Drag }
 import ./clues { is_broken }
 import ./disc { Disc }
 
@@ -74,6 +75,7 @@ view SwapMark(clue: Clue, pairs: Int) {
 }
 
 view Square(cell: Cell) {
+  var drag: Drag? = none
   live placed = chime_at(game.grid, cell)
   live is_given = game.is_given(cell)
   live is_selected = game.selected == cell
@@ -86,12 +88,22 @@ view Square(cell: Cell) {
     class="square"
     tabindex={if @is_selected { 0 } else { -1 }}
     class.sounding={ringing.playhead == cell}
+    class.draggable={@placed is not none and not game.is_solved}
     class.given={@is_given}
     aria-label="Row {cell.row + 1}, {ordinal(cell.place)}: {@contents}"
     aria-readonly={not game.can_change(cell)}
     aria-selected={@is_selected}
     aria-invalid={@is_wrong}
     on.click={game.select(cell)}
+    on.pointerdown={
+      if event.button == 0 and @placed is some(chime) {
+        @drag = Drag { chime, start: cell, pointer: event.id }
+      }
+    }
+    on.pointermove={if @drag is some(held) { @drag = held.go_on(event) }}
+    on.pointerup={@drag = none}
+    on.pointercancel={@drag = none}
+    on.lostpointercapture={@drag = none}
   >
     if @placed is some(chime) { <Disc chime={chime}/> } else { <span class="gap"></span> }
   </div>

@@ -13,7 +13,7 @@ pub view Status() {
       <Sentence text={fault.text()}/>
       if @others > 0 { " There's more to mend, too." }
     } else if game.grid == game.puzzle.givens {
-      "Pick an empty spot, then strike a chime or type its number."
+      "Pick an empty spot and strike a chime, or drag a chime along its path."
     } else {
       "{gaps_in(game.grid).with_noun("chime", "chimes")} to place."
     }

@@ -1,0 +1,70 @@
+import test_tabs { BrowserTab, css, open_blank_tab, open_tab }
+import ./player { SilentSpeaker, first_givens, shown, square }
+import ./speaker { Speaker }
+
+with test_tabs, Speaker = SilentSpeaker {}
+
+fn move_to(tab: BrowserTab, row: Int, place: Int) {
+  box = tab.bounding_box(square(row, place))
+  tab.point_at(square(row, place), box.width / 2.0, box.height / 2.0)
+}
+
+// Presses on the first square, and passes over the others without letting go.
+fn pull(tab: BrowserTab, path: [(Int, Int)]) {
+  for step, (row, place) in path {
+    move_to(tab, row, place)
+    if step == 0 { tab.pointer_down() }
+  }
+}
+
+test "a drag lays a thread, which is one step of Undo" {
+  tab = open_tab("/")
+  pull(tab, [(1, 2), (2, 1), (3, 2), (4, 1)])
+  tab.pointer_up()
+  move_to(tab, 6, 1)
+  expect shown(tab) == "12345 21..5 12.5. 2...3 .2... .1.4. 12345"
+  tab.click("Undo")
+  expect shown(tab) == first_givens
+}
+
+test "a drag can change its mind within a row, and passes over chimes that are there" {
+  tab = open_tab("/")
+  pull(tab, [(3, 4), (2, 4), (3, 4), (4, 3), (4, 4), (4, 5), (5, 5)])
+  tab.pointer_up()
+  expect shown(tab) == "12345 .1..5 1..5. ...53 .2..5 .1.4. 12345"
+}
+
+test "a drag from an empty spot, or off the table, places nothing" {
+  tab = open_tab("/")
+  pull(tab, [(4, 2), (4, 3)])
+  tab.pointer_up()
+  pull(tab, [(7, 1)])
+  tab.point_at(css("h1"), 5.0, 5.0)
+  tab.pointer_up()
+  move_to(tab, 5, 1)
+  expect shown(tab) == first_givens
+}
+
+test "Undo in the middle of a drag leaves the rest of it to be undone too" {
+  tab = open_tab("/")
+  pull(tab, [(1, 2), (2, 1)])
+  tab.press("ctrl+z")
+  move_to(tab, 3, 2)
+  tab.pointer_up()
+  expect shown(tab) == "12345 .1..5 12.5. ....3 .2... .1.4. 12345"
+  tab.click("Undo")
+  expect shown(tab) == first_givens
+}
+
+test "a finger lays a thread, and keeps what it laid if it's interrupted" {
+  tab = open_blank_tab()
+  tab.add_touch_screen()
+  tab.visit("/")
+  box = tab.bounding_box(square(1, 2))
+  tab.finger_down(square(1, 2), box.width / 2.0, box.height / 2.0)
+  tab.finger_move(square(2, 1), box.width / 2.0, box.height / 2.0)
+  tab.cancel_touch()
+  tab.tap(square(3, 2))
+  expect shown(tab) == "12345 21..5 1..5. ....3 .2... .1.4. 12345"
+  expect tab.attribute(square(3, 2), "aria-selected") == "true"
+}
