@@ -24,13 +24,14 @@ pub live can_redo = @history.can_redo()
 live saved = storage.slot("progress", Progress {}, on.outside_change: @history.clear())
 pub live progress = @saved.value
 
-live sheet = @progress.sheet_at(@door)
-pub live is_untouched = @sheet.is_blank()
+pub live sheet = @progress.sheet_at(@door)
 pub live grid = @sheet.over(@puzzle.givens)
 pub live faults = faults_in(@grid, @puzzle.clues)
 pub live is_solved = solved_rows(@grid, @puzzle.clues) is not none
 
 pub var selected = starting_cell()
+pub var is_penciling = false
+pub live can_erase = can_change(@selected) and not is_empty(@selected)
 
 fn starting_cell() -> Cell { first_gap(@grid) else Cell { row: 0, place: 0 } }
 
@@ -45,17 +46,29 @@ pub fn is_given(cell: Cell) -> Bool { chime_at(@puzzle.givens, cell) is not none
 
 pub fn can_change(cell: Cell) -> Bool { not @is_solved and not is_given(cell) }
 
+// Whether the cell has neither a chime nor a note.
+fn is_empty(cell: Cell) -> Bool {
+  chime_at(@grid, cell) is none and @sheet.notes_at(cell).is_empty()
+}
+
+pub fn toggle_pencil() { @is_penciling = not @is_penciling }
+
 pub fn select(cell: Cell) { @selected = cell }
 
 pub fn move_selection(direction: Direction) { @selected = moved(@selected, direction, @grid.size) }
 
-// The selection then moves along the row, so that its gaps can be filled in one go.
+// After a chime is placed, the selection moves along the row, so that its gaps can be filled in one
+// go.
 pub fn enter(chime: Chime) {
   ringing.echo(chime)
   cell = @selected
   if not can_change(cell) { return }
-  change(it => it.place(cell, chime))
-  @selected = gap_after(cell, @grid) else cell
+  if not @is_penciling {
+    change(it => it.place(cell, chime))
+    @selected = gap_after(cell, @grid) else cell
+  } else if chime_at(@grid, cell) is none {
+    change(it => it.toggle_note(cell, chime))
+  }
 }
 
 // Puts a dragged chime in an empty spot, unless the puzzle has already placed it in that row.
@@ -83,7 +96,7 @@ pub fn erase_at(cell: Cell) {
 // From an empty square this steps back first, as in text, to take back the chime that was just
 // typed.
 pub fn backspace() {
-  if chime_at(@grid, @selected) is none {
+  if is_empty(@selected) {
     @selected = gap_before(@selected, @puzzle.givens) else @selected
   }
 

@@ -14,6 +14,7 @@ type Shortcut =
   | erase
   | ring_row
   | ring_table
+  | pencil
   | hint
   | undo
   | redo
@@ -35,6 +36,7 @@ const typing: List<Command<Shortcut>> = [
 const others: List<Command<Shortcut>> = [
   Command { id: :ring_row, label: "Ring this row", keys: "r" },
   Command { id: :ring_table, label: "Ring every row, or stop", keys: "a" },
+  Command { id: :pencil, label: "Pencil on or off", keys: "p" },
   Command { id: :hint, label: "Hint", keys: "h" },
   Command { id: :undo, label: "Undo", keys: "mod+z" },
   Command { id: :redo, label: "Redo", keys: "mod+shift+z" },
@@ -51,6 +53,7 @@ pub fn press(event: KeyEvent) {
     :erase => game.erase()
     :ring_row => ringing.ring_row(game.selected.row)
     :ring_table => ringing.toggle_table()
+    :pencil => game.toggle_pencil()
     :hint => return hints.ask()
     :undo => game.undo_change()
     :redo => game.redo_change()

@@ -2,9 +2,12 @@
 // so nothing that's done to it can disturb them.
 import json { Json }
 import ./grid { Cell, Line }
-import ./tune { Chime, chime_count }
+import ./tune { Chime, all_chimes, chime_count }
 
-pub data Sheet is Json { chimes: Map<Cell, Chime> = Map() }
+// A chime that's penciled in as a maybe. The rules take no notice of it.
+pub data Note is Json { cell: Cell, chime: Chime }
+
+pub data Sheet is Json { chimes: Map<Cell, Chime> = Map(), notes: Set<Note> = Set() }
 
 pub fn Sheet.is_blank(self) -> Bool { self == Sheet {} }
 
@@ -34,7 +37,8 @@ fn Sheet.line_over(self, given: Line, row: Size) -> Line {
   line
 }
 
-// If the player has this chime elsewhere in the row, it moves.
+// If the player has this chime elsewhere in the row, it moves. Notes that it settles are rubbed
+// out.
 pub fn Sheet.place(edit self, cell: Cell, chime: Chime) {
   claim @chimes.get(cell) == chime
   claim every other, had in old @chimes {
@@ -45,6 +49,19 @@ pub fn Sheet.place(edit self, cell: Cell, chime: Chime) {
 
   @chimes.retain((other, had) => other.row != cell.row or had != chime)
   @chimes[cell] = chime
+  @notes.retain(note => note.cell != cell and (note.cell.row != cell.row or note.chime != chime))
 }
 
-pub fn Sheet.erase(edit self, cell: Cell) { _ = @chimes.swap_remove(cell) }
+pub fn Sheet.notes_at(self, cell: Cell) -> List<Chime> {
+  all_chimes.filter(chime => @notes.has(Note { cell, chime }))
+}
+
+pub fn Sheet.toggle_note(edit self, cell: Cell, chime: Chime) {
+  note = Note { cell, chime }
+  if @notes.has(note) { _ = @notes.swap_remove(note) } else { @notes.add(note) }
+}
+
+pub fn Sheet.erase(edit self, cell: Cell) {
+  _ = @chimes.swap_remove(cell)
+  @notes.retain(note => note.cell != cell)
+}

@@ -138,6 +138,20 @@
   border-radius: 50%;
 }
 
+.gap.noted {
+  display: flex;
+  flex-wrap: wrap;
+  place-content: center;
+  gap: 0 2px;
+  width: 2.1rem;
+  border: 0;
+}
+
+.note {
+  color: color-mix(in oklab, var(--chime), black 15%);
+  font: 700 0.85rem / 1.05 var(--font-sans);
+}
+
 .bell {
   display: grid;
   place-items: center;

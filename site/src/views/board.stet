@@ -6,7 +6,7 @@ import ../ringing
 import ../rules/braid { strands_in }
 import ../rules/clue { Clue, ordinal }
 import ../rules/grid { Cell, chime_at }
-import ../rules/tune { chime_count }
+import ../rules/tune { Chime, chime_count }
 import ../weaving { Drag }
 import ./clues { is_broken }
 import ./disc { Disc }
@@ -80,7 +80,7 @@ view Square(cell: Cell) {
   live is_given = game.is_given(cell)
   live is_selected = game.selected == cell
   live is_wrong = @placed is some(chime) and game.faults.any(fault => fault.involves(cell, chime))
-  live contents = if @placed is some(chime) { "chime {chime}" } else { "empty" }
+  live notes = game.sheet.notes_at(cell)
 
   <div
     role="gridcell"
@@ -90,7 +90,7 @@ view Square(cell: Cell) {
     class.sounding={ringing.playhead == cell}
     class.draggable={@placed is not none and not game.is_solved}
     class.given={@is_given}
-    aria-label="Row {cell.row + 1}, {ordinal(cell.place)}: {@contents}"
+    aria-label="Row {cell.row + 1}, {ordinal(cell.place)}: {contents_text(@placed, @notes)}"
     aria-readonly={not game.can_change(cell)}
     aria-selected={@is_selected}
     aria-invalid={@is_wrong}
@@ -105,6 +105,17 @@ view Square(cell: Cell) {
     on.pointercancel={@drag = none}
     on.lostpointercapture={@drag = none}
   >
-    if @placed is some(chime) { <Disc chime={chime}/> } else { <span class="gap"></span> }
+    if @placed is some(chime) { <Disc chime={chime}/> } else { <Gap notes={@notes}/> }
   </div>
+}
+
+fn contents_text(placed: Chime?, notes: [Chime]) -> Text {
+  if placed is some(chime) { return "chime {chime}" }
+  if notes.is_empty() { "empty" } else { "maybe {notes.map(chime => "{chime}").join(" or ")}" }
+}
+
+view Gap(notes: List<Chime>) {
+  <span class="gap" class.noted={not notes.is_empty()}>
+    for chime in notes { <span class="note chime-{chime}">"{chime}"</span> }
+  </span>
 }

@@ -10,7 +10,7 @@ pub view Masthead() {
       class="ghost icon"
       aria-label="Start over"
       data-tip="Start over"
-      disabled={game.is_untouched}
+      disabled={game.sheet.is_blank()}
       on.click={game.start_over()}
     >
       <Icon name={icons.rotate_ccw}/>

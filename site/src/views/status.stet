@@ -12,6 +12,8 @@ pub view Status() {
     } else if game.faults.first() is some(fault) {
       <Sentence text={fault.text()}/>
       if @others > 0 { " There's more to mend, too." }
+    } else if game.is_penciling {
+      "The pencil is on, so a chime that you strike in an empty spot is only a note."
     } else if game.grid == game.puzzle.givens {
       "Pick an empty spot and strike a chime, or drag a chime along its path."
     } else {

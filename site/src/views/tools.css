@@ -18,3 +18,8 @@ button {
 }
 
 button:hover:enabled { background: #ffffff24; }
+
+.tools button[aria-pressed="true"] {
+  background: var(--brass);
+  color: #241a05;
+}

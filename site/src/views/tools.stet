@@ -3,13 +3,13 @@ import icons { Icon }
 import ../game
 import ../hints
 import ../ringing
-import ../rules/grid { chime_at }
 
 pub view Tools() {
-  live can_erase = game.can_change(game.selected) and chime_at(game.grid, game.selected) is not none
-
   <div class="tools">
-    <button disabled={not @can_erase} on.click={game.erase()}>
+    <button aria-pressed={game.is_penciling} on.click={game.toggle_pencil()}>
+      <Icon name={icons.pencil}/>"Pencil"
+    </button>
+    <button disabled={not game.can_erase} on.click={game.erase()}>
       <Icon name={icons.eraser}/>"Erase"
     </button>
     <button disabled={not game.can_undo} on.click={game.undo_change()}>
