@@ -67,4 +67,5 @@
 .dock {
   display: grid;
   gap: 0.75rem;
+  padding-bottom: 0.75rem;
 }

@@ -63,3 +63,19 @@ test "the arrows change streets without moving about the table" {
   expect tab.is_focused(css("[role=tab]:nth-child(2)")) and tab.is_visible("30 Market Row")
   expect tab.attribute(square(2, 1), "aria-selected") == "true"
 }
+
+test "a solved door opens, and leads on to the next" {
+  tab = open_tab("/")
+  expect tab.count(css(".porch.open")) == 0 and not tab.is_visible("The door opens")
+  fill(tab, first_answer)
+  expect tab.count(css(".porch.open")) == 1 and tab.is_visible("The door opens")
+  tab.click("On to 2 Larkspur Lane")
+  expect shown(tab) == "12345 2.... .2... .15.. .2.5. ...35 12345"
+  expect tab.count(css(".porch.open")) == 0
+}
+
+test "only a hard door says that it hangs on an earlier tune" {
+  words = "At least one step here depends on avoiding an earlier tune."
+  expect open_tab("/?door=echo-1").is_visible(words)
+  expect not open_tab("/?door=market-1").is_visible(words)
+}

@@ -8,9 +8,11 @@ import ./views/chimes { Chimes }
 import ./views/clues { Clues, Rules }
 import ./views/hint_card { HintCard }
 import ./views/masthead { Masthead }
+import ./views/porch { Porch }
 import ./views/status { Status }
 import ./views/streets { Streets }
 import ./views/tools { Tools }
+import ./views/welcome { Welcome }
 
 with Speaker = WebAudio {}
 
@@ -20,7 +22,7 @@ view Page() {
     <Masthead/>
     <main class="play">
       <div class="brief">
-        <h2 class="address">{game.door.address()}</h2>
+        <Porch/>
         <Clues/>
         <Rules/>
       </div>
@@ -32,6 +34,7 @@ view Page() {
           <Status/>
         </div>
         <HintCard/>
+        if game.is_solved { <Welcome/> }
       </div>
     </main>
     <Streets/>

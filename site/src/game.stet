@@ -36,7 +36,7 @@ pub live can_erase = can_change(@selected) and not is_empty(@selected)
 fn starting_cell() -> Cell { first_gap(@grid) else Cell { row: 0, place: 0 } }
 
 pub fn visit(next: Door) {
-  ringing.stop()
+  ringing.leave_door()
   @door = next
   @history.clear()
   @selected = starting_cell()
@@ -126,7 +126,10 @@ fn change(make_change: fn(edit Sheet), is_same_step: Bool = false) {
   if changed == @sheet { return }
   if not is_same_step { @history.record(@sheet) }
   save(changed)
-  if @is_solved { ringing.celebrate() }
+  if @is_solved {
+    ringing.celebrate()
+    Window.scroll_into_view("welcome")
+  }
 }
 
 fn save(changed: Sheet) {

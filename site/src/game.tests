@@ -77,7 +77,7 @@ test "a repeated tune marks both of its rows" {
 test "the right table is accepted, and then stays as it is" {
   tab = open_tab("/")
   fill(tab, first_answer)
-  expect status(tab) == "Every tune is different, and the bell is home again."
+  expect status(tab) == "The bell is home again, and no tune came twice on the way."
   expect tab.count(css(".strand")) == 30
   put(tab, 2, 1, 4)
   expect shown(tab) == first_answer

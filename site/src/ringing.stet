@@ -35,6 +35,19 @@ fn strike(chime: Chime) {
 
 pub fn ring_row(row: Size) { ring(row, row) }
 
+var visitors = 0
+
+// The doorbell plays each visitor the next tune. The last row is the first again, so it's left out.
+pub fn ring_for_visitor() {
+  ring_row(@visitors % (game.grid.size - 1))
+  @visitors += 1
+}
+
+pub fn leave_door() {
+  stop()
+  @visitors = 0
+}
+
 pub fn toggle_table() {
   if @is_ringing { stop() } else { ring(0, game.grid.size - 1) }
 }

@@ -59,3 +59,13 @@ test "placing can be made silent, for good, and the bells still ring" {
   wait(5s)
   expect heard() == "21435"
 }
+
+test "the doorbell gives each visitor the next tune, and then comes round again" {
+  tab = open_tab("/")
+  for _ in 0..8 {
+    tab.click("Ring the doorbell")
+    wait(2s)
+  }
+
+  expect heard() == "12345" + "15" + "15" + "3" + "2" + "14" + "12345" + "15"
+}

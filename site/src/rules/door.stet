@@ -24,6 +24,10 @@ pub data Door is Json { street: Street, number: DoorNumber }
 
 pub const first_door = Door { street: :larkspur, number: 1 }
 
+pub const all_doors: List<Door> = Street.all.flat_map(street => {
+  List.filled_by(doors_per_street, index => Door { street, number: index + 1 })
+})
+
 pub fn Door.address(self) -> Text { "{@number} {@street.title}" }
 
 // The door's name in a link, such as "echo-12".

@@ -1,6 +1,6 @@
 // All that the browser keeps of a player's work.
 import json { Json }
-import ./door { Door, Street }
+import ./door { Door, Street, all_doors }
 import ./sheet { Sheet }
 
 pub data Progress is Json { sheets: Map<Door, Sheet> = Map(), opened: Set<Door> = Set() }
@@ -9,6 +9,12 @@ pub fn Progress.sheet_at(self, door: Door) -> Sheet { @sheets.get(door) else She
 
 pub fn Progress.opened_on(self, street: Street) -> Int {
   @opened.count(door => door.street == street)
+}
+
+// The next door along that hasn't been opened. After the last street comes the first.
+pub fn Progress.next_closed(self, after: Door) -> Door? {
+  at = all_doors.find(after) else panic("every door is listed")
+  (all_doors[at + 1..] + all_doors[..at]).first_where(door => not @opened.has(door))
 }
 
 pub fn Progress.record(edit self, door: Door, sheet: Sheet, is_solved: Bool) {

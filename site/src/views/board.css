@@ -12,9 +12,12 @@
   background: var(--paper);
   color: #3a2f22;
   box-shadow: 0 0 0 1px #e9d9b4, 0 0 0 5px #ffffff12, 0 1.5rem 4rem #0009;
+  transition: box-shadow 1s;
   user-select: none;
   -webkit-user-select: none;
 }
+
+.solved { box-shadow: 0 0 0 1px #e9d9b4, 0 0 0 5px var(--brass), 0 0 5rem #ffc85a73; }
 
 .braid {
   position: absolute;
@@ -89,7 +92,7 @@
 }
 
 /* The player's own chimes are rings, and those that came with the puzzle are solid. */
-.square:not(.given) :global(.disc) {
+.board:not(.solved) .square:not(.given) :global(.disc) {
   background: #fffdf7;
   color: color-mix(in oklab, var(--chime), black 25%);
   box-shadow: inset 0 0 0 3px var(--chime);
@@ -118,12 +121,12 @@
   .square:hover::before { background: #3a2f220f; }
 }
 
-.square[aria-selected="true"]::before {
+.board:not(.solved) .square[aria-selected="true"]::before {
   background: #ffcf5a45;
   box-shadow: inset 0 0 0 2px #b9871c;
 }
 
-.square:focus-visible::before { box-shadow: inset 0 0 0 2.5px #3a2f22; }
+.board .tune .square:focus-visible::before { box-shadow: inset 0 0 0 2.5px #3a2f22; }
 
 /* A finger on a chime drags its thread, and anywhere else it scrolls the page. */
 .draggable :global(.disc) {

@@ -12,7 +12,7 @@ import ./clues { is_broken }
 import ./disc { Disc }
 
 pub view Board() {
-  <div class="board light" style.--rows="{game.grid.size}">
+  <div class="board light" class.solved={game.is_solved} style.--rows="{game.grid.size}">
     <Braid/>
     <div role="grid" aria-label="Tunes">
       for row in 0..game.grid.size { <Row row={row}/> }

@@ -16,6 +16,9 @@ pub view Clues() {
           <span class="swap-mark">"××"</span> " that two do."
         </li>
       }
+      if game.puzzle.decoy is not none {
+        <li class="key echo">"At least one step here depends on avoiding an earlier tune."</li>
+      }
     </ul>
   </section>
 }

@@ -34,7 +34,7 @@ li {
 .order { position: relative; display: flex; gap: 2px; }
 
 .crossed { color: var(--soft); }
-.crossed :global(.disc) { opacity: 0.6; }
+.crossed :global(.disc) { opacity: 0.8; }
 
 .crossed .order::after {
   content: "";

@@ -8,7 +8,7 @@ pub view Status() {
 
   <p class="standing" class.wrong={not game.faults.is_empty()} role="status">
     if game.is_solved {
-      "Every tune is different, and the bell is home again."
+      "The bell is home again, and no tune came twice on the way."
     } else if game.faults.first() is some(fault) {
       <Sentence text={fault.text()}/>
       if @others > 0 { " There's more to mend, too." }
