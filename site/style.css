@@ -8,6 +8,7 @@
   --night: #141a33;
   --brass: #e9c46f;
   --lamp: #ffd98a;
+  --paper: #fbf4e4;
   --soft: #bcc3de;
   --wrong: #d3203f;
 

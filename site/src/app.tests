@@ -1,12 +1,12 @@
 import test_tabs { css, open_tab, role, wait }
-import ./player { shown }
+import ./player { first_givens, shown }
 
 with test_tabs
 
 test "the first door shows its chimes and its clue" {
   tab = open_tab("/")
   expect tab.is_visible("1 Larkspur Lane")
-  expect shown(tab) == "12345 .1..5 1..5. ....3 .2... .1.4. 12345"
+  expect shown(tab) == first_givens
   expect tab.texts(css(".clue")) == ["Chimes 2 and 5 never sound one straight after the other."]
   expect tab.texts(css(".clue .disc")) == ["2", "5"]
 }
@@ -25,4 +25,13 @@ test "the browser plays a row without complaint" {
   tab.click("Ring row 2")
   wait(2s)
   expect tab.browser_messages().is_empty() and tab.count(role(:alert)) == 0
+}
+
+test "the help opens and closes, and keys don't reach the table behind it" {
+  tab = open_tab("/")
+  tab.click("How to play")
+  expect tab.count(css(".example .strand")) == 10 and tab.count(css(".example .leap")) == 1
+  tab.press("2")
+  tab.click("Got it")
+  expect tab.count(role(:dialog)) == 0 and shown(tab) == first_givens
 }

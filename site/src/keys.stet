@@ -7,7 +7,7 @@ import ./rules/cursor { Direction }
 import ./rules/tune { Chime }
 import ./views/board
 
-type Shortcut =
+pub type Shortcut =
   | enter(Chime)
   | move(Direction)
   | backspace
@@ -33,7 +33,8 @@ const typing: List<Command<Shortcut>> = [
   Command { id: :erase, label: "Erase", keys: "delete" },
 ]
 
-const others: List<Command<Shortcut>> = [
+// The help lists these one by one.
+pub const others: List<Command<Shortcut>> = [
   Command { id: :ring_row, label: "Ring this row", keys: "r" },
   Command { id: :ring_table, label: "Ring every row, or stop", keys: "a" },
   Command { id: :pencil, label: "Pencil on or off", keys: "p" },

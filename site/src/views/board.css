@@ -1,6 +1,5 @@
 /* The table is a paper card. Its rows shrink until the longest puzzle fits the window. */
 .board {
-  --paper: #fbf4e4;
   --square-width: clamp(2.9rem, 13.5vw, 4.1rem);
   --row-height: clamp(2.9rem, (100dvh - 17.5rem) / var(--rows), 4.3rem);
   --gutter: clamp(2.5rem, 11vw, 3.4rem);
@@ -19,27 +18,11 @@
 
 .solved { box-shadow: 0 0 0 1px #e9d9b4, 0 0 0 5px var(--brass), 0 0 5rem #ffc85a73; }
 
-.braid {
+.loom {
   position: absolute;
-  top: var(--padding);
-  left: var(--gutter);
-  z-index: 1;
-  width: calc(5 * var(--square-width));
-  max-width: none;
-  height: calc(var(--rows) * var(--row-height));
+  inset: var(--padding) var(--gutter);
   pointer-events: none;
 }
-
-.strand path {
-  fill: none;
-  vector-effect: non-scaling-stroke;
-}
-
-/* The casing hides the thread that's underneath a crossing. */
-.casing { stroke: var(--paper); stroke-width: 12px; }
-.thread { stroke: var(--chime); stroke-width: 6px; }
-.leap .casing { display: none; }
-.leap .thread { stroke: var(--wrong); stroke-width: 2px; stroke-dasharray: 5 5; }
 
 .tune {
   display: grid;

@@ -3,17 +3,17 @@ import icons { Icon }
 import ../game
 import ../hints
 import ../ringing
-import ../rules/braid { strands_in }
 import ../rules/clue { Clue, ordinal }
 import ../rules/grid { Cell, chime_at }
 import ../rules/tune { Chime, chime_count }
 import ../weaving { Drag }
+import ./braid { Braid }
 import ./clues { is_broken }
 import ./disc { Disc }
 
 pub view Board() {
   <div class="board light" class.solved={game.is_solved} style.--rows="{game.grid.size}">
-    <Braid/>
+    <div class="loom"><Braid grid={game.grid}/></div>
     <div role="grid" aria-label="Tunes">
       for row in 0..game.grid.size { <Row row={row}/> }
     </div>
@@ -22,22 +22,6 @@ pub view Board() {
 
 pub fn focus_selection() {
   Window.focus("square-{game.selected.row}-{game.selected.place}")
-}
-
-view Braid() {
-  <svg
-    class="braid"
-    viewBox="0 0 {chime_count * 100} {game.grid.size * 100}"
-    preserveAspectRatio="none"
-    aria-hidden="true"
-  >
-    for strand in strands_in(game.grid) key strand {
-      <g class="strand chime-{strand.chime}" class.leap={strand.is_leap()}>
-        <path class="casing" d={strand.path()}/>
-        <path class="thread" d={strand.path()}/>
-      </g>
-    }
-  </svg>
 }
 
 view Row(row: Size) {

@@ -1,7 +1,7 @@
 .masthead {
   display: flex;
   align-items: center;
-  gap: 0.5rem;
+  gap: 0.25rem;
   width: min(100%, 74rem);
   margin-inline: auto;
   padding: 0.9rem 1.25rem;
@@ -13,3 +13,15 @@ h1 {
 }
 
 em { color: var(--brass); }
+
+button { color: var(--soft); font-size: 1.15rem; }
+
+.tagline {
+  margin: 0 auto 0 0;
+  color: var(--soft);
+  font: italic 1rem var(--font-heading);
+}
+
+@media (max-width: 66rem) {
+  .tagline { display: none; }
+}

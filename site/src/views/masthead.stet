@@ -2,10 +2,24 @@
 import icons { Icon }
 import ../game
 import ../ringing
+import ./help { Help }
 
 pub view Masthead() {
+  var shows_help = false
+
   <header class="masthead">
     <h1>"The Doorbell " <em>"Never Repeats"</em></h1>
+    <p class="tagline">
+      "Five chimes, and a new tune for every visitor. Can you fill in the gaps?"
+    </p>
+    <button
+      class="ghost icon"
+      aria-label="Choose a door"
+      data-tip="Choose a door"
+      on.click={Window.scroll_to("streets")}
+    >
+      <Icon name={icons.house}/>
+    </button>
     <button
       class="ghost icon"
       aria-label="Start over"
@@ -24,5 +38,14 @@ pub view Masthead() {
     >
       <Icon name={if ringing.is_quiet { icons.volume_x } else { icons.volume_2 }}/>
     </button>
+    <button
+      class="ghost icon"
+      aria-label="How to play"
+      data-tip="How to play"
+      on.click={@shows_help = true}
+    >
+      <Icon name={icons.circle_question_mark}/>
+    </button>
   </header>
+  if @shows_help { <Help on.close={@shows_help = false}/> }
 }
