@@ -70,3 +70,46 @@
   gap: 0.75rem;
   padding-bottom: 0.75rem;
 }
+
+/* A tablet has the table on the left, and all the rest in one column beside it. */
+@media (max-width: 62rem) {
+  .play {
+    grid-template-columns: auto minmax(0, 24rem);
+    grid-template-rows: auto auto auto 1fr;
+    justify-content: center;
+    gap: 1rem 1.5rem;
+  }
+
+  .brief { display: contents; }
+  .board { grid-area: 1 / 1 / -1; }
+  .rules { order: 1; }
+}
+
+/* A phone has one column, and the chimes stay at the bottom of the screen. */
+@media (max-width: 47rem) {
+  :root { scroll-padding-bottom: 12rem; }
+
+  .play {
+    display: flex;
+    flex-direction: column;
+    align-items: stretch;
+    gap: 0.75rem;
+    max-width: 30rem;
+    padding: 0 0.75rem 1rem;
+  }
+
+  .aids { display: contents; }
+  .board { align-self: center; }
+
+  .dock {
+    position: sticky;
+    bottom: 0;
+    z-index: 3;
+    order: 2;
+    gap: 0.3rem;
+    margin-inline: -0.75rem;
+    padding: 0.4rem 0.75rem 0.5rem;
+    border-radius: 0.9rem 0.9rem 0 0;
+    background: #0d1126;
+  }
+}

@@ -1,8 +1,8 @@
 /* The table is a paper card. Its rows shrink until the longest puzzle fits the window. */
 .board {
-  --square-width: clamp(2.9rem, 13.5vw, 4.1rem);
+  --square-width: min(14vw, 4.1rem);
   --row-height: clamp(2.9rem, (100dvh - 17.5rem) / var(--rows), 4.3rem);
-  --gutter: clamp(2.5rem, 11vw, 3.4rem);
+  --gutter: min(11.5vw, 3.4rem);
   --padding: 0.75rem;
 
   position: relative;
@@ -160,3 +160,7 @@
 
 .sounding :global(.disc) { scale: 1.3; transition-duration: 0.04s; }
 .sounding .gap { background: #bfae8a66; }
+
+@media (max-width: 47rem) {
+  .board { --row-height: 3.1rem; --padding: 0.4rem; }
+}

@@ -75,3 +75,15 @@
   50% { rotate: 2.5deg; filter: none; }
   72% { rotate: -1deg; }
 }
+
+@media (max-width: 47rem) {
+  .chimes { padding-top: 0.45rem; }
+  .chimes::before { height: 0.45rem; }
+
+  .tube {
+    --cord: 0.25rem;
+
+    height: calc(2.55rem + var(--length) * 0.16rem);
+    padding-top: 0.3rem;
+  }
+}

@@ -9,7 +9,7 @@
 
 h1 {
   margin: 0 auto 0 0;
-  font: 500 clamp(1.15rem, 4.6vw, 1.7rem) / 1.1 var(--font-heading);
+  font: 500 clamp(1rem, 4.6vw, 1.7rem) / 1.1 var(--font-heading);
 }
 
 em { color: var(--brass); }
@@ -24,4 +24,8 @@ button { color: var(--soft); font-size: 1.15rem; }
 
 @media (max-width: 66rem) {
   .tagline { display: none; }
+}
+
+@media (max-width: 47rem) {
+  .masthead { gap: 0; padding: 0.5rem 0.25rem 0.5rem 0.75rem; }
 }

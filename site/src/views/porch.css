@@ -77,9 +77,16 @@ svg { display: block; width: 100%; }
 
 .push:active { scale: 0.92; }
 
-.address {
-  margin: 0;
-  padding: 0.5rem 0.75rem;
-  font: 500 1.2rem / 1.3 var(--font-heading);
-  text-align: center;
+.plate { padding: 0.5rem 0.75rem; text-align: center; }
+h2 { margin: 0; font: 500 1.2rem / 1.3 var(--font-heading); }
+.gist { display: none; margin: 0; color: var(--soft); font-size: 0.8rem; line-height: 1.25; }
+
+@media (max-width: 62rem) {
+  .porch { display: flex; align-items: center; }
+  .front { flex: 0 0 6.75rem; }
+  .plate { padding-block: 0.2rem; text-align: start; }
+  .gist { display: block; }
+
+  /* The bell is too small to press here, so the picture around it counts too. */
+  .push::after { content: ""; position: absolute; inset: -1.5rem -1.3rem -1.6rem -4rem; }
 }

@@ -20,7 +20,11 @@ pub view Porch() {
         on.click={ringing.ring_for_visitor()}
       ></button>
     </div>
-    <h2 class="address">{game.door.address()}</h2>
+    <div class="plate">
+      <h2>{game.door.address()}</h2>
+      // On a small screen the rules are out of sight, so the gist of them is here.
+      <p class="gist">"Neighbors swap from row to row, and no tune comes twice."</p>
+    </div>
   </div>
 }
 

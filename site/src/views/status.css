@@ -8,3 +8,13 @@
 }
 
 .wrong { color: #ffb3ba; }
+
+@media (max-width: 47rem) {
+  .standing {
+    order: -1;
+    align-content: center;
+    min-height: 2.7em;
+    font-size: 0.8rem;
+    line-height: 1.3;
+  }
+}

@@ -1,0 +1,34 @@
+import test_tabs { css, open_tab }
+import ./player { SilentSpeaker, square }
+import ./speaker { Speaker }
+
+with test_tabs, Speaker = SilentSpeaker {}
+
+test "the longest table fits the width of any screen, with the chimes in view" {
+  (width, height) = each((320, 600), (390, 800), (768, 1024), (1024, 768), (1440, 900))
+  tab = open_tab("/?door=belfry-2")
+  tab.resize(width, height)
+  expect not tab.overflows_horizontally(css("html"))
+  chimes = tab.bounding_box(css(".chimes"))
+  expect chimes.y >= 0.0 and chimes.y + chimes.height <= F64(height)
+
+  // The braid is drawn apart from the squares, so it has to cover them exactly.
+  braid = tab.bounding_box(css(".braid"))
+  (first, last) = (tab.bounding_box(square(1, 1)), tab.bounding_box(square(13, 5)))
+  misses = [
+    braid.x - first.x,
+    braid.y - first.y,
+    braid.x + braid.width - last.x - last.width,
+    braid.y + braid.height - last.y - last.height,
+  ]
+  expect misses.all(miss => miss.abs() < 1.0)
+}
+
+test "on a phone, a hint comes into view above the chimes" {
+  tab = open_tab("/?door=belfry-2")
+  tab.resize(390, 800)
+  tab.click("Hint")
+  tab.click("Show me")
+  hint = tab.bounding_box(css(".hint"))
+  expect hint.y >= 0.0 and hint.y + hint.height <= tab.bounding_box(css(".dock")).y
+}
