@@ -85,11 +85,12 @@ pub fn fill_row(row: Size, chimes: Line) {
       if found is some(chime) { it.place(Cell { row, place }, chime) }
     }
   })
+
+  @selected = Cell { row, place: @grid[row].find(none) else 0 }
 }
 
-pub fn erase() { erase_at(@selected) }
-
-pub fn erase_at(cell: Cell) {
+pub fn erase() {
+  cell = @selected
   if can_change(cell) { change(it => it.erase(cell)) }
 }
 
@@ -126,10 +127,17 @@ fn change(make_change: fn(edit Sheet), is_same_step: Bool = false) {
   if changed == @sheet { return }
   if not is_same_step { @history.record(@sheet) }
   save(changed)
-  if @is_solved {
-    ringing.celebrate()
-    Window.scroll_into_view("welcome")
-  }
+  if @is_solved { celebrate() }
+}
+
+// The wait lets the handler that placed the last chime finish with the focus first.
+action celebrate() {
+  restart if running
+
+  ringing.ring_to_celebrate()
+  await next_draw()
+  Window.focus("welcome")
+  Window.scroll_into_view("welcome")
 }
 
 fn save(changed: Sheet) {

@@ -82,3 +82,16 @@ test "the right table is accepted, and then stays as it is" {
   put(tab, 2, 1, 4)
   expect shown(tab) == first_answer
 }
+
+test "a key that's held down places its chime once" {
+  tab = open_tab("/")
+  tab.key_down("2")
+  tab.key_repeat("2")
+  tab.key_up("2")
+  expect shown(tab).starts_with("12345 21..5")
+}
+
+test "no run of clicks, keys and reloads breaks the page" {
+  set_time_limit(120s)
+  open_tab("/?door={each("larkspur-3", "echo-2")}").run_random_steps(150)
+}

@@ -35,10 +35,14 @@ pub fn ask() {
   Window.scroll_into_view("hint")
 }
 
+// The selection goes to the hint's row, which brings the change into view.
 pub fn follow() {
   hint = @current else return
   match hint {
-    :mistake(cell, _) => game.erase_at(cell)
+    :mistake(cell, _) => {
+      game.select(cell)
+      game.erase()
+    }
     :step(step) => game.fill_row(step.row, step.found)
   }
 }

@@ -15,6 +15,7 @@ test "a hint nudges, then explains, and changes nothing until it's told to" {
   expect said(tab)[1] == "So chime 3 is last." and shown(tab) == first_givens
   tab.click("Fill it in")
   expect shown(tab).starts_with("12345 .1..5 1..53") and said(tab).is_empty()
+  expect tab.is_focused(square(3, 2))
   tab.click("Undo")
   expect shown(tab) == first_givens and said(tab).is_empty()
 }

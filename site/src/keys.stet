@@ -47,6 +47,7 @@ var listener = shortcuts.Listener()
 
 pub fn press(event: KeyEvent) {
   shortcut = @listener.press(event, typing + others) else return
+  if event.repeat and shortcut is not :move(_) | :undo | :redo { return }
   match shortcut {
     :enter(chime) => game.enter(chime)
     :move(direction) => game.move_selection(direction)

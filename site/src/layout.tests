@@ -1,4 +1,4 @@
-import test_tabs { css, open_tab }
+import test_tabs { css, open_tab, wait }
 import ./player { SilentSpeaker, square }
 import ./speaker { Speaker }
 
@@ -31,4 +31,17 @@ test "on a phone, a hint comes into view above the chimes" {
   tab.click("Show me")
   hint = tab.bounding_box(css(".hint"))
   expect hint.y >= 0.0 and hint.y + hint.height <= tab.bounding_box(css(".dock")).y
+}
+
+test "on a phone, the way to the next door comes into view when a hint finishes the table" {
+  tab = open_tab("/")
+  tab.resize(390, 700)
+  while tab.is_enabled("Hint") {
+    for label in ["Hint", "Show me", "Fill it in"] { tab.click(label) }
+  }
+
+  wait(1s)
+  link = tab.bounding_box("On to 2 Larkspur Lane")
+  expect link.y >= 0.0 and link.y + link.height <= tab.bounding_box(css(".dock")).y
+  expect tab.is_focused(css("#welcome"))
 }

@@ -53,7 +53,7 @@ pub fn toggle_table() {
 }
 
 // The pause lets the chime that finished the table be heard first.
-pub fn celebrate() {
+pub fn ring_to_celebrate() {
   if not @is_quiet { ring(0, game.grid.size - 1, after: 3 * beat) }
 }
 

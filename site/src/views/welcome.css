@@ -7,6 +7,7 @@
   border-radius: 0.9rem;
   background: radial-gradient(circle at 50% 0, #ffd98a38, #10162fcc 75%);
   text-align: center;
+  outline: none;
 }
 
 .welcome > :global(svg) { width: 2.5rem; height: 2.5rem; color: var(--lamp); }

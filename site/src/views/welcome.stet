@@ -7,7 +7,7 @@ import ./residents { resident_at }
 pub view Welcome() {
   live resident = resident_at(game.door)
 
-  <section id="welcome" class="welcome">
+  <section id="welcome" class="welcome" tabindex="-1">
     <Icon name={@resident.icon}/>
     <h2>"The door opens"</h2>
     <p>{@resident.greeting}</p>
