@@ -5,7 +5,7 @@ import widgets/toasts
 import ./address
 import ./ringing
 import ./rules/compose { puzzle_at }
-import ./rules/cursor { Direction, first_gap, gap_after, gap_before, moved }
+import ./rules/cursor { Direction, first_gap, gap_after, moved }
 import ./rules/door { Door }
 import ./rules/grid { Cell, Line, chime_at }
 import ./rules/judge { faults_in, solved_rows }
@@ -30,6 +30,10 @@ pub live faults = faults_in(@grid, @puzzle.clues)
 pub live is_solved = solved_rows(@grid, @puzzle.clues) is not none
 
 pub var selected = starting_cell()
+
+// The cells that the selection has moved on from by itself, for Backspace to return to.
+var trail = List<Cell>()
+
 pub var is_penciling = false
 pub live can_erase = can_change(@selected) and not is_empty(@selected)
 
@@ -39,7 +43,7 @@ pub fn visit(next: Door) {
   ringing.leave_door()
   @door = next
   @history.clear()
-  @selected = starting_cell()
+  select(starting_cell())
 }
 
 pub fn is_given(cell: Cell) -> Bool { chime_at(@puzzle.givens, cell) is not none }
@@ -53,9 +57,12 @@ fn is_empty(cell: Cell) -> Bool {
 
 pub fn toggle_pencil() { @is_penciling = not @is_penciling }
 
-pub fn select(cell: Cell) { @selected = cell }
+pub fn select(cell: Cell) {
+  @selected = cell
+  @trail.clear()
+}
 
-pub fn move_selection(direction: Direction) { @selected = moved(@selected, direction, @grid.size) }
+pub fn move_selection(direction: Direction) { select(moved(@selected, direction, @grid.size)) }
 
 // After a chime is placed, the selection moves along the row, so that its gaps can be filled in one
 // go.
@@ -65,7 +72,8 @@ pub fn enter(chime: Chime) {
   if not can_change(cell) { return }
   if not @is_penciling {
     change(it => it.place(cell, chime))
-    @selected = gap_after(cell, @grid) else cell
+    @selected = gap_after(cell, @grid) else return
+    @trail.push(cell)
   } else if chime_at(@grid, cell) is none {
     change(it => it.toggle_note(cell, chime))
   }
@@ -86,7 +94,7 @@ pub fn fill_row(row: Size, chimes: Line) {
     }
   })
 
-  @selected = Cell { row, place: @grid[row].find(none) else 0 }
+  select(Cell { row, place: @grid[row].find(none) else 0 })
 }
 
 pub fn erase() {
@@ -97,17 +105,14 @@ pub fn erase() {
 // From an empty square this steps back first, as in text, to take back the chime that was just
 // typed.
 pub fn backspace() {
-  if is_empty(@selected) {
-    @selected = gap_before(@selected, @puzzle.givens) else @selected
-  }
-
+  if is_empty(@selected) and @trail.pop() is some(cell) { @selected = cell }
   erase()
 }
 
 pub fn start_over() {
   ringing.stop()
   change(it => it = Sheet {})
-  @selected = starting_cell()
+  select(starting_cell())
   toasts.show("The table is clear. Undo brings your chimes back.")
 }
 

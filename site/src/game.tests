@@ -95,3 +95,17 @@ test "no run of clicks, keys and reloads breaks the page" {
   set_time_limit(120s)
   open_tab("/?door={each("larkspur-3", "echo-2")}").run_random_steps(150)
 }
+
+test "Backspace takes back the chime that was just typed, and not one that was stepped over" {
+  tab = open_tab("/")
+  put(tab, 4, 2, 1)
+  put(tab, 4, 1, 2)
+  tab.press("backspace")
+  expect shown(tab) == "12345 .1..5 1..5. .1..3 .2... .1.4. 12345"
+
+  // Once the selection has been moved by hand, there's nothing to take back.
+  put(tab, 4, 1, 2)
+  tab.click(square(4, 3))
+  tab.press("backspace")
+  expect shown(tab) == "12345 .1..5 1..5. 21..3 .2... .1.4. 12345"
+}

@@ -1,4 +1,4 @@
-// Where the cursor goes next.
+// Finds cells for the selection and for a drag.
 import ./grid { Cell, Line }
 import ./tune { Place, chime_count }
 
@@ -9,7 +9,7 @@ pub table Direction | down_by: Int | right_by: Int {
   right             | 0            | 1
 }
 
-// The cursor stops at the edges.
+// The selection stops at the edges.
 pub fn moved(cell: Cell, direction: Direction, row_count: Size) -> Cell {
   require row_count > 0
   claim result.row < row_count
@@ -27,14 +27,6 @@ pub fn first_gap(grid: [Line]) -> Cell? {
 
 pub fn gap_after(cell: Cell, grid: [Line]) -> Cell? {
   for place in cell.place + 1..chime_count {
-    if grid[cell.row][place] is none { return Cell { ..cell, place } }
-  }
-
-  none
-}
-
-pub fn gap_before(cell: Cell, grid: [Line]) -> Cell? {
-  for place in reverse 0..cell.place {
     if grid[cell.row][place] is none { return Cell { ..cell, place } }
   }
 
