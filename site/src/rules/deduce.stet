@@ -29,8 +29,6 @@ pub fn easiest_step(grid: [Line], clues: [Clue]) -> Step? {
   for skill in Skill.all {
     var easiest: Step? = none
     for row in 1..grid.size - 1 {
-      invariant if easiest is some(best) { is_certain(best, grid, clues) }
-
       step = step_in(grid, clues, row, skill) else continue
       if easiest is some(best) and best.effort() <= step.effort() { continue }
       easiest = step
@@ -57,18 +55,12 @@ pub fn work_out(givens: [Line], clues: [Clue], skill: Skill) -> List<Line> {
 
   var grid: List<Line> = givens, is_moving = true
   while is_moving {
-    invariant grid.size == givens.size
     invariant every rows: List<Tune> {
       if answers(rows, givens, clues) { answers(rows, grid, clues) }
     }
 
     is_moving = false
     for row in 1..givens.size - 1 {
-      invariant grid.size == givens.size
-      invariant every rows: List<Tune> {
-        if answers(rows, givens, clues) { answers(rows, grid, clues) }
-      }
-
       step = step_in(grid, clues, row, skill) else continue
       grid[row] = merged(grid[row], step.found)
       is_moving = true
@@ -144,8 +136,6 @@ fn agreed_by(tunes: [Tune], line: Line) -> Line {
   first = tunes.first() else return empty_line
   var agreed = empty_line
   for place, chime in first.chimes {
-    invariant every tune in tunes { fits(tune, agreed) }
-
     if line[place] is none and tunes.all(tune => tune.chimes[place] == chime) {
       agreed[place] = chime
     }

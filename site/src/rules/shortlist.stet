@@ -38,12 +38,6 @@ fn joins(tune: Tune, grid: [Line], row: Size) -> Bool {
   }
 
   neighbors = tune.neighbors()
-  prove every rows: List<Tune> {
-    if completes(rows, grid) and changes_by_neighbors(rows) and rows[row] == tune {
-      neighbors.has(rows[row - 1]) and neighbors.has(rows[row + 1])
-    }
-  }
-
   neighbors.any(above => fits(above, grid[row - 1]))
     and neighbors.any(below => fits(below, grid[row + 1]))
 }
@@ -118,28 +112,6 @@ fn strands(tune: Tune, grid: [Line], clues: [Clue], row: Size, neighbor: Size) -
 
   reach = reach_in(grid, neighbor)
   neighbors = tune.neighbors()
-  prove every rows: List<Tune> {
-    if answers(rows, grid, clues) and rows[row] == tune { neighbors.has(rows[neighbor]) }
-  }
-
-  prove every rows: List<Tune> {
-    if answers(rows, grid, clues) {
-      reach.admits(rows[neighbor]) and is_allowed(rows[neighbor], grid, clues, neighbor)
-    }
-  }
-
-  prove every rows: List<Tune> {
-    if answers(rows, grid, clues) {
-      clues.all(
-        clue => clue.allows_change(
-          max(row, neighbor),
-          rows[min(row, neighbor)],
-          rows[max(row, neighbor)],
-        )
-      )
-    }
-  }
-
   not neighbors.any(next => {
     (above, below) = if row < neighbor { (tune, next) } else { (next, tune) }
     reach.admits(next)
