@@ -109,3 +109,19 @@ test "Backspace takes back the chime that was just typed, and not one that was s
   tab.press("backspace")
   expect shown(tab) == "12345 .1..5 1..5. 21..3 .2... .1.4. 12345"
 }
+
+test "a finished braid follows each chime through every row" {
+  tab = open_tab("/")
+  fill(tab, first_answer)
+  expect tab.count(css(".strand")) == 30
+
+  // These are the places of each chime down the table, counted from 0.
+  paths = ["0101010", "1010101", "2344322", "3222233", "4433444"]
+  for at, path in paths {
+    for row in 0..6 {
+      (from, to) = (Int(path[row] - '0') * 100 + 50, Int(path[row + 1] - '0') * 100 + 50)
+      ends = "[d^='M{from} {row * 100 + 50}C'][d$=' {to} {row * 100 + 150}']"
+      expect tab.count(css(".chime-{at + 1} .thread{ends}")) == 1
+    }
+  }
+}
