@@ -54,7 +54,7 @@ These are about the code in site/src/rules. They take a clue's meaning from clue
 - That nobody has to guess. Hints alone finish all 120, and on the hard streets they cross out an earlier tune on the way. On four doors, they're also tried with the chimes placed in random orders.
 - That a full table which is wrong always shows a fault, which chimes a fault marks, and the words of faults and hints.
 - All that the page draws and does: the table, the braid, keys, dragging, Undo, saving, two tabs, links and small screens.
-- Which chimes are struck, and in what order. A test runs the synthesizer for errors, but none listens to it.
+- Which chimes are struck, in what order and at what pitch. A test runs the synthesizer for errors, but none listens to it.
 
 ## The code
 

@@ -16,6 +16,10 @@ test "a mark sits between the two rows that it's about" {
   tab = open_tab("/?door=market-1")
   expect tab.texts(css(".tune .swap-mark")) == ["××"]
   expect tab.name_of(css(".tune:nth-child(7) .swap-mark")) == "Two pairs swap between rows 6 and 7."
+
+  expect tab.count(css(".swap-mark.broken")) == 0
+  fill(tab, "12345 ...3. ..... 4..2. 4.... 21453 12453")
+  expect tab.count(css(".swap-mark.broken")) == 1
 }
 
 test "each door keeps its own table, and Back returns to the last" {
@@ -71,7 +75,7 @@ test "a solved door opens, and leads on to the next" {
   expect tab.count(css(".porch.open")) == 1 and tab.is_visible("The door opens")
   tab.click("On to 2 Larkspur Lane")
   expect shown(tab) == "12345 2.... .2... .15.. .2.5. ...35 12345"
-  expect tab.count(css(".porch.open")) == 0
+  expect tab.count(css(".porch.open")) == 0 and tab.texts(css(".numeral")) == ["2"]
 }
 
 test "only a hard door says that it hangs on an earlier tune" {

@@ -10,6 +10,7 @@ test "a struck chime goes in the selected spot, and can be erased" {
   put(tab, 4, 4, 5)
   expect shown(tab) == "12345 .1..5 1..5. ...53 .2... .1.4. 12345"
   expect status(tab) == "16 chimes to place."
+  expect tab.texts(css(".square:not(.given) .disc")) == ["5"]
   expect tab.count(css(".strand.chime-5")) == 3
   tab.click("Erase")
   expect shown(tab) == first_givens and tab.is_disabled("Erase")

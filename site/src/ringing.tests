@@ -69,3 +69,12 @@ test "the doorbell gives each visitor the next tune, and then comes round again"
 
   expect heard() == "12345" + "15" + "15" + "3" + "2" + "14" + "12345" + "15"
 }
+
+test "the row that's ringing is marked, and the pane of its chime glows" {
+  tab = open_tab("/")
+  expect tab.count(css(".pane.lit")) == 0
+  tab.click("Ring row 5")
+  wait(300ms)
+  expect tab.texts(css(".ringing .row-number")) == ["5"]
+  expect tab.count(css(".pane.lit")) == 1 and tab.count(css(".pane.lit.chime-2")) == 1
+}
