@@ -69,6 +69,7 @@
   display: grid;
   gap: 0.75rem;
   padding-bottom: 0.75rem;
+  container-type: inline-size;
 }
 
 /* A tablet has the table on the left, and all the rest in one column beside it. */
@@ -88,6 +89,7 @@
 /* A phone has one column, and the chimes stay at the bottom of the screen. */
 @media (max-width: 47rem) {
   :root { scroll-padding-bottom: 12rem; }
+  .page .toasts { --toasts-inset: auto 1rem 12rem auto; }
 
   .play {
     display: flex;

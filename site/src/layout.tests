@@ -45,3 +45,12 @@ test "on a phone, the way to the next door comes into view when a hint finishes 
   expect link.y >= 0.0 and link.y + link.height <= tab.bounding_box(css(".dock")).y
   expect tab.is_focused(css("#welcome"))
 }
+
+test "on a phone, the notice that points to Undo doesn't cover it" {
+  tab = open_tab("/")
+  tab.resize(390, 800)
+  tab.press("2")
+  tab.click("Start over")
+  wait(1s)
+  expect not tab.bounding_box(css(".toast")).overlaps(tab.bounding_box(css(".dock")))
+}

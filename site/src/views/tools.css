@@ -23,3 +23,7 @@ button:hover:enabled { background: #ffffff24; }
   background: var(--brass);
   color: #241a05;
 }
+
+@container (max-width: 18.25rem) {
+  .tools { grid-template-columns: repeat(3, 1fr); grid-auto-flow: row; }
+}
