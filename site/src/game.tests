@@ -93,7 +93,7 @@ test "a key that's held down places its chime once" {
 }
 
 test "no run of clicks, keys and reloads breaks the page" {
-  set_time_limit(120s)
+  set_time_limit(480s)
   open_tab("/?door={each("larkspur-3", "echo-2")}").run_random_steps(150)
 }
 

@@ -68,6 +68,7 @@ test "a hint can be closed, and doesn't follow the player to another door" {
 }
 
 test "hints alone finish one of the hardest doors" {
+  set_time_limit(120s)
   tab = open_tab("/?door=belfry-2")
   while tab.is_enabled("Hint") {
     for label in ["Hint", "Show me", "Fill it in"] { tab.click(label) }

@@ -5,6 +5,7 @@ import ./speaker { Speaker }
 with test_tabs, Speaker = SilentSpeaker {}
 
 test "the longest table fits the width of any screen, with the chimes in view" {
+  set_time_limit(120s)
   (width, height) = each((320, 600), (390, 800), (768, 1024), (1024, 768), (1440, 900))
   tab = open_tab("/?door=belfry-2")
   tab.resize(width, height)
@@ -34,6 +35,7 @@ test "on a phone, a hint comes into view above the chimes" {
 }
 
 test "on a phone, the way to the next door comes into view when a hint finishes the table" {
+  set_time_limit(120s)
   tab = open_tab("/")
   tab.resize(390, 700)
   while tab.is_enabled("Hint") {
