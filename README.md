@@ -67,7 +67,7 @@ These are about the code in site/src/rules. They take a clue's meaning from clue
 | speaker | The synthesizer |
 | views | What's drawn, with a style sheet beside each file |
 
-Saves and links name only a door. So a change to the composer or the solver can change the puzzle under someone's saved work, and compose.tests pins two doors to catch that.
+Saves and links name only a door. So a change to the composer or the solver can change the puzzle under someone's saved work, and compose.tests pins all 120 doors to catch that.
 
 The page uses Stet's look, icons, dialog, tabs, toasts, tooltips, shortcuts and extra/undo. It leaves out these parts:
 

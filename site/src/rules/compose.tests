@@ -1,3 +1,5 @@
+import codec
+import sha256
 import ./deduce { easiest_step, merged }
 import ./door { doors_per_street }
 import ./samples { digits_of }
@@ -86,4 +88,23 @@ test "a door's puzzle doesn't change" {
   expect digits_of(hard.givens)
     == "12345 ..... ..... ...1. ..... .3.1. ..... ..... ..... 2.... 2.4.. ..... 12345"
   expect hard.clues == [:ahead(2, 3), :never_at(5, 2), :swaps(8, 2), :swaps(4, 2), :swaps(3, 2)]
+}
+
+// Each street's digest covers the given chimes, the clues and the answers of all its doors.
+test "no door's puzzle changes" {
+  (street, digest) = each(
+    (Street.larkspur, "e779a573e8940566"),
+    (Street.market, "6e585b7c85b68ae3"),
+    (Street.echo, "dbf501d877575e45"),
+    (Street.belfry, "2bf461cd3a6feca9"),
+  )
+
+  var written = ""
+  for number in 1..=doors_per_street {
+    puzzle = puzzle_at(Door { street, number })
+    written.add("{digits_of(puzzle.givens)}\n{digits_of(puzzle.answer.rows.map(line_of))}\n")
+    for clue in puzzle.clues { written.add("{clue.text()}\n") }
+  }
+
+  expect codec.hex(sha256.sha256(written)[..8]) == digest
 }
