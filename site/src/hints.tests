@@ -6,6 +6,8 @@ with test_tabs, Speaker = SilentSpeaker {}
 
 fn said(tab: BrowserTab) -> List<Text> { tab.texts(css(".hint p")) }
 
+fn listed(tab: BrowserTab) -> List<Text> { tab.texts(css(".hint li")) }
+
 test "a hint nudges, then explains, and changes nothing until it's told to" {
   tab = open_tab("/")
   tab.click("Hint")
@@ -38,12 +40,65 @@ test "a hard door's hint crosses out a tune that has already rung" {
   tab.click("Hint")
   expect said(tab) == ["Look at row 3. Of the tunes that could go there, which have already rung?"]
   tab.click("Show me")
-  expect tab.texts(css(".hint li")) == ["1 2 3 4 5 already rang in row 1", "1 2 3 5 4 fits so far"]
+  expect listed(tab) == ["1 2 3 4 5 already rang in row 1", "1 2 3 5 4 fits so far"]
   expect tab.texts(css(".hint .crossed .order")) == ["1 2 3 4 5"]
   expect said(tab) == [
     "Given the chimes around it, swaps can bring just 2 tunes to row 3.",
     "So chime 5 is fourth and chime 4 is last.",
   ]
+}
+
+test "a hint crosses out tunes that have rung, even where its step doesn't depend on that" {
+  tab = open_tab("/?door=echo-26")
+  fill(tab, "12345 21435 24153 42153 42135 24315 42315 ..... ..... ..... 12345")
+  tab.click("Hint")
+  tab.click("Show me")
+  expect listed(tab) == [
+    "2 4 1 3 5 fits so far",
+    "2 4 3 1 5 already rang in row 6",
+    "4 2 1 3 5 already rang in row 5",
+    "4 3 2 1 5 fits so far",
+  ]
+  expect tab.texts(css(".hint .crossed .order")) == ["2 4 3 1 5", "4 2 1 3 5"]
+  expect said(tab)[1] == "So chime 5 is last."
+}
+
+test "a hint places all that the tunes which haven't rung agree on" {
+  tab = open_tab("/?door=belfry-2")
+  fill(tab, "12345 21435 24135 42315 24351 23415 2.... 24315 42135 24153 21453 12435 12345")
+  tab.click("Hint")
+  tab.click("Show me")
+  expect listed(tab) == ["2 3 4 5 1 fits so far", "2 4 3 5 1 already rang in row 5"]
+  expect said(tab)[1]
+    == "So chime 3 is second, chime 4 is third, chime 5 is fourth and chime 1 is last."
+  tab.click("Fill it in")
+  expect tab.is_visible("The door opens")
+}
+
+test "a gentle door's hint knows that the home tune rang in row 1" {
+  tab = open_tab("/?door=larkspur-8")
+  fill(tab, "12345 1..54 .1..4 .2.4. ..4.. 21435 12345")
+  tab.click("Hint")
+  expect said(tab) == ["Look at row 4. Of the tunes that could go there, which have already rung?"]
+  tab.click("Show me")
+  expect listed(tab) == ["1 2 3 4 5 already rang in row 1", "1 2 5 4 3 fits so far"]
+  expect said(tab)[1] == "So chime 1 is first, chime 5 is third and chime 3 is last."
+  tab.click("Fill it in")
+  expect shown(tab) == "12345 1..54 .1..4 12543 ..4.. 21435 12345"
+  tab.click("Undo")
+  expect shown(tab) == "12345 1..54 .1..4 .2.4. ..4.. 21435 12345"
+}
+
+test "a hint crosses out a tune that rings later" {
+  tab = open_tab("/?door=larkspur-24")
+  fill(tab, "12345 1.2.. .1.2. ...2. 312.. 13254 12345")
+  tab.click("Hint")
+  expect said(tab)
+    == ["Look at row 2. Of the tunes that could go there, which are already in another row?"]
+  tab.click("Show me")
+  expect listed(tab) == ["1 3 2 4 5 fits so far", "1 3 2 5 4 rings later, in row 6"]
+  expect tab.texts(css(".hint .crossed .order")) == ["1 3 2 5 4"]
+  expect said(tab)[1] == "So chime 3 is second, chime 4 is fourth and chime 5 is last."
 }
 
 test "a hint stays while other chimes go in, and goes with a chime that it rests on" {
