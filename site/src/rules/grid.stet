@@ -27,6 +27,14 @@ pub spec fn completes(rows: [Tune], grid: [Line]) -> Bool {
   rows.size == grid.size and every row in 0..grid.size { fits(rows[row], grid[row]) }
 }
 
+pub fn with_tune(grid: [Line], row: Size, tune: Tune) -> List<Line> {
+  require row < grid.size
+
+  var changed: List<Line> = grid
+  changed[row] = line_of(tune)
+  changed
+}
+
 // It's none if the line has a gap, or has a chime twice.
 pub fn tune_in(line: Line) -> Tune? {
   claim every tune: Tune { (result == tune) == (line == line_of(tune)) }

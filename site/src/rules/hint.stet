@@ -1,6 +1,7 @@
 // A hint points out a mistake if there is one, and otherwise gives the easiest next step.
 import ./deduce { Step, easiest_step }
-import ./grid { Cell, Line, chime_at, completes, fits }
+import ./grid { Cell, Line, chime_at, completes, fits, with_tune }
+import ./judge { faults_in }
 import ./puzzle { Puzzle }
 import ./tune { Chime, chime_count }
 
@@ -13,6 +14,15 @@ pub fn hint_for(puzzle: Puzzle, grid: [Line]) -> Hint? {
   claim if result is some(:step(step)) { fits(puzzle.answer.rows[step.row], step.found) }
   claim if result is some(:mistake(cell, chime)) {
     chime_at(grid, cell) == chime and puzzle.answer.rows[cell.row].chimes[cell.place] != chime
+  }
+
+  // A tune that's said to fit can be put in the row, and no rule will be marked as broken.
+  claim if result is some(:step(step)) and step.reason is :shortlist(options) {
+    every option in options {
+      if option.objection is none {
+        faults_in(with_tune(grid, step.row, option.tune), puzzle.clues).is_empty()
+      }
+    }
   }
 
   for row, line in grid {

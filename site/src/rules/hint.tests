@@ -1,6 +1,8 @@
 import random
 import ./compose { puzzle_at }
-import ./door { Door, Street }
+import ./deduce { merged }
+import ./door { Door, Street, all_doors }
+import ./grid { line_of }
 
 test "there's a next step whatever order the right chimes go in" (street: Street, seed: u32) {
   var rng = random.new(seed)
@@ -17,4 +19,47 @@ test "there's a next step whatever order the right chimes go in" (street: Street
   }
 
   expect hint_for(puzzle, grid) is none
+}
+
+// Follows the hints to the answer, and checks each list against the page's own marks.
+fn follow_hints(puzzle: Puzzle, start: [Line]) {
+  var grid: List<Line> = start
+  while hint_for(puzzle, grid) is some(:step(step)) {
+    if step.reason is :shortlist(options) {
+      left = options.filter(it => it.objection is none).map(it => it.tune)
+      for tune in left {
+        expect faults_in(with_tune(grid, step.row, tune), puzzle.clues) == []
+      }
+
+      // The step has a chime for just those gaps on which the remaining tunes agree.
+      for place, placed in grid[step.row] {
+        chimes = Set.of(left.map(tune => tune.chimes[place]))
+        expect (step.found[place] is not none) == (placed is none and chimes.size == 1)
+      }
+    }
+
+    grid[step.row] = merged(grid[step.row], step.found)
+  }
+
+  expect grid == puzzle.answer.rows.map(line_of)
+}
+
+test "hints alone finish every door, and no tune that they say fits would break a rule" {
+  set_time_limit(120s)
+  for door in all_doors {
+    puzzle = puzzle_at(door)
+    follow_hints(puzzle, puzzle.givens)
+  }
+}
+
+test "they do the same whichever rows the player has filled" (door: Door, seed: u32) {
+  set_time_limit(120s)
+  var rng = random.new(seed)
+  puzzle = puzzle_at(door)
+  var grid = copy puzzle.givens
+  for row, tune in puzzle.answer.rows {
+    if rng.below(3) == 0 { grid[row] = line_of(tune) }
+  }
+
+  follow_hints(puzzle, grid)
 }
