@@ -14,6 +14,7 @@ It's written in Stet, whose pages are experimental. It has only been tried in Ch
 - Pick a spot, and then strike a chime or type its number. Or drag a chime up or down to lay its thread. A chime that you've already put in that row moves. The pencil makes notes.
 - Press the bell beside a row to hear it, with a knock for each gap. The doorbell by the door rings the next row at each press.
 - A broken rule is marked at once. A hint says where to look, then shows its reasoning, and changes the table only if you tell it to. If one of your chimes is wrong, it points that out first.
+- When a hint lists tunes, on any street, it crosses out each one that another full row already has, above or below, and names that row, unless it has crossed the tune out for another reason. Notes and rows with a gap don't count. It then offers every chime that the remaining tunes agree on. The list is judged by the table as it stood when you asked, and doesn't change as you play on.
 - Your work is kept in the browser, and the address names the door, so a friend gets the same puzzle from your link. Undo lasts until you leave the door, reload, or play in another tab. A house stays lit once it's solved, even if you start over.
 
 There are 120 doors, all open to try, with 30 on each street.
@@ -44,6 +45,7 @@ These are about the code in site/src/rules. They take a clue's meaning from clue
 - Any puzzle that's set has an answer that keeps those rules and fits its given chimes, and no other table does.
 - Any puzzle that's set on the two hard streets has a decoy. The search for one isn't proved: what it finds is checked on every call.
 - A hint never places a chime that isn't in the answer, and never blames one that is.
+- If a hint says that a tune fits, then putting it in that row of the table that you asked about marks no rule or clue as broken.
 - No rule or clue is marked as broken while the table can still be finished.
 - Nothing that the player writes, or that's in a save, can cover a given chime.
 - Recording the work at one door leaves the others' alone, and a door that has been solved stays so.
@@ -51,7 +53,8 @@ These are about the code in site/src/rules. They take a clue's meaning from clue
 ## What's only tested
 
 - That every door gets a puzzle at all. All 120 are made, and checked against a plain search that shares none of the page's reasoning.
-- That nobody has to guess. Hints alone finish all 120, and on the hard streets they cross out an earlier tune on the way. On four doors, they're also tried with the chimes placed in random orders.
+- That nobody has to guess. Hints alone finish all 120, and on the hard streets they cross out an earlier tune on the way. They're also tried from tables with random rows filled in, and on four doors with the chimes placed in random orders.
+- That a hint names the right row for a repeated tune, and offers every chime that the remaining tunes agree on.
 - That a full table which is wrong always shows a fault, which chimes a fault marks, and the words of faults and hints.
 - All that the page draws and does: the table, the braid, keys, dragging, Undo, saving, two tabs, links and small screens.
 - Which chimes are struck, in what order and at what pitch. A test runs the synthesizer for errors, but none listens to it.

@@ -101,6 +101,21 @@ test "a hint crosses out a tune that rings later" {
   expect said(tab)[1] == "So chime 3 is second, chime 4 is fourth and chime 5 is last."
 }
 
+test "a list takes no notice of notes, or of a row that's filled after the hint is asked for" {
+  tab = open_tab("/?door=echo-26")
+  fill(tab, "12345 21435 24153 42153 42135 24315 42315 ..... ..... ..... 12345")
+  tab.click("Pencil")
+  for at, chime in [2, 4, 1, 3, 5] { put(tab, 9, at + 1, chime) }
+  tab.click("Pencil")
+  expect tab.texts(css(".note")).join("") == "24135"
+  tab.click("Hint")
+  for at, chime in [4, 3, 2, 1, 5] { put(tab, 10, at + 1, chime) }
+  expect shown(tab).ends_with("43215 12345")
+  tab.click("Show me")
+  expect listed(tab).filter(it => it.ends_with("fits so far"))
+    == ["2 4 1 3 5 fits so far", "4 3 2 1 5 fits so far"]
+}
+
 test "a hint stays while other chimes go in, and goes with a chime that it rests on" {
   tab = open_tab("/")
   put(tab, 4, 4, 5)

@@ -42,8 +42,9 @@ fn keeps(clue: Clue, rows: [Text], next: Str) -> Bool {
   }
 }
 
-// Follows the hints from the start, and counts those that cross out an earlier tune.
-fn repeats_in_hints(puzzle: Puzzle) -> Int {
+// Follows the solver's steps from the start, and counts those that need to rule out an earlier
+// tune.
+fn repeats_in_steps(puzzle: Puzzle) -> Int {
   var grid = copy puzzle.givens, count = 0
   while easiest_step(grid, puzzle.clues) is some(step) {
     grid[step.row] = merged(grid[step.row], step.found)
@@ -52,7 +53,7 @@ fn repeats_in_hints(puzzle: Puzzle) -> Int {
     }
   }
 
-  if grid != puzzle.answer.rows.map(line_of) { panic("the hints stop short of the answer") }
+  if grid != puzzle.answer.rows.map(line_of) { panic("the steps stop short of the answer") }
   count
 }
 
@@ -71,7 +72,7 @@ test "every door's puzzle has one answer, and is as hard as its street says" {
 
     is_hard = street is :echo | :belfry
     expect (tables.size > 1) == is_hard
-    expect (repeats_in_hints(puzzle) > 0) == is_hard
+    expect (repeats_in_steps(puzzle) > 0) == is_hard
     seen.add(digits_of(puzzle.givens))
   }
 

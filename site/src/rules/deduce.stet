@@ -1,8 +1,8 @@
 // Solves a grid in steps that a person could follow. Hints are these steps, and a puzzle is only
 // set if they finish it, so nobody has to guess.
 import ./clue { Clue }
-import ./grid { Line, empty_line, fits }
-import ./judge { answers }
+import ./grid { Line, empty_line, fits, line_of }
+import ./judge { answers, suits }
 import ./reach { reach_in }
 import ./shortlist { Option, Skill, objection_to, shortlist }
 import ./tune { Chime, Tune, all_chimes, chime_count }
@@ -22,9 +22,27 @@ pub spec fn is_certain(step: Step, grid: [Line], clues: [Clue]) -> Bool {
   }
 }
 
+// Whether the step's list, if it has one, leaves every answer's tune, and none that doesn't suit.
+pub spec fn is_well_weighed(step: Step, grid: [Line], clues: [Clue]) -> Bool {
+  if step.reason is :shortlist(options) {
+    step.row < grid.size
+      and grid[step.row].has(none)
+      and (every option in options {
+        option.objection is not none or suits(option.tune, grid, clues, step.row)
+      })
+      and every rows: List<Tune> {
+        if answers(rows, grid, clues) {
+          options.has(Option { tune: rows[step.row], objection: none })
+        }
+      }
+  }
+}
+
 // The step that takes the least skill, and then the least weighing, and is then the highest.
 pub fn easiest_step(grid: [Line], clues: [Clue]) -> Step? {
-  claim if result is some(step) { is_certain(step, grid, clues) }
+  claim if result is some(step) {
+    is_certain(step, grid, clues) and is_well_weighed(step, grid, clues)
+  }
 
   for skill in Skill.all {
     var easiest: Step? = none
@@ -45,6 +63,41 @@ fn Step.effort(self) -> Int {
     :only_place(_) => 0
     :shortlist(options) => options.size
   }
+}
+
+// A step only notices the repeats that it needs, and only in the rows above it. The player can see
+// them all, so a hint crosses out the rest too, which may settle more gaps. Puzzles are made
+// without this, since it would change them.
+pub fn cross_out_repeats(step: Step, grid: [Line]) -> Step {
+  claim result.row == step.row
+  claim every rows: List<Tune>, clues: List<Clue> {
+    if answers(rows, grid, clues)
+        and is_certain(step, grid, clues)
+        and is_well_weighed(step, grid, clues) {
+      fits(rows[step.row], result.found)
+    }
+  }
+
+  claim every clues: List<Clue> {
+    if is_well_weighed(step, grid, clues) and result.reason is :shortlist(options) {
+      every option in options {
+        if option.objection is none {
+          suits(option.tune, grid, clues, step.row) and not grid.has(line_of(option.tune))
+        }
+      }
+    }
+  }
+
+  :shortlist(weighed) = step.reason else return step
+  options = weighed.map(option => crossed_if_repeated(option, grid))
+  left = options.filter(option => option.objection is none).map(option => option.tune)
+  Step { row: step.row, found: agreed_by(left, grid[step.row]), reason: :shortlist(options) }
+}
+
+fn crossed_if_repeated(option: Option, grid: [Line]) -> Option {
+  if option.objection is not none { return option }
+  other = grid.find(line_of(option.tune)) else return option
+  Option { ..option, objection: :repeats(other) }
 }
 
 // Takes steps until there are none left at this skill.
@@ -86,6 +139,7 @@ pub fn merged(line: Line, found: Line) -> Line {
 fn step_in(grid: [Line], clues: [Clue], row: Size, skill: Skill) -> Step? {
   require 0 < row < grid.size - 1
   claim if result is some(step) { step.row == row and is_certain(step, grid, clues) }
+  claim if result is some(step) { is_well_weighed(step, grid, clues) }
 
   if not grid[row].has(none) { return none }
   if step_by_reach(grid, clues, row) is some(step) { return step }
@@ -95,6 +149,7 @@ fn step_in(grid: [Line], clues: [Clue], row: Size, skill: Skill) -> Step? {
 fn step_by_reach(grid: [Line], clues: [Clue], row: Size) -> Step? {
   require row < grid.size
   claim if result is some(step) { step.row == row and is_certain(step, grid, clues) }
+  claim if result is some(step) { is_well_weighed(step, grid, clues) }
 
   reach = reach_in(grid, row)
   for chime in all_chimes {
@@ -109,8 +164,9 @@ fn step_by_reach(grid: [Line], clues: [Clue], row: Size) -> Step? {
 }
 
 fn step_by_shortlist(grid: [Line], clues: [Clue], row: Size, skill: Skill) -> Step? {
-  require 0 < row < grid.size - 1
+  require 0 < row < grid.size - 1 and grid[row].has(none)
   claim if result is some(step) { step.row == row and is_certain(step, grid, clues) }
+  claim if result is some(step) { is_well_weighed(step, grid, clues) }
 
   tunes = shortlist(grid, row)
   if tunes.size > longest_shortlist { return none }
@@ -118,6 +174,16 @@ fn step_by_shortlist(grid: [Line], clues: [Clue], row: Size, skill: Skill) -> St
   for at, tune in tunes {
     invariant every rows: List<Tune> {
       if answers(rows, grid, clues) and tunes[..at].has(rows[row]) { left.has(rows[row]) }
+    }
+
+    invariant every rows: List<Tune> {
+      if answers(rows, grid, clues) and tunes[..at].has(rows[row]) {
+        options.has(Option { tune: rows[row], objection: none })
+      }
+    }
+
+    invariant every option in options {
+      option.objection is not none or suits(option.tune, grid, clues, row)
     }
 
     objection = objection_to(tune, grid, clues, row, skill)

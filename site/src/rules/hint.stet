@@ -1,9 +1,9 @@
 // A hint points out a mistake if there is one, and otherwise gives the easiest next step.
-import ./deduce { Step, easiest_step }
-import ./grid { Cell, Line, chime_at, completes, fits, with_tune }
-import ./judge { faults_in }
+import ./deduce { Step, cross_out_repeats, easiest_step }
+import ./grid { Cell, Line, chime_at, completes, fits, line_of, with_tune }
+import ./judge { adds_no_fault, faults_in, suits }
 import ./puzzle { Puzzle }
-import ./tune { Chime, chime_count }
+import ./tune { Chime, Tune, chime_count }
 
 pub type Hint = mistake(Cell, Chime) | step(Step)
 
@@ -34,7 +34,16 @@ pub fn hint_for(puzzle: Puzzle, grid: [Line]) -> Hint? {
   }
 
   prove completes(puzzle.answer.rows, grid)
-  :step(try easiest_step(grid, puzzle.clues))
+  next = cross_out_repeats(try easiest_step(grid, puzzle.clues), grid)
+  prove every tune: Tune {
+    if suits(tune, grid, puzzle.clues, next.row) and not grid.has(line_of(tune)) {
+      faults_in(with_tune(grid, next.row, tune), puzzle.clues).is_empty()
+    }
+  } by {
+    adds_no_fault(puzzle.answer.rows, grid, puzzle.clues, next.row, tune)
+  }
+
+  :step(next)
 }
 
 pub fn Hint.row(self) -> Size {

@@ -2,7 +2,8 @@ import random
 import ./compose { puzzle_at }
 import ./deduce { merged }
 import ./door { Door, Street, all_doors }
-import ./grid { line_of }
+import ./grid { tune_in }
+import ./shortlist { Option }
 
 test "there's a next step whatever order the right chimes go in" (street: Street, seed: u32) {
   var rng = random.new(seed)
@@ -21,11 +22,25 @@ test "there's a next step whatever order the right chimes go in" (street: Street
   expect hint_for(puzzle, grid) is none
 }
 
+// A hint has the solver's row, tunes and objections, and adds the first row that has each repeat.
+fn expect_only_repeats_added(row: Size, options: [Option], grid: [Line], puzzle: Puzzle) {
+  solvers = easiest_step(grid, puzzle.clues) else panic("no step")
+  :shortlist(weighed) = solvers.reason else panic("no shortlist")
+  expect row == solvers.row and options.map(it => it.tune) == weighed.map(it => it.tune)
+  for at, option in options {
+    if option == weighed[at] { continue }
+    some(:repeats(other)) = option.objection else panic("isn't a repeat")
+    expect weighed[at].objection is none
+    expect tune_in(grid[other]) == option.tune and other != row and other != grid.size - 1
+  }
+}
+
 // Follows the hints to the answer, and checks each list against the page's own marks.
 fn follow_hints(puzzle: Puzzle, start: [Line]) {
   var grid: List<Line> = start
   while hint_for(puzzle, grid) is some(:step(step)) {
     if step.reason is :shortlist(options) {
+      expect_only_repeats_added(step.row, options, grid, puzzle)
       left = options.filter(it => it.objection is none).map(it => it.tune)
       for tune in left {
         expect faults_in(with_tune(grid, step.row, tune), puzzle.clues) == []

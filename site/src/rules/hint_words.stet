@@ -12,14 +12,16 @@ pub fn nudge(hint: Hint) -> Text {
       "Look at row {row}. Where can chime {chime} get to?"
     :step(Step { reason: :shortlist(options), .. }) => {
       objections = options.filter_map(option => option.objection)
-      "Look at row {row}. {question_for(objections)}"
+      "Look at row {row}. {question_for(objections, hint.row())}"
     }
   }
 }
 
-fn question_for(objections: [Objection]) -> Str {
+fn question_for(objections: [Objection], row: Size) -> Str {
   if objections.any(it => it is :strands(_)) {
     "For each tune that could go there, try the rows above and below."
+  } else if objections.any(it => it is :repeats(other) and other > row) {
+    "Of the tunes that could go there, which are already in another row?"
   } else if objections.any(it => it is :repeats(_)) {
     "Of the tunes that could go there, which have already rung?"
   } else if objections.is_empty() {
@@ -58,7 +60,8 @@ pub fn objection_text(objection: Objection, row: Size) -> Text {
     :breaks(:restless(chime)) => "{chime} would stay put"
     :breaks(:swaps(at, pairs)) =>
       "breaks the {"×".repeat(pairs)} {if at == row { "above" } else { "below" }}"
-    :repeats(earlier) => "already rang in row {earlier + 1}"
+    :repeats(earlier) if earlier < row => "already rang in row {earlier + 1}"
+    :repeats(later) => "rings later, in row {later + 1}"
     :strands(neighbor) => "leaves no tune for row {neighbor + 1}"
   }
 }

@@ -1,8 +1,8 @@
 // Decides whether a grid is solved, and finds what's visibly wrong with one that isn't.
 import ./clue { Clue }
-import ./grid { Cell, Line, completes, fits, line_of, tune_in }
+import ./grid { Cell, Line, completes, fits, line_of, tune_in, with_tune }
 import ./peal { Peal, is_peal }
-import ./tune { Chime, Tune, all_chimes, chime_count }
+import ./tune { Chime, Tune, all_chimes, chime_count, moves_one_place_at_most }
 
 // Whether these rows are a right answer to the grid and its clues.
 pub spec fn answers(rows: [Tune], grid: [Line], clues: [Clue]) -> Bool {
@@ -38,9 +38,19 @@ pub fn faults_in(grid: [Line], clues: [Clue]) -> List<Fault> {
     if answers(rows, grid, clues) { result.is_empty() }
   }
 
+  claim if every row in 0..grid.size { is_sound(grid, clues, row) } { result.is_empty() }
+
   var faults = List<Fault>()
   for row in 0..grid.size { faults.append(faults_in_row(grid, clues, row)) }
   faults
+}
+
+// Whether the row passes every check against itself and the rows above it.
+spec fn is_sound(grid: [Line], clues: [Clue], row: Size) -> Bool {
+  (every chime in all_chimes { not is_twice(grid[row], chime) })
+    and (every chime in all_chimes { row == 0 or not leaps(grid[row - 1], grid[row], chime) })
+    and (every earlier in 0..row { not is_repeat(grid, earlier, row) })
+    and every clue in clues { not is_broken(clue, grid, row) }
 }
 
 fn faults_in_row(grid: [Line], clues: [Clue], row: Size) -> List<Fault> {
@@ -48,6 +58,8 @@ fn faults_in_row(grid: [Line], clues: [Clue], row: Size) -> List<Fault> {
   claim every rows: List<Tune> {
     if answers(rows, grid, clues) { result.is_empty() }
   }
+
+  claim if is_sound(grid, clues, row) { result.is_empty() }
 
   var faults = List<Fault>()
   for chime in all_chimes {
@@ -75,6 +87,12 @@ fn is_twice(line: Line, chime: Chime) -> Bool {
 }
 
 fn leaps(above: Line, line: Line, chime: Chime) -> Bool {
+  claim every upper: Tune, tune: Tune {
+    if fits(upper, above) and fits(tune, line) and moves_one_place_at_most(upper, tune) {
+      not result
+    }
+  }
+
   any_pair(above, chime, line, chime, (a, b) => (a - b).abs() > 1)
 }
 
@@ -107,6 +125,14 @@ fn is_repeat(grid: [Line], earlier: Size, row: Size) -> Bool {
 
 fn is_broken(clue: Clue, grid: [Line], row: Size) -> Bool {
   require row < grid.size
+  claim every above: Tune, tune: Tune {
+    if fits(tune, grid[row]) and clue.allows(tune) {
+      if row == 0 or (fits(above, grid[row - 1]) and clue.allows_change(row, above, tune)) {
+        not result
+      }
+    }
+  }
+
   claim every rows: List<Tune> {
     if completes(rows, grid) and clue.holds_in(rows) { not result }
   }
@@ -122,6 +148,70 @@ fn is_broken(clue: Clue, grid: [Line], row: Size) -> Bool {
       and tune_in(line) is some(tune)
       and not clue.allows_change(row, above, tune)
   }
+}
+
+// Whether no chime of the tune has to leap to reach the rows on each side of this one.
+pub spec fn is_in_step(tune: Tune, grid: [Line], row: Size) -> Bool {
+  (any above: Tune {
+    fits(above, grid[row - 1]) and moves_one_place_at_most(above, tune)
+  })
+    and any below: Tune {
+      fits(below, grid[row + 1]) and moves_one_place_at_most(tune, below)
+    }
+}
+
+// Whether the clue allows the tune in this row, given what the rows on each side have so far.
+pub spec fn keeps_clue(tune: Tune, grid: [Line], row: Size, clue: Clue) -> Bool {
+  clue.allows(tune)
+    and (any above: Tune {
+      fits(above, grid[row - 1]) and clue.allows_change(row, above, tune)
+    })
+    and any below: Tune {
+      fits(below, grid[row + 1]) and clue.allows_change(row + 1, tune, below)
+    }
+}
+
+// Whether nothing speaks against the tune in this row, unless it's a repeat.
+pub spec fn suits(tune: Tune, grid: [Line], clues: [Clue], row: Size) -> Bool {
+  0 < row < grid.size - 1
+    and is_in_step(tune, grid, row)
+    and every clue in clues { keeps_clue(tune, grid, row, clue) }
+}
+
+// In a grid that can be finished, a new tune that suits its row brings no fault.
+pub proof fn adds_no_fault(rows: [Tune], grid: [Line], clues: [Clue], row: Size, tune: Tune) {
+  require answers(rows, grid, clues) and suits(tune, grid, clues, row)
+  require not grid.has(line_of(tune))
+  claim faults_in(with_tune(grid, row, tune), clues).is_empty()
+
+  changed = with_tune(grid, row, tune)
+  prove every at in 0..grid.size { is_sound(changed, clues, at) } by {
+    stays_sound(rows, grid, changed, clues, row, tune, at)
+  }
+}
+
+proof fn stays_sound(
+  rows: [Tune],
+  grid: [Line],
+  changed: [Line],
+  clues: [Clue],
+  row: Size,
+  tune: Tune,
+  at: Size,
+) {
+  require answers(rows, grid, clues) and suits(tune, grid, clues, row)
+  require not grid.has(line_of(tune)) and at < grid.size
+  require changed == with_tune(grid, row, tune)
+  claim is_sound(changed, clues, at)
+
+  prove fits(tune, changed[row])
+  prove at == row or fits(rows[at], changed[at])
+  prove at == 0 or at - 1 == row or fits(rows[at - 1], changed[at - 1])
+  prove every chime in all_chimes { not is_twice(changed[at], chime) }
+  prove every chime in all_chimes { at == 0 or not leaps(changed[at - 1], changed[at], chime) }
+  prove every earlier in 0..at { not is_repeat(grid, earlier, at) }
+  prove every earlier in 0..at { not is_repeat(changed, earlier, at) }
+  prove every clue in clues { not is_broken(clue, changed, at) }
 }
 
 // Whether the chime that's in this cell is part of the fault.

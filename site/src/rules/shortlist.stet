@@ -2,7 +2,7 @@
 // to, and cross out each that breaks a rule.
 import ./clue { Clue }
 import ./grid { Line, completes, fits, line_of }
-import ./judge { answers }
+import ./judge { answers, is_in_step, keeps_clue }
 import ./peal { changes_by_neighbors }
 import ./reach { reach_in }
 import ./tune { Tune }
@@ -16,7 +16,7 @@ pub table Skill | avoids_repeats: Bool | looks_ahead: Bool {
 
 pub type Objection =
   | breaks(Clue)
-  | repeats(earlier: Size)
+  | repeats(other: Size)     // That row has the tune already.
   | strands(neighbor: Size)  // No tune could go in that row, which is the one above or below.
 
 pub data Option { tune: Tune, objection: Objection? }
@@ -28,6 +28,8 @@ pub fn shortlist(grid: [Line], row: Size) -> List<Tune> {
     if answers(rows, grid, clues) { result.has(rows[row]) }
   }
 
+  claim every tune in result { is_in_step(tune, grid, row) }
+
   reach_in(grid, row).tunes().filter(tune => joins(tune, grid, row))
 }
 
@@ -36,6 +38,8 @@ fn joins(tune: Tune, grid: [Line], row: Size) -> Bool {
   claim every rows: List<Tune> {
     if completes(rows, grid) and changes_by_neighbors(rows) and rows[row] == tune { result }
   }
+
+  claim if result { is_in_step(tune, grid, row) }
 
   neighbors = tune.neighbors()
   neighbors.any(above => fits(above, grid[row - 1]))
@@ -53,6 +57,10 @@ pub fn objection_to(
   require 0 < row < grid.size - 1
   claim every rows: List<Tune> {
     if answers(rows, grid, clues) and rows[row] == tune { result is none }
+  }
+
+  claim if result is none {
+    every clue in clues { keeps_clue(tune, grid, row, clue) }
   }
 
   for clue in clues {
@@ -76,6 +84,8 @@ fn breaks(clue: Clue, tune: Tune, grid: [Line], row: Size) -> Bool {
   claim every rows: List<Tune> {
     if answers(rows, grid, [clue]) and rows[row] == tune { not result }
   }
+
+  claim result or keeps_clue(tune, grid, row, clue)
 
   neighbors = tune.neighbors()
   prove every rows: List<Tune> {
