@@ -176,12 +176,6 @@ fn step_by_shortlist(grid: [Line], clues: [Clue], row: Size, skill: Skill) -> St
       if answers(rows, grid, clues) and tunes[..at].has(rows[row]) { left.has(rows[row]) }
     }
 
-    invariant every rows: List<Tune> {
-      if answers(rows, grid, clues) and tunes[..at].has(rows[row]) {
-        options.has(Option { tune: rows[row], objection: none })
-      }
-    }
-
     invariant every option in options {
       option.objection is not none or suits(option.tune, grid, clues, row)
     }

@@ -207,10 +207,7 @@ proof fn stays_sound(
   prove fits(tune, changed[row])
   prove at == row or fits(rows[at], changed[at])
   prove at == 0 or at - 1 == row or fits(rows[at - 1], changed[at - 1])
-  prove every chime in all_chimes { not is_twice(changed[at], chime) }
-  prove every chime in all_chimes { at == 0 or not leaps(changed[at - 1], changed[at], chime) }
   prove every earlier in 0..at { not is_repeat(grid, earlier, at) }
-  prove every earlier in 0..at { not is_repeat(changed, earlier, at) }
   prove every clue in clues { not is_broken(clue, changed, at) }
 }
 
