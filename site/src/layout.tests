@@ -1,5 +1,5 @@
-import test_tabs { css, open_tab, wait }
-import ./player { SilentSpeaker, square }
+import test_tabs { BrowserTab, css, open_tab, wait }
+import ./player { SilentSpeaker, fill, put, shown, square }
 import ./speaker { Speaker }
 
 with test_tabs, Speaker = SilentSpeaker {}
@@ -32,6 +32,54 @@ test "on a phone, a hint comes into view above the chimes" {
   tab.click("Show me")
   hint = tab.bounding_box(css(".hint"))
   expect hint.y >= 0.0 and hint.y + hint.height <= tab.bounding_box(css(".dock")).y
+}
+
+// The hint, its row and the dock with the chimes and tools are each whole on the screen, and apart.
+fn expect_hint_in_sight(tab: BrowserTab, width: Int, height: Int) {
+  boxes = [".hint", ".hinted", ".dock"].map(part => tab.bounding_box(css(part)))
+  for at, box in boxes {
+    expect box.x >= 0.0 and box.x + box.width <= F64(width)
+    expect box.y >= 0.0 and box.y + box.height <= F64(height)
+    for other in boxes[..at] { expect not box.overlaps(other) }
+  }
+}
+
+test "on a phone, a hint's row is in sight, and a chime can be placed in it" {
+  tab = open_tab("/?door=belfry-7")
+  tab.resize(390, 800)
+  tab.click("Hint")
+  expect tab.texts(css(".hint p")) == ["Look at row 2. Where can chime 3 get to?"]
+  expect tab.texts(css(".hinted .row-number")) == ["2"]
+  expect_hint_in_sight(tab, 390, 800)
+  tab.click("Show me")
+  expect tab.texts(css(".hint p"))[1] == "So chime 3 is second."
+  expect_hint_in_sight(tab, 390, 800)
+  put(tab, 2, 2, 3)
+  expect shown(tab)[7] == '3' and tab.count(css(".hint")) == 0
+}
+
+test "on a small phone, a list of tunes is in sight with its row" {
+  set_time_limit(120s)
+  tab = open_tab("/?door=echo-26")
+  tab.resize(360, 640)
+  fill(tab, "12345 21435 24153 42153 42135 24315 42315 ..... ..... ..... 12345")
+  tab.click("Hint")
+  tab.click("Show me")
+  expect tab.texts(css(".hinted .row-number")) == ["8"]
+  expect tab.count(css(".hint li")) == 4 and tab.is_visible("Fill it in")
+  expect_hint_in_sight(tab, 360, 640)
+}
+
+test "on a small phone, a mistake's row is in sight with the hint" {
+  tab = open_tab("/?door=belfry-7")
+  tab.resize(360, 640)
+  put(tab, 3, 5, 5)
+  tab.click("Hint")
+  expect tab.texts(css(".hint p")) == ["One of your chimes in row 3 isn't in the answer."]
+  expect tab.texts(css(".hinted .row-number")) == ["3"]
+  expect_hint_in_sight(tab, 360, 640)
+  tab.click("Show me")
+  expect_hint_in_sight(tab, 360, 640)
 }
 
 test "on a phone, the way to the next door comes into view when a hint finishes the table" {
