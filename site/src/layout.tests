@@ -82,6 +82,59 @@ test "on a small phone, a mistake's row is in sight with the hint" {
   expect_hint_in_sight(tab, 360, 640)
 }
 
+fn ask_in_sight(tab: BrowserTab, width: Int, height: Int) {
+  for label in ["Hint", "Show me"] {
+    tab.click(label)
+    expect_hint_in_sight(tab, width, height)
+  }
+}
+
+test "on a phone, every hint of a long door is in sight with its row" {
+  set_time_limit(240s)
+  (width, height) = each((360, 640), (390, 800))
+  tab = open_tab("/?door=belfry-7")
+  tab.resize(width, height)
+  while tab.is_enabled("Hint") {
+    ask_in_sight(tab, width, height)
+    tab.click("Fill it in")
+  }
+}
+
+// No hint has more than seven tunes and five chimes to place. These are for rows 2 and 12.
+test "on any upright phone, the longest hints are in sight with their rows" {
+  set_time_limit(240s)
+  (door, table) = each(
+    ("market-21", "12345 ..... ....5 ..1.5 ....5 32415 23145 21345 12345"),
+    ("belfry-10", "12345 21354 12354 13245 31254 31245 3...5 ..... ..... ..... 1.... ..... 12345"),
+  )
+
+  tab = open_tab("/?door={door}")
+  fill(tab, table)
+  for (width, height) in [(360, 640), (375, 667), (360, 800), (412, 915), (600, 640), (744, 1133)] {
+    tab.resize(width, height)
+    for scroll in [-3000.0, 3000.0] {
+      tab.scroll_by(css(".page"), 0.0, scroll)
+      ask_in_sight(tab, width, height)
+      expect tab.count(css(".hint li")) == 7 and tab.count(css(".hint p .disc")) == 5
+      tab.click("Close the hint")
+    }
+  }
+}
+
+test "on a small phone, a mistake in any row is in sight with the hint" {
+  set_time_limit(120s)
+  tab = open_tab("/?door=belfry-2")
+  tab.resize(360, 640)
+
+  // Each of these is wrong, and most break a rule, which gives the dock more to say.
+  for row in 2..=12 {
+    put(tab, row, if row == 11 { 2 } else { 3 }, 5)
+    ask_in_sight(tab, 360, 640)
+    expect tab.texts(css(".hinted .row-number")) == ["{row}"]
+    tab.click("Take it out")
+  }
+}
+
 test "on a phone, the way to the next door comes into view when a hint finishes the table" {
   set_time_limit(120s)
   tab = open_tab("/")
