@@ -15,6 +15,7 @@ It's written in Stet, whose pages are experimental. It has only been tried in Ch
 - Press the bell beside a row to hear it, with a knock for each gap. The doorbell by the door rings the next row at each press.
 - A broken rule is marked at once. A hint says where to look, then shows its reasoning, and changes the table only if you tell it to. If one of your chimes is wrong, it points that out first.
 - When a hint lists tunes, on any street, it crosses out each one that another full row already has, above or below, and names that row, unless it has crossed the tune out for another reason. Notes and rows with a gap don't count. It then offers every chime that the remaining tunes agree on. The list is judged by the table as it stood when you asked, and doesn't change as you play on.
+- On an upright phone, from 360 by 640 up, a hint sits on top of the chimes, and the table scrolls so that the hint's row is in sight above it. On a smaller screen, a long hint scrolls in its own box. The notice about starting over isn't shown while a hint is there.
 - Your work is kept in the browser, and the address names the door, so a friend gets the same puzzle from your link. Undo lasts until you leave the door, reload, or play in another tab. A house stays lit once it's solved, even if you start over.
 
 There are 120 doors, all open to try, with 30 on each street.
@@ -56,7 +57,7 @@ These are about the code in site/src/rules. They take a clue's meaning from clue
 - That nobody has to guess. Hints alone finish all 120, and on the hard streets they cross out an earlier tune on the way. They're also tried from tables with random rows filled in, and on four doors with the chimes placed in random orders.
 - That a hint names the right row for a repeated tune, and offers every chime that the remaining tunes agree on.
 - That a full table which is wrong always shows a fault, which chimes a fault marks, and the words of faults and hints.
-- All that the page draws and does: the table, the braid, keys, dragging, Undo, saving, two tabs, links and small screens.
+- All that the page draws and does: the table, the braid, keys, dragging, Undo, saving, two tabs, links and small screens, including that a hint and its row are in sight together.
 - Which chimes are struck, in what order and at what pitch. A test runs the synthesizer for errors, but none listens to it.
 
 ## The code

@@ -100,7 +100,7 @@
     padding: 0 0.75rem 1rem;
   }
 
-  .aids { display: contents; }
+  .aids, .tray { display: contents; }
   .board { align-self: center; }
 
   .dock {
@@ -114,4 +114,39 @@
     border-radius: 0.9rem 0.9rem 0 0;
     background: #0d1126;
   }
+}
+
+/* An upright phone keeps a hint there too, on top of the chimes. hints.stet scrolls the hint's row
+   to --hinted-top, and the tray can't grow over that row. The longest hint, its row and the dock
+   fit in 37rem, and the rest of the screen shows the rows around it. */
+@media (max-width: 47rem) and (orientation: portrait) {
+  .play {
+    --hinted-top: clamp(0.25rem, 100dvh - 37rem, 25dvh);
+    --tray-room: calc(100dvh - var(--hinted-top) - 3.25rem);
+  }
+
+  .hinted { scroll-margin-top: var(--hinted-top); }
+
+  .tray {
+    position: sticky;
+    bottom: 0;
+    z-index: 3;
+    order: 2;
+    display: flex;
+    flex-direction: column;
+    max-height: var(--tray-room);
+    margin-inline: -0.75rem;
+    border-radius: 0.9rem 0.9rem 0 0;
+    background: #0d1126;
+  }
+
+  .dock { position: static; margin-inline: 0; }
+
+  /* What takes the focus in the table stays clear of the tray. Padding would count the chimes as
+     out of sight too, and scroll the row away when one of them took the focus. */
+  :root:has(.hint) { scroll-padding-bottom: 0; }
+  .page:has(.hint) :is(.square, .bell) { scroll-margin-bottom: var(--tray-room); }
+
+  /* A notice would lie over the hint. */
+  .page:has(.hint) .toasts { display: none; }
 }

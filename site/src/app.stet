@@ -28,12 +28,14 @@ view Page() {
       </div>
       <Board key={game.door}/>
       <div class="aids">
-        <div class="dock">
-          <Chimes/>
-          <Tools/>
-          <Status/>
+        <div class="tray">
+          <div class="dock">
+            <Chimes/>
+            <Tools/>
+            <Status/>
+          </div>
+          <HintCard/>
         </div>
-        <HintCard/>
         if game.is_solved { <Welcome/> }
       </div>
     </main>

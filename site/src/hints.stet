@@ -32,7 +32,17 @@ pub fn ask() {
     @is_explained = false
   }
 
-  Window.scroll_into_view("hint")
+  bring_into_view()
+}
+
+// On an upright phone the hint stays on the screen with the chimes, so it's the row that has to
+// come. style.css has the same query.
+fn bring_into_view() {
+  if Window.matches_media("(max-width: 47rem) and (orientation: portrait)") {
+    if @current is some(hint) { Window.scroll_to("row-{hint.row()}") }
+  } else {
+    Window.scroll_into_view("hint")
+  }
 }
 
 // The selection goes to the hint's row, which brings the change into view.

@@ -68,6 +68,13 @@ test "on a small phone, a list of tunes is in sight with its row" {
   expect tab.texts(css(".hinted .row-number")) == ["8"]
   expect tab.count(css(".hint li")) == 4 and tab.is_visible("Fill it in")
   expect_hint_in_sight(tab, 360, 640)
+
+  // They stay there while the player works on the row, even once the dock has a fault to tell of.
+  put(tab, 8, 1, 2)
+  put(tab, 8, 2, 5)
+  tab.focus("Chime 1")
+  expect shown(tab).contains("42315 25...")
+  expect_hint_in_sight(tab, 360, 640)
 }
 
 test "on a small phone, a mistake's row is in sight with the hint" {
@@ -133,6 +140,37 @@ test "on a small phone, a mistake in any row is in sight with the hint" {
     expect tab.texts(css(".hinted .row-number")) == ["{row}"]
     tab.click("Take it out")
   }
+}
+
+test "on a phone, a notice doesn't cover a hint" {
+  tab = open_tab("/")
+  tab.resize(360, 640)
+  tab.press("2")
+  tab.click("Start over")
+  wait(1s)
+  expect tab.is_visible(css(".toast"))
+  ask_in_sight(tab, 360, 640)
+  expect not tab.is_visible(css(".toast"))
+}
+
+test "on a phone, the arrows don't take the selection behind a hint" {
+  tab = open_tab("/?door=belfry-7")
+  tab.resize(360, 640)
+  ask_in_sight(tab, 360, 640)
+  for row in 3..=13 {
+    tab.press("down")
+    selected = tab.bounding_box(square(row, 1))
+    expect selected.y > -1.0 and selected.y + selected.height <= tab.bounding_box(css(".hint")).y
+  }
+}
+
+test "a phone on its side has no room for both, and shows the hint above the chimes" {
+  tab = open_tab("/?door=belfry-7")
+  tab.resize(667, 375)
+  tab.click("Hint")
+  hint = tab.bounding_box(css(".hint"))
+  expect hint.y >= 0.0 and not hint.overlaps(tab.bounding_box(css(".dock")))
+  expect hint.y > tab.bounding_box(square(13, 1)).y
 }
 
 test "on a phone, the way to the next door comes into view when a hint finishes the table" {

@@ -27,6 +27,7 @@ pub fn focus_selection() {
 view Row(row: Size) {
   <div
     role="row"
+    id="row-{row}"
     class="tune"
     class.hinted={hints.current?.row() == row}
     class.ringing={ringing.playhead?.row == row}

@@ -42,3 +42,17 @@ li {
   inset: 50% -3px auto;
   border-top: 1px solid #ffb3ba;
 }
+
+/* It shares the screen with its row, and scrolls only if the screen is too short for both. */
+@media (max-width: 47rem) and (orientation: portrait) {
+  .slot { overflow-y: auto; }
+
+  .hint {
+    gap: 0.4rem;
+    padding: 0.6rem 0.75rem;
+    border-radius: 0.9rem;
+  }
+
+  p { line-height: 1.45; }
+  ul { gap: 0.15rem; }
+}
