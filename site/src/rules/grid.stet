@@ -27,6 +27,12 @@ pub spec fn completes(rows: [Tune], grid: [Line]) -> Bool {
   rows.size == grid.size and every row in 0..grid.size { fits(rows[row], grid[row]) }
 }
 
+pub spec fn is_full(grid: [Line]) -> Bool {
+  every row in 0..grid.size {
+    every place in 0..chime_count { grid[row][place] is not none }
+  }
+}
+
 pub fn with_tune(grid: [Line], row: Size, tune: Tune) -> List<Line> {
   require row < grid.size
 

@@ -1,8 +1,8 @@
 // Decides whether a grid is solved, and finds what's visibly wrong with one that isn't.
 import ./clue { Clue }
-import ./grid { Cell, Line, completes, fits, line_of, tune_in, with_tune }
-import ./peal { Peal, is_peal }
-import ./tune { Chime, Tune, all_chimes, chime_count, moves_one_place_at_most }
+import ./grid { Cell, Line, completes, fits, is_full, line_of, tune_in, with_tune }
+import ./peal { Peal, changes_by_neighbors, is_peal, only_ends_match }
+import ./tune { Chime, Tune, all_chimes, chime_count, home_tune, moves_one_place_at_most }
 
 // Whether these rows are a right answer to the grid and its clues.
 pub spec fn answers(rows: [Tune], grid: [Line], clues: [Clue]) -> Bool {
@@ -38,7 +38,7 @@ pub fn faults_in(grid: [Line], clues: [Clue]) -> List<Fault> {
     if answers(rows, grid, clues) { result.is_empty() }
   }
 
-  claim if every row in 0..grid.size { is_sound(grid, clues, row) } { result.is_empty() }
+  claim result.is_empty() == every row in 0..grid.size { is_sound(grid, clues, row) }
 
   var faults = List<Fault>()
   for row in 0..grid.size { faults.append(faults_in_row(grid, clues, row)) }
@@ -59,7 +59,7 @@ fn faults_in_row(grid: [Line], clues: [Clue], row: Size) -> List<Fault> {
     if answers(rows, grid, clues) { result.is_empty() }
   }
 
-  claim if is_sound(grid, clues, row) { result.is_empty() }
+  claim result.is_empty() == is_sound(grid, clues, row)
 
   var faults = List<Fault>()
   for chime in all_chimes {
@@ -148,6 +148,53 @@ fn is_broken(clue: Clue, grid: [Line], row: Size) -> Bool {
       and tune_in(line) is some(tune)
       and not clue.allows_change(row, above, tune)
   }
+}
+
+// A full grid with nothing marked is solved. No fault says that the ends differ, so it's up to the
+// puzzle to give them.
+pub proof fn faultless_is_solved(grid: [Line], clues: [Clue]) {
+  require grid.size >= 3 and grid[0] == grid[grid.size - 1]
+  require is_full(grid) and faults_in(grid, clues).is_empty()
+  claim solved_rows(grid, clues) is not none
+
+  rows = grid.map(line => tune_in(line) else home_tune)
+  prove every row in 0..grid.size { grid[row] == line_of(rows[row]) } by {
+    full_line_is_a_tune(grid[row])
+  }
+
+  prove grid == rows.map(line_of)
+  prove every row in 0..grid.size { fits(rows[row], grid[row]) }
+  prove only_ends_match(rows)
+  prove every row in 1..grid.size { moves_one_place_at_most(rows[row - 1], rows[row]) } by {
+    far_move_is_a_leap(rows[row - 1], rows[row])
+  }
+
+  prove changes_by_neighbors(rows)
+  prove every clue in clues { clue.holds_in(rows) } by { unbroken_clue_holds(clue, rows, grid) }
+  prove answers(rows, grid, clues)
+}
+
+proof fn far_move_is_a_leap(above: Tune, tune: Tune) {
+  require every chime in all_chimes { not leaps(line_of(above), line_of(tune), chime) }
+  claim moves_one_place_at_most(above, tune)
+}
+
+proof fn unbroken_clue_holds(clue: Clue, rows: [Tune], grid: [Line]) {
+  require grid.size == rows.size
+  require every row in 0..grid.size {
+    grid[row] == line_of(rows[row]) and not is_broken(clue, grid, row)
+  }
+
+  claim clue.holds_in(rows)
+
+  prove every row in 0..grid.size { clue.allows(rows[row]) }
+  prove every row in 1..grid.size { clue.allows_change(row, rows[row - 1], rows[row]) }
+}
+
+proof fn full_line_is_a_tune(line: Line) {
+  require every place in 0..chime_count { line[place] is not none }
+  require every chime in all_chimes { not is_twice(line, chime) }
+  claim tune_in(line) is not none
 }
 
 // Whether no chime of the tune has to leap to reach the rows on each side of this one.

@@ -1,12 +1,13 @@
 // A puzzle is a grid and some clues that have exactly one answer.
 import ./clue { Clue }
 import ./deduce { work_out }
-import ./grid { Line, completes, fits, tune_in }
-import ./judge { answers, solved_rows }
+import ./grid { Line, completes, fits, is_full, line_of, tune_in }
+import ./judge { answers, faultless_is_solved, faults_in, solved_rows }
 import ./peal { Peal, changes_by_neighbors, only_ends_match }
 import ./reach { Reach, reach_in }
+import ./sheet { Sheet }
 import ./shortlist { Skill }
-import ./tune { Tune }
+import ./tune { Tune, home_tune }
 
 pub type Puzzle {
   pub readonly givens: List<Line>,
@@ -22,6 +23,21 @@ pub type Puzzle {
     if answers(rows, @givens, @clues) { rows == @answer.rows }
   }
   claim if @decoy is some(rows) { is_decoy(rows, @givens, @clues) }
+  // The first and last rows are given, and both are 1 2 3 4 5.
+  claim @givens.first() == line_of(home_tune) and @givens.last() == line_of(home_tune)
+
+// A player who has filled every spot is never left wondering. Whatever they wrote, either the table
+// is solved or a fault is shown, and never both.
+pub proof fn full_table_gets_a_verdict(puzzle: Puzzle, sheet: Sheet) {
+  spec grid = sheet.over(puzzle.givens)
+  claim if is_full(grid) {
+    faults_in(grid, puzzle.clues).is_empty() == (solved_rows(grid, puzzle.clues) is not none)
+  }
+
+  if is_full(grid) and faults_in(grid, puzzle.clues).is_empty() {
+    faultless_is_solved(grid, puzzle.clues)
+  }
+}
 
 // Whether the rows keep every rule and clue, except that a tune comes twice.
 spec fn is_decoy(rows: [Tune], givens: [Line], clues: [Clue]) -> Bool {
@@ -32,10 +48,12 @@ spec fn is_decoy(rows: [Tune], givens: [Line], clues: [Clue]) -> Bool {
     and not only_ends_match(rows)
 }
 
-// It's none unless steps at this skill fill the whole grid.
+// It's none unless both ends are given as the home tune, and steps at this skill fill the rest.
 pub fn Puzzle.of(givens: [Line], clues: [Clue], skill: Skill) -> Puzzle? {
   claim if result is some(puzzle) { puzzle.givens == givens and puzzle.clues == clues }
 
+  home = line_of(home_tune)
+  if givens.first() != home or givens.last() != home { return none }
   worked = work_out(givens, clues, skill)
   answer = try solved_rows(worked, clues)
   if not is_filling(answer.rows, givens) { return none }

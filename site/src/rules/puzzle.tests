@@ -13,3 +13,11 @@ test "a puzzle has a decoy just when a repeat would let another table through" {
   plain = Puzzle.of(lines("12345 21345 21354 1.... 12345"), [], :clues) else panic("no puzzle")
   expect plain.answer == tricky.answer and plain.decoy is none
 }
+
+// A table whose ends differed would be wrong with no fault to show.
+test "a grid that doesn't start and end on 1 2 3 4 5 isn't a puzzle" (skill: Skill) {
+  expect Puzzle.of(lines("12345 21345 21354 12354 12345"), [], skill) is not none
+  expect Puzzle.of(lines("12345 21345 21354 12354 1234."), [], skill) is none
+  expect Puzzle.of(lines(".2345 21345 21354 12354 12345"), [], skill) is none
+  expect Puzzle.of(lines("21345 21354 12354 12345 21345"), [], skill) is none
+}
