@@ -75,6 +75,17 @@ test "a repeated tune marks both of its rows" {
   expect tab.texts(css("[aria-invalid=true]")).join("") == "2134521345"
 }
 
+test "a full table of 13 rows that's wrong only by its repeats shows them, and opens no door" {
+  tab = open_tab("/?door=belfry-2")
+  decoy = "12345 21435 24135 42315 24351 23415 24315 42315 24135 21435 21453 21435 12345"
+  fill(tab, decoy)
+  expect shown(tab) == decoy
+  expect status(tab) == "Row 8 repeats the tune of row 4. There's more to mend, too."
+  expect tab.texts(css(".tune:has([aria-invalid=true]) .row-number"))
+    == ["2", "3", "4", "8", "9", "10", "12"]
+  expect tab.count(css(".porch.open")) == 0 and tab.count(css(".house.opened")) == 0
+}
+
 test "the right table is accepted, and then stays as it is" {
   tab = open_tab("/")
   fill(tab, first_answer)

@@ -2,12 +2,13 @@ import codec
 import sha256
 import ./deduce { easiest_step, merged }
 import ./door { doors_per_street }
-import ./samples { digits_of }
+import ./plain { keeps, matches, swapped }
+import ./samples { digits_of, rows_of }
 
 // This plain search shares none of the page's reasoning. Its rows are texts such as "21354".
 fn tables_for(puzzle: Puzzle) -> List<List<Text>> {
   var tables: List<List<Text>> = [["12345"]]
-  for pattern in digits_of(puzzle.givens).split(' ').list()[1..] {
+  for pattern in rows_of(puzzle.givens)[1..] {
     tables = tables.flat_map(rows => {
       swapped(rows[rows.size - 1])
         .filter(
@@ -18,28 +19,6 @@ fn tables_for(puzzle: Puzzle) -> List<List<Text>> {
   }
 
   tables
-}
-
-fn swapped(row: Str) -> List<Text> {
-  ["10234", "02134", "01324", "01243", "10324", "10243", "02143"].map(order => {
-    order.bytes.map(digit => "{Char(row[digit - '0'])}").join("")
-  })
-}
-
-fn matches(row: Str, pattern: Str) -> Bool {
-  [0, 1, 2, 3, 4].all(place => pattern[place] == '.' or pattern[place] == row[place])
-}
-
-fn keeps(clue: Clue, rows: [Text], next: Str) -> Bool {
-  above = rows[rows.size - 1]
-  match clue {
-    :apart(a, b) => not next.contains("{a}{b}") and not next.contains("{b}{a}")
-    :ahead(a, b) => next.cut_text("{b}").0.contains("{a}")
-    :never_at(chime, place) => next[place..place + 1] != "{chime}"
-    :restless(chime) => above.find_bytes("{chime}") != next.find_bytes("{chime}")
-    :swaps(row, pairs) =>
-      row != rows.size or [0, 1, 2, 3, 4].count(at => above[at] != next[at]) == 2 * pairs
-  }
 }
 
 // Follows the solver's steps from the start, and counts those that need to rule out an earlier

@@ -1,4 +1,10 @@
-import ./samples { lines }
+import random { Rng }
+import ./compose { puzzle_at }
+import ./door { all_doors }
+import ./grid { gaps_in }
+import ./plain { complaints_about }
+import ./puzzle { Puzzle }
+import ./samples { lines, rows_of }
 import ./tune { Change, Place, home_tune }
 
 fn complaints(rows: Str, clues: [Clue] = []) -> List<Text> {
@@ -63,4 +69,49 @@ test "a full grid that isn't solved always has a fault to show" (
   var grid = rows.map(line_of)
   if spoiled is some((row, place, chime)) and 0 < row < 4 { grid[row][place] = chime }
   expect faults_in(grid, [clue]).is_empty() == (solved_rows(grid, [clue]) is not none)
+}
+
+// The answer with a few slips in it: a row that's one change out, a row copied from another, a
+// wrong chime or a gap.
+fn spoiled_answer(puzzle: Puzzle, edit rng: Rng) -> List<Line> {
+  rows = puzzle.answer.rows
+  var grid = rows.map(line_of)
+  for _ in 0..rng.below(4) {
+    (row, place) = (1 + rng.below(rows.size - 2), rng.below(chime_count))
+    match rng.below(4) {
+      0 => grid[row] = line_of(rows[row].after(Change.all[rng.below(7)]))
+      1 => grid[row] = line_of(rows[rng.below(rows.size)])
+      2 => grid[row][place] = all_chimes[rng.below(chime_count)]
+      else => grid[row][place] = none
+    }
+  }
+
+  grid
+}
+
+fn marks_a_chime(fault: Fault, grid: [Line]) -> Bool {
+  for row, line in grid {
+    for place in 0..chime_count {
+      if line[place] is some(chime) and fault.involves(Cell { row, place }, chime) { return true }
+    }
+  }
+
+  false
+}
+
+test "at every door, a spoiled table gets just the complaints that a plain reading of it does" {
+  set_time_limit(120s)
+  var rng = random.new(1)
+  for door in all_doors {
+    puzzle = puzzle_at(door)
+    var grids = List.filled_by(40, _ => spoiled_answer(puzzle, edit rng))
+    if puzzle.decoy is some(rows) { grids.push(rows.map(line_of)) }
+    for grid in grids {
+      faults = faults_in(grid, puzzle.clues)
+      expect faults.map(fault => fault.text()) == complaints_about(rows_of(grid), puzzle.clues)
+      expect faults.all(fault => marks_a_chime(fault, grid))
+      expect (solved_rows(grid, puzzle.clues) is not none)
+        == (gaps_in(grid) == 0 and faults.is_empty())
+    }
+  }
 }

@@ -23,3 +23,6 @@ pub fn digits_of(grid: [Line]) -> Text {
     .map(line => line.map(it => if it is some(chime) { "{chime}" } else { "." }).join(""))
     .join(" ")
 }
+
+// The same, with a text for each row.
+pub fn rows_of(grid: [Line]) -> List<Text> { grid.map(line => digits_of([line])) }

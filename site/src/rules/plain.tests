@@ -1,0 +1,75 @@
+// The rules once more, written from the README for tests to compare the page with. It shares none
+// of the page's reasoning, and has to stay that way. A row is a text such as "21.54".
+import ./clue { Clue }
+
+pub const places = [0, 1, 2, 3, 4]
+
+pub fn swapped(row: Str) -> List<Text> {
+  ["10234", "02134", "01324", "01243", "10324", "10243", "02143"].map(order => {
+    order.bytes.map(digit => "{Char(row[digit - '0'])}").join("")
+  })
+}
+
+pub fn matches(row: Str, pattern: Str) -> Bool {
+  places.all(place => pattern[place] == '.' or pattern[place] == row[place])
+}
+
+// Whether the clue lets `next` follow these rows.
+pub fn keeps(clue: Clue, rows: [Text], next: Str) -> Bool {
+  above = rows[rows.size - 1]
+  match clue {
+    :apart(a, b) => not next.contains("{a}{b}") and not next.contains("{b}{a}")
+    :ahead(a, b) => next.cut_text("{b}").0.contains("{a}")
+    :never_at(chime, place) => next[place..place + 1] != "{chime}"
+    :restless(chime) => above.find_bytes("{chime}") != next.find_bytes("{chime}")
+    :swaps(row, pairs) => row != rows.size or places.count(at => above[at] != next[at]) == 2 * pairs
+  }
+}
+
+fn places_of(chime: Int, row: Str) -> List<Int> {
+  places.filter(place => row[place..place + 1] == "{chime}")
+}
+
+fn is_tune(row: Str) -> Bool { row.bytes.sorted() == "12345".bytes }
+
+// What the page should say of a table, which may have gaps and mistakes, from the top down.
+pub fn complaints_about(rows: [Text], clues: [Clue]) -> List<Text> {
+  var said = List<Text>()
+  for at, row in rows {
+    above = if at == 0 { "....." } else { rows[at - 1][..] }
+    for chime in 1..=5 {
+      here = places_of(chime, row)
+      if here.size > 1 { said.push("Row {at + 1} has chime {chime} more than once.") }
+      if places_of(chime, above).any(from => here.any(to => to > from + 1 or to < from - 1)) {
+        said.push("Chime {chime} moves more than one place between rows {at} and {at + 1}.")
+      }
+    }
+
+    for earlier in 0..at {
+      if is_tune(row) and rows[earlier] == row and at - earlier != rows.size - 1 {
+        said.push("Row {at + 1} repeats the tune of row {earlier + 1}.")
+      }
+    }
+
+    for clue in clues {
+      if is_seen_broken(clue, at, above, row) {
+        said.push("Row {at + 1} breaks a clue: {clue.text()}")
+      }
+    }
+  }
+
+  said
+}
+
+fn is_seen_broken(clue: Clue, at: Int, above: Str, row: Str) -> Bool {
+  match clue {
+    :apart(a, b) => row.contains("{a}{b}") or row.contains("{b}{a}")
+    :ahead(a, b) => row.cut_text("{b}").1 is some(after) and after.contains("{a}")
+    :never_at(chime, place) => places_of(chime, row).has(place)
+    :restless(chime) => places_of(chime, row).any(place => above[place] == row[place])
+    :swaps(marked, pairs) => marked == at
+      and is_tune(above)
+      and is_tune(row)
+      and places.count(place => above[place] != row[place]) != 2 * pairs
+  }
+}
