@@ -3,8 +3,8 @@
 import ./clue { Clue }
 import ./grid { Line, empty_line, fits, line_of }
 import ./judge { answers, suits }
-import ./reach { reach_in }
-import ./shortlist { Option, Skill, objection_to, shortlist }
+import ./reach { is_within_reach, reach_in }
+import ./shortlist { Option, Skill, can_come_to, is_true_of, objection_to, shortlist }
 import ./tune { Chime, Tune, all_chimes, chime_count }
 
 // A full row has seven neighbors, and nobody is asked to weigh more tunes than that at once.
@@ -38,11 +38,31 @@ pub spec fn is_well_weighed(step: Step, grid: [Line], clues: [Clue]) -> Bool {
   }
 }
 
+// Whether each reason that the step gives is so. A chime that's said to have one place to go has no
+// other, and a list has every tune that swaps can bring to the row.
+pub spec fn is_truthful(step: Step, grid: [Line], clues: [Clue]) -> Bool {
+  0 < step.row < grid.size - 1 and match step.reason {
+    :only_place(chime) => every tune: Tune {
+      if is_within_reach(tune, grid, step.row) { step.found[tune.place_of(chime)] == chime }
+    }
+    :shortlist(options) => (every option in options {
+      if option.objection is some(objection) {
+        is_true_of(objection, option.tune, grid, clues, step.row)
+      }
+    })
+      and every tune: Tune {
+        if can_come_to(tune, grid, step.row) { options.any(option => option.tune == tune) }
+      }
+  }
+}
+
 // The step that takes the least skill, and then the least weighing, and is then the highest.
 pub fn easiest_step(grid: [Line], clues: [Clue]) -> Step? {
   claim if result is some(step) {
     is_certain(step, grid, clues) and is_well_weighed(step, grid, clues)
   }
+
+  claim if result is some(step) { is_truthful(step, grid, clues) }
 
   for skill in Skill.all {
     var easiest: Step? = none
@@ -85,6 +105,12 @@ pub fn cross_out_repeats(step: Step, grid: [Line]) -> Step {
           suits(option.tune, grid, clues, step.row) and not grid.has(line_of(option.tune))
         }
       }
+    }
+  }
+
+  claim every clues: List<Clue> {
+    if is_well_weighed(step, grid, clues) and is_truthful(step, grid, clues) {
+      is_truthful(result, grid, clues)
     }
   }
 
@@ -140,6 +166,7 @@ fn step_in(grid: [Line], clues: [Clue], row: Size, skill: Skill) -> Step? {
   require 0 < row < grid.size - 1
   claim if result is some(step) { step.row == row and is_certain(step, grid, clues) }
   claim if result is some(step) { is_well_weighed(step, grid, clues) }
+  claim if result is some(step) { is_truthful(step, grid, clues) }
 
   if not grid[row].has(none) { return none }
   if step_by_reach(grid, clues, row) is some(step) { return step }
@@ -147,9 +174,10 @@ fn step_in(grid: [Line], clues: [Clue], row: Size, skill: Skill) -> Step? {
 }
 
 fn step_by_reach(grid: [Line], clues: [Clue], row: Size) -> Step? {
-  require row < grid.size
+  require 0 < row < grid.size - 1
   claim if result is some(step) { step.row == row and is_certain(step, grid, clues) }
   claim if result is some(step) { is_well_weighed(step, grid, clues) }
+  claim if result is some(step) { is_truthful(step, grid, clues) }
 
   reach = reach_in(grid, row)
   for chime in all_chimes {
@@ -167,6 +195,7 @@ fn step_by_shortlist(grid: [Line], clues: [Clue], row: Size, skill: Skill) -> St
   require 0 < row < grid.size - 1 and grid[row].has(none)
   claim if result is some(step) { step.row == row and is_certain(step, grid, clues) }
   claim if result is some(step) { is_well_weighed(step, grid, clues) }
+  claim if result is some(step) { is_truthful(step, grid, clues) }
 
   tunes = shortlist(grid, row)
   if tunes.size > longest_shortlist { return none }

@@ -1,5 +1,5 @@
 // A hint points out a mistake if there is one, and otherwise gives the easiest next step.
-import ./deduce { Step, cross_out_repeats, easiest_step }
+import ./deduce { Step, cross_out_repeats, easiest_step, is_truthful }
 import ./grid { Cell, Line, chime_at, completes, fits, line_of, with_tune }
 import ./judge { adds_no_fault, faults_in, suits }
 import ./puzzle { Puzzle }
@@ -15,6 +15,9 @@ pub fn hint_for(puzzle: Puzzle, grid: [Line]) -> Hint? {
   claim if result is some(:mistake(cell, chime)) {
     chime_at(grid, cell) == chime and puzzle.answer.rows[cell.row].chimes[cell.place] != chime
   }
+
+  // Every reason that it gives is so.
+  claim if result is some(:step(step)) { is_truthful(step, grid, puzzle.clues) }
 
   // A tune that's said to fit can be put in the row, and no rule will be marked as broken.
   claim if result is some(:step(step)) and step.reason is :shortlist(options) {

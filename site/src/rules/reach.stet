@@ -1,6 +1,6 @@
 // A chime moves one place at a time, so each one that's placed limits where it can be in the rows
 // around it.
-import ./grid { Line, completes }
+import ./grid { Line, completes, fits }
 import ./peal { changes_by_neighbors }
 import ./tune { Chime, Place, Tune, all_chimes, chime_count }
 
@@ -10,9 +10,28 @@ pub data Span { first: Int, last: Int }
 // Where each chime can be in one row.
 pub data Reach { spans: [Span; chime_count], line: Line }
 
+// Whether the tune fits the row, and each of its chimes has time to get to wherever the grid has
+// it.
+pub spec fn is_within_reach(tune: Tune, grid: [Line], row: Size) -> Bool {
+  fits(tune, grid[row])
+    and every chime in all_chimes { has_time(chime, tune.place_of(chime), grid, row) }
+}
+
+spec fn has_time(chime: Chime, from: Int, grid: [Line], row: Size) -> Bool {
+  every other in 0..grid.size {
+    every to in 0..chime_count {
+      if grid[other][to] == chime { (from - to).abs() <= (row - other).abs() }
+    }
+  }
+}
+
 pub fn reach_in(grid: [Line], row: Size) -> Reach {
   require row < grid.size
   claim result.line == grid[row]
+  claim every tune: Tune {
+    if is_within_reach(tune, grid, row) { result.admits(tune) }
+  }
+
   claim every rows: List<Tune> {
     if completes(rows, grid) and changes_by_neighbors(rows) { result.admits(rows[row]) }
   }
@@ -35,8 +54,16 @@ fn span_of(grid: [Line], row: Size, chime: Chime) -> Span {
     }
   }
 
+  claim every place in 0..chime_count {
+    if has_time(chime, place, grid, row) { result.first <= place <= result.last }
+  }
+
   var first = 0, last = chime_count - 1
   for other_row, line in grid {
+    invariant every place in 0..chime_count {
+      if has_time(chime, place, grid, row) { first <= place <= last }
+    }
+
     invariant every rows: List<Tune> {
       if completes(rows, grid) and changes_by_neighbors(rows) {
         first <= rows[row].place_of(chime) <= last

@@ -4,8 +4,8 @@ import ./clue { Clue }
 import ./grid { Line, completes, fits, line_of }
 import ./judge { answers, is_in_step, keeps_clue }
 import ./peal { changes_by_neighbors }
-import ./reach { reach_in }
-import ./tune { Tune }
+import ./reach { is_within_reach, reach_in }
+import ./tune { Tune, moves_one_place_at_most }
 
 // Each skill includes those before it.
 pub table Skill | avoids_repeats: Bool | looks_ahead: Bool {
@@ -21,6 +21,62 @@ pub type Objection =
 
 pub data Option { tune: Tune, objection: Objection? }
 
+// Whether what the objection says of having the tune in this row is so.
+pub spec fn is_true_of(
+  objection: Objection,
+  tune: Tune,
+  grid: [Line],
+  clues: [Clue],
+  row: Size,
+) -> Bool {
+  match objection {
+    :breaks(clue) => clues.has(clue) and every above: Tune, below: Tune {
+      if can_adjoin(tune, above, grid[row - 1]) and can_adjoin(tune, below, grid[row + 1]) {
+        not (clue.allows(tune)
+          and clue.allows_change(row, above, tune)
+          and clue.allows_change(row + 1, tune, below))
+      }
+    }
+    :repeats(other) => other != row and other < grid.size and grid[other] == line_of(tune)
+    :strands(neighbor) => (neighbor == row - 1 or neighbor == row + 1)
+      and every next: Tune { not can_go_beside(tune, row, next, neighbor, grid, clues) }
+  }
+}
+
+// Whether swaps turn the tune into `next`, which fits the line.
+spec fn can_adjoin(tune: Tune, next: Tune, line: Line) -> Bool {
+  next != tune and moves_one_place_at_most(tune, next) and fits(next, line)
+}
+
+// Whether nothing speaks against `next` in the neighboring row, once `tune` is in its own.
+spec fn can_go_beside(
+  tune: Tune,
+  row: Size,
+  next: Tune,
+  neighbor: Size,
+  grid: [Line],
+  clues: [Clue],
+) -> Bool {
+  can_adjoin(tune, next, grid[neighbor])
+    and is_within_reach(next, grid, neighbor)
+    and (neighbor == grid.size - 1 or not grid[..neighbor].has(line_of(next)))
+    and every clue in clues {
+      clue.allows(next)
+        and if row < neighbor {
+          clue.allows_change(neighbor, tune, next)
+        } else {
+          clue.allows_change(row, next, tune)
+        }
+    }
+}
+
+// Whether swaps can bring the tune to this row, given the chimes around it.
+pub spec fn can_come_to(tune: Tune, grid: [Line], row: Size) -> Bool {
+  is_within_reach(tune, grid, row)
+    and (any above: Tune { can_adjoin(tune, above, grid[row - 1]) })
+    and any below: Tune { can_adjoin(tune, below, grid[row + 1]) }
+}
+
 // The tunes that are within every chime's reach, and that swaps can join to the rows on each side.
 pub fn shortlist(grid: [Line], row: Size) -> List<Tune> {
   require 0 < row < grid.size - 1
@@ -29,6 +85,9 @@ pub fn shortlist(grid: [Line], row: Size) -> List<Tune> {
   }
 
   claim every tune in result { is_in_step(tune, grid, row) }
+  claim every tune: Tune {
+    if can_come_to(tune, grid, row) { result.has(tune) }
+  }
 
   reach_in(grid, row).tunes().filter(tune => joins(tune, grid, row))
 }
@@ -63,6 +122,8 @@ pub fn objection_to(
     every clue in clues { keeps_clue(tune, grid, row, clue) }
   }
 
+  claim if result is some(objection) { is_true_of(objection, tune, grid, clues, row) }
+
   for clue in clues {
     if breaks(clue, tune, grid, row) { return :breaks(clue) }
   }
@@ -86,6 +147,7 @@ fn breaks(clue: Clue, tune: Tune, grid: [Line], row: Size) -> Bool {
   }
 
   claim result or keeps_clue(tune, grid, row, clue)
+  claim if result { is_true_of(:breaks(clue), tune, grid, [clue], row) }
 
   neighbors = tune.neighbors()
   prove every rows: List<Tune> {
@@ -119,6 +181,8 @@ fn strands(tune: Tune, grid: [Line], clues: [Clue], row: Size, neighbor: Size) -
   claim every rows: List<Tune> {
     if answers(rows, grid, clues) and rows[row] == tune { not result }
   }
+
+  claim if result { is_true_of(:strands(neighbor), tune, grid, clues, row) }
 
   reach = reach_in(grid, neighbor)
   neighbors = tune.neighbors()
