@@ -101,6 +101,23 @@ test "a hint crosses out a tune that rings later" {
   expect said(tab)[1] == "So chime 3 is second, chime 4 is fourth and chime 5 is last."
 }
 
+// Under 3 4 1 2 5, row 7 could only be 3 4 1 5 2, which has 5 before 2. Over 4 3 1 2 5, row 5 could
+// only be 3 4 1 2 5, and chime 2 can't get from first in row 3 to fourth there.
+test "a hint names the row that a tune would leave with nothing, above or below" {
+  tab = open_tab("/?door=belfry-12")
+  fill(tab, "12345 21354 23145 ..415 ....5 ..1.5 3.1.. 31..5 13... 31..5 ..2.. 13254 12345")
+  tab.click("Hint")
+  expect said(tab)
+    == ["Look at row 6. For each tune that could go there, try the rows above and below."]
+  tab.click("Show me")
+  expect listed(tab) == [
+    "2 3 1 4 5 already rang in row 3",
+    "3 2 1 4 5 fits so far",
+    "3 4 1 2 5 leaves no tune for row 7",
+    "4 3 1 2 5 leaves no tune for row 5",
+  ]
+}
+
 test "a list takes no notice of notes, or of a row that's filled after the hint is asked for" {
   tab = open_tab("/?door=echo-26")
   fill(tab, "12345 21435 24153 42153 42135 24315 42315 ..... ..... ..... 12345")

@@ -73,3 +73,89 @@ fn is_seen_broken(clue: Clue, at: Int, above: Str, row: Str) -> Bool {
       and places.count(place => above[place] != row[place]) != 2 * pairs
   }
 }
+
+const ordinals = ["first", "second", "third", "fourth", "last"]
+
+pub fn ordinal_of(place: Int) -> Str { ordinals[place] }
+
+// Whether the chime can be in this spot, and still get to wherever else the table has it.
+pub fn can_be(chime: Int, place: Int, rows: [Text], at: Int) -> Bool {
+  for other, row in rows {
+    if places_of(chime, row).any(to => (to - place).abs() > (other - at).abs()) { return false }
+  }
+
+  rows[at][place] == '.' or places_of(chime, rows[at]).has(place)
+}
+
+fn can_sit(tune: Str, rows: [Text], at: Int) -> Bool {
+  places.all(place => can_be(Int(tune[place] - '0'), place, rows, at))
+}
+
+// The tunes that are one change from this one, and match the pattern.
+fn beside(tune: Str, pattern: Str) -> List<Text> {
+  swapped(tune).filter(next => matches(next, pattern))
+}
+
+// Every tune that swaps can bring to a row, in counting order.
+pub fn tunes_for(rows: [Text], at: Int) -> List<Text> {
+  var starts: List<Text> = [""]
+  for place in places {
+    starts = starts.flat_map(start => {
+      [1, 2, 3, 4, 5]
+        .filter(chime => not start.contains("{chime}") and can_be(chime, place, rows, at))
+        .map(chime => "{start}{chime}")
+    })
+  }
+
+  starts.filter(tune => {
+    not beside(tune, rows[at - 1]).is_empty() and not beside(tune, rows[at + 1]).is_empty()
+  })
+}
+
+// All that a hint could truly say against having the tune in this row, without looking ahead.
+pub fn objections_to(tune: Str, rows: [Text], at: Int, clues: [Clue]) -> List<Text> {
+  var said = List<Text>()
+  for clue in clues {
+    suits_above = beside(tune, rows[at - 1]).any(it => not is_seen_broken(clue, at, it, tune))
+    suits_below = beside(tune, rows[at + 1]).any(it => not is_seen_broken(clue, at + 1, tune, it))
+    match clue {
+      :apart(a, b) if not suits_above => said.push("{a} is next to {b}")
+      :ahead(a, b) if not suits_above => said.push("{b} is before {a}")
+      :never_at(chime, place) if not suits_above => said.push("{chime} is {ordinals[place]}")
+      :restless(chime) if not suits_above or not suits_below => said.push("{chime} would stay put")
+      :swaps(_, pairs) if not suits_above => said.push("breaks the {"×".repeat(pairs)} above")
+      :swaps(_, pairs) if not suits_below => said.push("breaks the {"×".repeat(pairs)} below")
+      else => {}
+    }
+  }
+
+  for other, row in rows {
+    if row == tune and other < at { said.push("already rang in row {other + 1}") }
+    if row == tune and other > at { said.push("rings later, in row {other + 1}") }
+  }
+
+  said
+}
+
+// And all that it could say after trying the rows on each side.
+pub fn dead_ends_of(tune: Str, rows: [Text], at: Int, clues: [Clue]) -> List<Text> {
+  var said = List<Text>()
+  for side in [at - 1, at + 1] {
+    has_a_way_on = swapped(tune).any(next => {
+      var tried: List<Text> = rows
+      tried[at] = tune
+      tried[side] = next
+      lower = max(at, side)
+      can_sit(next, rows, side)
+        and (side == rows.size - 1 or not rows[..side].has(next))
+        and clues.all(clue => {
+          not is_seen_broken(clue, lower, tried[lower - 1], tried[lower])
+            and not is_seen_broken(clue, side, ".....", next)
+        })
+    })
+
+    if not has_a_way_on { said.push("leaves no tune for row {side + 1}") }
+  }
+
+  said
+}
