@@ -7,7 +7,8 @@ import ./ringing
 import ./rules/compose { puzzle_at }
 import ./rules/cursor { Direction, first_gap, gap_after, moved }
 import ./rules/door { Door }
-import ./rules/grid { Cell, Line, chime_at }
+import ./rules/grid { Cell, chime_at }
+import ./rules/hint { Hint }
 import ./rules/judge { faults_in, solved_rows }
 import ./rules/progress { Progress }
 import ./rules/sheet { Sheet }
@@ -87,14 +88,13 @@ pub fn lay(cell: Cell, chime: Chime, is_same_step: Bool = false) -> Bool {
   true
 }
 
-pub fn fill_row(row: Size, chimes: Line) {
-  change(it => {
-    for place, found in chimes {
-      if found is some(chime) { it.place(Cell { row, place }, chime) }
-    }
+// The selection goes to the hint's row, which brings the change into view.
+pub fn follow(hint: Hint) {
+  change(it => it = hint.followed_on(it))
+  select(match hint {
+    :mistake(cell, _) => cell
+    :step(step) => Cell { row: step.row, place: @grid[step.row].find(none) else 0 }
   })
-
-  select(Cell { row, place: @grid[row].find(none) else 0 })
 }
 
 pub fn erase() {

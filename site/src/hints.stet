@@ -2,7 +2,7 @@
 import ./game
 import ./rules/door { Door }
 import ./rules/grid { Line }
-import ./rules/hint { Hint, hint_for }
+import ./rules/hint { Hint, hint_for, is_right }
 
 data Asked { door: Door, grid: List<Line>, hint: Hint }
 
@@ -16,6 +16,9 @@ pub live current: Hint? = if @asked is some(it)
 } else {
   none
 }
+
+// The proofs about following a hint take it to be one for this door's puzzle.
+tested claim if @current is some(hint) { is_right(hint, game.puzzle) }
 
 // Otherwise Undo would bring an old hint back.
 task forget_when_done {
@@ -45,16 +48,8 @@ fn bring_into_view() {
   }
 }
 
-// The selection goes to the hint's row, which brings the change into view.
 pub fn follow() {
-  hint = @current else return
-  match hint {
-    :mistake(cell, _) => {
-      game.select(cell)
-      game.erase()
-    }
-    :step(step) => game.fill_row(step.row, step.found)
-  }
+  if @current is some(hint) { game.follow(hint) }
 }
 
 pub fn dismiss() { @asked = none }

@@ -1,4 +1,4 @@
-import test_tabs { BrowserTab, css, open_tab }
+import test_tabs { BrowserTab, css, open_tab, wait }
 import ./player { SilentSpeaker, fill, first_givens, put, shown, square }
 import ./speaker { Speaker }
 
@@ -141,6 +141,52 @@ test "a hint stays while other chimes go in, and goes with a chime that it rests
   expect said(tab).size == 1
   tab.click(square(4, 4))
   tab.click("Erase")
+  expect said(tab).is_empty()
+}
+
+test "Fill it in, after the player has gone on, displaces only the chimes that are in its way" {
+  tab = open_tab("/")
+  for label in ["Hint", "Show me"] { tab.click(label) }
+  expect said(tab)[1] == "So chime 3 is last."
+
+  // Row 3 gets chime 3 in a wrong spot, chime 2 in its spot, and one right chime. Row 4's is wrong.
+  gone_on = "12345 21..5 13452 1...3 .2... .1.4. 12345"
+  fill(tab, gone_on)
+  tab.click("Pencil")
+  tab.click("Fill it in")
+  expect shown(tab) == "12345 21..5 1.453 1...3 .2... .1.4. 12345"
+  expect said(tab).is_empty() and tab.is_focused(square(3, 2))
+  tab.click("Undo")
+  expect shown(tab) == gone_on and said(tab).is_empty()
+}
+
+test "Take it out, after the player has gone on, takes only the chime that it named" {
+  tab = open_tab("/")
+  put(tab, 4, 1, 1)
+  for label in ["Hint", "Show me"] { tab.click(label) }
+  gone_on = "12345 31..5 1..5. 1.4.3 .2... .1.4. 12345"
+  fill(tab, gone_on)
+  expect said(tab) == ["In the answer, chime 1 doesn't sound first in row 4."]
+  tab.click("Take it out")
+  expect shown(tab) == "12345 31..5 1..5. ..4.3 .2... .1.4. 12345"
+  expect said(tab).is_empty() and tab.is_focused(square(4, 1))
+  tab.click("Undo")
+  expect shown(tab) == gone_on
+}
+
+test "a hint goes once it has been acted on by hand, here or in another tab" {
+  (tab, other) = (open_tab("/"), open_tab("/"))
+  actor = each(tab, other)
+  put(tab, 4, 1, 1)
+  tab.click("Hint")
+  expect said(tab) == ["One of your chimes in row 4 isn't in the answer."]
+  put(actor, 4, 1, 2)
+  wait(1s)
+  expect said(tab).is_empty()
+  tab.click("Hint")
+  expect said(tab) == ["Look at row 3. Where can chime 2 get to?"]
+  put(actor, 3, 2, 2)
+  wait(1s)
   expect said(tab).is_empty()
 }
 

@@ -47,9 +47,51 @@ pub fn Sheet.place(edit self, cell: Cell, chime: Chime) {
     }
   }
 
+  claim every other, has in @chimes { other == cell or (old @chimes).get(other) == has }
+
   @chimes.retain((other, had) => other.row != cell.row or had != chime)
   @chimes[cell] = chime
   @notes.retain(note => note.cell != cell and (note.cell.row != cell.row or note.chime != chime))
+}
+
+// Places each chime that the line has, and leaves its gaps alone.
+pub fn Sheet.place_all(edit self, row: Size, line: Line) {
+  claim every cell: Cell {
+    if has_no_chime_twice(line) {
+      had = (old @chimes).get(cell)
+      @chimes.get(cell) == if cell.row == row { overlaid(line, cell.place, had) } else { had }
+    }
+  }
+
+  spec before = @chimes
+  for place in 0..chime_count {
+    invariant every cell: Cell {
+      if has_no_chime_twice(line) {
+        had = before.get(cell)
+        @chimes.get(cell)
+          == if cell.row == row { overlaid(line[..place], cell.place, had) } else { had }
+      }
+    }
+
+    if line[place] is some(chime) { @place(Cell { row, place }, chime) }
+  }
+}
+
+spec fn has_no_chime_twice(line: Line) -> Bool {
+  every later in 0..chime_count {
+    every earlier in 0..later { line[later] is none or line[earlier] != line[later] }
+  }
+}
+
+// What's in a place once these chimes are in its row. A chime that's placed elsewhere has moved.
+spec fn overlaid(placed: [Chime?], place: Size, had: Chime?) -> Chime? {
+  if place < placed.size and placed[place] is not none {
+    placed[place]
+  } else if placed.has(had) {
+    none
+  } else {
+    had
+  }
 }
 
 pub fn Sheet.notes_at(self, cell: Cell) -> List<Chime> {
@@ -57,11 +99,17 @@ pub fn Sheet.notes_at(self, cell: Cell) -> List<Chime> {
 }
 
 pub fn Sheet.toggle_note(edit self, cell: Cell, chime: Chime) {
+  claim @chimes == old @chimes
+
   note = Note { cell, chime }
   if @notes.has(note) { _ = @notes.swap_remove(note) } else { @notes.add(note) }
 }
 
 pub fn Sheet.erase(edit self, cell: Cell) {
+  claim every other: Cell {
+    @chimes.get(other) == if other == cell { none } else { (old @chimes).get(other) }
+  }
+
   _ = @chimes.swap_remove(cell)
   @notes.retain(note => note.cell != cell)
 }
