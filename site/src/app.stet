@@ -2,6 +2,7 @@ import widgets/toasts
 import widgets/tooltips
 import ./game
 import ./keys
+import ./saving
 import ./speaker { Speaker, WebAudio }
 import ./views/board { Board }
 import ./views/chimes { Chimes }
@@ -13,6 +14,9 @@ import ./views/status { Status }
 import ./views/streets { Streets }
 import ./views/tools { Tools }
 import ./views/welcome { Welcome }
+
+// Progress is saved only by recording the work at one door. The other two save a choice each.
+claim never uses Storage.set except [saving.record, saving.remember_door, saving.remember_quiet]
 
 with Speaker = WebAudio {}
 

@@ -1,5 +1,4 @@
 // The puzzle that's being played, and what the player does to it.
-import storage
 import extra/undo
 import widgets/toasts
 import ./address
@@ -10,9 +9,9 @@ import ./rules/door { Door }
 import ./rules/grid { Cell, chime_at }
 import ./rules/hint { Hint }
 import ./rules/judge { faults_in, solved_rows }
-import ./rules/progress { Progress }
 import ./rules/sheet { Sheet }
 import ./rules/tune { Chime }
+import ./saving
 
 pub var door = address.wanted_door()
 pub live puzzle = puzzle_at(@door)
@@ -22,8 +21,12 @@ pub live can_undo = @history.can_undo()
 pub live can_redo = @history.can_redo()
 
 // Once another tab has saved, Undo here could erase its work.
-live saved = storage.slot("progress", Progress {}, on.outside_change: @history.clear())
-pub live progress = @saved.value
+task forget_history {
+  restart on saving.outside_changes
+  @history.clear()
+}
+
+pub live progress = saving.progress
 
 pub live sheet = @progress.sheet_at(@door)
 pub live grid = @sheet.over(@puzzle.givens)
@@ -146,7 +149,6 @@ action celebrate() {
 }
 
 fn save(changed: Sheet) {
-  here = @door
   solves = solved_rows(changed.over(@puzzle.givens), @puzzle.clues) is not none
-  @saved.change(it => it.record(here, changed, solves))
+  saving.record(@door, changed, solves)
 }

@@ -1,8 +1,8 @@
 // Plays chimes, rows and the whole table.
-import storage
 import ./game
 import ./rules/grid { Cell, chime_at }
 import ./rules/tune { Chime, chime_count }
+import ./saving
 import ./speaker { Speaker }
 
 const beat = 260ms
@@ -13,13 +13,11 @@ pub var playhead: Cell? = none
 // How often each chime has been struck. Its tube swings whenever that changes.
 pub var strikes = [0; chime_count]
 
-live quiet_choice = storage.slot("quiet", false)
-
 // This silences only what the page plays by itself. A bell that's pressed always rings.
-pub live is_quiet = @quiet_choice.value
+pub live is_quiet = saving.is_quiet
 
 pub fn toggle_quiet() {
-  @quiet_choice.set(not @is_quiet)
+  saving.remember_quiet(not @is_quiet)
   stop()
 }
 

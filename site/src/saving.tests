@@ -1,5 +1,5 @@
-import test_tabs { open_tab, wait }
-import ./player { SilentSpeaker, first_givens, put, shown }
+import test_tabs { css, open_tab, wait }
+import ./player { SilentSpeaker, fill, first_answer, first_givens, put, shown }
 import ./speaker { Speaker }
 
 with test_tabs, Speaker = SilentSpeaker {}
@@ -69,4 +69,18 @@ test "a save can't cover a given chime, or add a row" {
   tab.store(:local, "progress", "\{\"sheets\":[[{door},\{\"chimes\":{chimes}}]]}")
   tab.reload()
   expect shown(tab) == one_placed
+}
+
+// A tab that's frozen, or in the back/forward cache, doesn't hear what the others save.
+test "a tab that has missed a save keeps that work and its lit house when it saves its own" {
+  elsewhere = open_tab("/", browser: "elsewhere")
+  fill(elsewhere, first_answer)
+  tab = open_tab("/?door=larkspur-2")
+  tab.store(:local, "progress", elsewhere.stored(:local, "progress"), is_heard: false)
+  expect tab.count(css(".house.opened")) == 0
+  put(tab, 2, 2, 1)
+  tab.visit("/?door=larkspur-1")
+  expect shown(tab) == first_answer
+  expect tab.name_of(css(".house.opened")) == "1 Larkspur Lane, solved"
+  expect tab.name_of(css(".house.begun:not(.opened)")) == "2 Larkspur Lane, begun"
 }

@@ -3,7 +3,22 @@ import json { Json }
 import ./door { Door, Street, all_doors }
 import ./sheet { Sheet }
 
-pub data Progress is Json { sheets: Map<Door, Sheet> = Map(), opened: Set<Door> = Set() }
+pub type Progress {
+  pub readonly sheets: Map<Door, Sheet> = Map(),
+  pub readonly opened: Set<Door> = Set(),
+}
+  // No change, not even one that's added later, closes a door or touches the work at two.
+  claim every method {
+    (every door in old @opened { @opened.has(door) }) and every door: Door, other: Door {
+      door == other
+        or @sheets.get(door) == old @sheets.get(door)
+        or @sheets.get(other) == old @sheets.get(other)
+    }
+  }
+
+pub Progress is Json
+
+pub fn Progress.new() -> Progress { Progress {} }
 
 pub fn Progress.sheet_at(self, door: Door) -> Sheet { @sheets.get(door) else Sheet {} }
 
