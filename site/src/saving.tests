@@ -1,5 +1,6 @@
-import test_tabs { css, open_tab, wait }
-import ./player { SilentSpeaker, fill, first_answer, first_givens, put, shown }
+import random { Rng }
+import test_tabs { BrowserTab, css, open_tab, wait }
+import ./player { SilentSpeaker, fill, first_answer, first_givens, put, shown, square }
 import ./speaker { Speaker }
 
 with test_tabs, Speaker = SilentSpeaker {}
@@ -83,4 +84,91 @@ test "a tab that has missed a save keeps that work and its lit house when it sav
   expect shown(tab) == first_answer
   expect tab.name_of(css(".house.opened")) == "1 Larkspur Lane, solved"
   expect tab.name_of(css(".house.begun:not(.opened)")) == "2 Larkspur Lane, begun"
+}
+
+test "a save from the first release is still read" {
+  tab = open_tab("/")
+  sheet = `{"chimes":[[{"row":1,"place":0},2]],"notes":[{"cell":{"row":3,"place":0},"chime":4}]}`
+  sheets = "[[{`{"street":"larkspur","number":1}`},{sheet}]]"
+  opened = `[{"street":"larkspur","number":7}]`
+  tab.store(:local, "progress", "\{\"sheets\":{sheets},\"opened\":{opened}}")
+  tab.reload()
+  expect tab.name_of(square(2, 1)) == "Row 2, first: chime 2"
+  expect tab.name_of(square(4, 1)) == "Row 4, first: maybe 4"
+  expect tab.name_of(css(".house.opened")) == "7 Larkspur Lane, solved"
+}
+
+// The model has the first two doors on Larkspur Lane, and two tabs that are each at one of them.
+const givens: List<Text> = [first_givens, "12345 2.... .2... .15.. .2.5. ...35 12345"]
+const answers: List<Text> = [first_answer, "12345 21354 12534 21543 12453 12435 12345"]
+
+data Visit { door: Int, earlier: List<Text> = [] }
+data Town { tables: List<Text>, lit: [Bool; 2], visits: List<Visit> }
+
+// Any save ends the other tab's Undo.
+fn Town.save(edit self, by: Int, table: Str) {
+  door = @visits[by].door
+  @tables[door] = table
+  if table == answers[door] { @lit[door] = true }
+  @visits[1 - by].earlier.clear()
+}
+
+fn Town.change(edit self, by: Int, table: Str) {
+  @visits[by].earlier.push(@tables[@visits[by].door])
+  @save(by, table)
+}
+
+// Places up to this many of the answer's chimes, each in the first gap.
+fn play_on(edit town: Town, tab: BrowserTab, by: Int, count: Int) {
+  door = town.visits[by].door
+  for _ in 0..count {
+    table = copy town.tables[door]
+    gap = table.find('.') else return
+    put(tab, gap / 6 + 1, gap % 6 + 1, Int(answers[door][gap] - '0'))
+    town.change(by, "{answers[door][..gap + 1]}{table[gap + 1..]}")
+  }
+}
+
+fn take_a_turn(edit town: Town, tab: BrowserTab, by: Int, edit rng: Rng) {
+  door = town.visits[by].door
+  match rng.below(8) {
+    0 | 1 => play_on(edit town, tab, by, 1)
+    2 => play_on(edit town, tab, by, 25)
+    3 => if town.tables[door] != givens[door] {
+      tab.click("Start over")
+      town.change(by, givens[door])
+    }
+    4 | 5 => {
+      tab.press("ctrl+z")
+      if town.visits[by].earlier.pop() is some(table) { town.save(by, table) }
+    }
+    6 => {
+      tab.click(css(".house:nth-child({2 - door})"))
+      town.visits[by] = Visit { door: 1 - door }
+    }
+    else => {
+      tab.reload()
+      town.visits[by].earlier.clear()
+    }
+  }
+}
+
+test "two tabs that play, undo and move between doors keep each table, and every lit house" {
+  set_time_limit(120s)
+  var rng = random.new(each(1, 2, 3))
+  tabs = [open_tab("/?door=larkspur-1"), open_tab("/?door=larkspur-2")]
+  visits: List<Visit> = [Visit { door: 0 }, Visit { door: 1 }]
+  var town = Town { tables: givens, lit: [false, false], visits }
+  for _ in 0..50 {
+    by = rng.below(2)
+    take_a_turn(edit town, tabs[by], by, edit rng)
+    wait(10ms)
+    for at, tab in tabs {
+      expect shown(tab) == town.tables[town.visits[at].door]
+      expect tab.is_enabled("Undo") == not town.visits[at].earlier.is_empty()
+      expect tab.texts(css(".house.opened")) == [1, 2].filter(n => town.lit[n - 1]).map(n => "{n}")
+    }
+  }
+
+  expect town.lit.has(true)
 }
