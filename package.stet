@@ -4,8 +4,8 @@ stet 56 sha384:658c0ceddce032c2ec93ad0d6c2df790ca35b82e3f3ce2910de0543e517042ed5
 limits site
   may connect to self
 
-  // One small file does all the saving, and no other can start the player's progress afresh.
-  only site/src/saving may use Storage
+  // Two small files do all the saving, and only one can start the player's progress afresh.
+  only site/src/saving, site/src/choices may use Storage
   only site/src/saving may use site/src/rules/progress.Progress.new
 
 ui site/

@@ -1,5 +1,6 @@
 import widgets/toasts
 import widgets/tooltips
+import ./choices
 import ./game
 import ./keys
 import ./saving
@@ -16,7 +17,7 @@ import ./views/tools { Tools }
 import ./views/welcome { Welcome }
 
 // Progress is saved only by recording the work at one door. The other two save a choice each.
-claim never uses Storage.set except [saving.record, saving.remember_door, saving.remember_quiet]
+claim never uses Storage.set except [saving.record, choices.remember_door, choices.remember_quiet]
 
 with Speaker = WebAudio {}
 

@@ -1,8 +1,8 @@
 // Plays chimes, rows and the whole table.
+import ./choices
 import ./game
 import ./rules/grid { Cell, chime_at }
 import ./rules/tune { Chime, chime_count }
-import ./saving
 import ./speaker { Speaker }
 
 const beat = 260ms
@@ -14,10 +14,10 @@ pub var playhead: Cell? = none
 pub var strikes = [0; chime_count]
 
 // This silences only what the page plays by itself. A bell that's pressed always rings.
-pub live is_quiet = saving.is_quiet
+pub live is_quiet = choices.is_quiet
 
 pub fn toggle_quiet() {
-  saving.remember_quiet(not @is_quiet)
+  choices.remember_quiet(not @is_quiet)
   stop()
 }
 
