@@ -1,5 +1,5 @@
-// The two choices that the browser remembers. They're kept apart from the player's progress, so that
-// saving one can't touch that.
+// The two choices that the browser remembers. They're kept apart from the player's progress, so
+// that saving one can't touch that.
 import storage
 import ./rules/door { Door, first_door }
 

@@ -200,6 +200,15 @@ test "a hint can be closed, and doesn't follow the player to another door" {
   expect said(tab).is_empty()
 }
 
+test "a hint about a mistake stays behind, even if the next door has that chime in that spot" {
+  tab = open_tab("/")
+  put(tab, 4, 3, 5)
+  tab.click("Hint")
+  expect said(tab) == ["One of your chimes in row 4 isn't in the answer."]
+  tab.click("2 Larkspur Lane")
+  expect tab.name_of(square(4, 3)) == "Row 4, third: chime 5" and said(tab).is_empty()
+}
+
 test "hints alone finish one of the hardest doors" {
   set_time_limit(120s)
   tab = open_tab("/?door=belfry-2")
