@@ -57,10 +57,11 @@ fn sound(partials: [Partial], pitch: F64, pan: F64 = 0.0) {
   for partial in partials { play_partial(partial, pitch, panner) }
 }
 
-// Many notes ring on at once, so they go through a compressor, which keeps them from clipping.
+// Many notes ring on at once, so they go through a compressor, which keeps them from clipping. Its
+// default knee is too soft for that.
 fn open_output() -> DynamicsCompressorNode {
   context = AudioContext()
-  limiter = DynamicsCompressorNode(context, threshold: -12)
+  limiter = DynamicsCompressorNode(context, threshold: -3, knee: 0, ratio: 20)
   limiter.connect(context.destination)
   limiter
 }

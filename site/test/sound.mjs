@@ -116,8 +116,9 @@ test("a row's bell sounds its chimes, and a knock for each gap", async () => {
   assert.deepEqual(sounds.map(nameOf), ["E", "knock", "knock", "G", "knock"])
 })
 
+// Strikes of chime 4 are the worst case, since at this pace each is in phase with the last.
 test("chimes that ring on over each other don't clip, even at 20 strikes a second", async () => {
-  const strikes = Array.from({ length: 40 }, (_, at) => chimes[at % 5])
+  const strikes = Array.from({ length: 80 }, (_, at) => at < 40 ? chimes[at % 5] : "Chime 4")
   const { left, right } = await record(strikes, { step: 0.05 })
   const loudest = Math.max(peak(left), peak(right))
   assert.ok(0.2 < loudest && loudest < 1, `the peak is ${loudest}`)
