@@ -28,6 +28,9 @@ task forget_when_done {
 
 // Asking again gives more away.
 pub fn ask() {
+  // The table is whatever is saved, so asking can't change it.
+  claim never uses Storage.set
+
   if @current is not none {
     @is_explained = true
   } else if hint_for(game.puzzle, game.grid) is some(hint) {

@@ -1,5 +1,5 @@
 // Clues are the extra rules of one puzzle.
-import ./tune { Chime, Pairs, Place, Tune, chime_count }
+import ./tune { Change, Chime, Pairs, Place, Tune, chime_count }
 
 pub type Clue =
   | apart(Chime, Chime)
@@ -33,6 +33,37 @@ pub fn chimes_moved(above: Tune, tune: Tune) -> Int {
   }
 
   moved
+}
+
+// The other proofs take a clue's meaning from the functions above, so this says it again in the
+// terms of the clue's own words.
+pub proof fn clues_mean_what_they_say(above: Tune, row: Size, change: Change) {
+  spec tune = above.after(change)
+  spec chimes = tune.chimes
+  claim every a: Chime, b: Chime {
+    Clue.apart(a, b).allows(tune) == every next in 1..chime_count {
+      (chimes[next - 1], chimes[next]) != (a, b) and (chimes[next - 1], chimes[next]) != (b, a)
+    }
+  }
+
+  claim every a: Chime, b: Chime {
+    Clue.ahead(a, b).allows(tune) == any later in 0..chime_count {
+      chimes[later] == b and any earlier in 0..later { chimes[earlier] == a }
+    }
+  }
+
+  claim every chime: Chime, place: Place {
+    Clue.never_at(chime, place).allows(tune) == (tune.place_of(chime) != place)
+  }
+
+  claim every chime: Chime {
+    Clue.restless(chime).allows_change(row, above, tune)
+      == every place in 0..chime_count { above.chimes[place] != chime or chimes[place] != chime }
+  }
+
+  claim every at: Size, pairs: Pairs {
+    Clue.swaps(at, pairs).allows_change(row, above, tune) == (at != row or change.pairs == pairs)
+  }
 }
 
 pub fn Clue.holds_in(self, rows: [Tune]) -> Bool {

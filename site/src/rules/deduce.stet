@@ -117,6 +117,15 @@ pub fn cross_out_repeats(step: Step, grid: [Line]) -> Step {
   :shortlist(weighed) = step.reason else return step
   options = weighed.map(option => crossed_if_repeated(option, grid))
   left = options.filter(option => option.objection is none).map(option => option.tune)
+  prove every rows: List<Tune>, clues: List<Clue> {
+    if answers(rows, grid, clues) and is_well_weighed(step, grid, clues) {
+      left.has(rows[step.row])
+    }
+  } by {
+    prove not grid.has(line_of(rows[step.row]))
+    prove options.has(Option { tune: rows[step.row], objection: none })
+  }
+
   Step { row: step.row, found: agreed_by(left, grid[step.row]), reason: :shortlist(options) }
 }
 

@@ -9,12 +9,17 @@ pub const empty_line: Line = [none; chime_count]
 pub data Cell is Json { row: Size, place: Place }
 
 pub fn line_of(tune: Tune) -> Line {
+  claim every place in 0..chime_count { result[place] == tune.chimes[place] }
+
   [a, b, c, d, e] = tune.chimes
   [a, b, c, d, e]
 }
 
 // Whether the tune agrees with every chime that the line has.
 pub fn fits(tune: Tune, line: Line) -> Bool {
+  claim result
+    == every place in 0..chime_count { line[place] is none or line[place] == tune.chimes[place] }
+
   for place, placed in line {
     if placed is some(chime) and chime != tune.chimes[place] { return false }
   }

@@ -114,7 +114,6 @@ pub proof fn following_does_no_harm(
   followed: Sheet,
 ) {
   require asked_on.size == puzzle.givens.size and hint_for(puzzle, asked_on) == hint
-
   require identical(followed, hint.followed_on(sheet))
 
   spec before = sheet.over(puzzle.givens)
