@@ -4,10 +4,10 @@ A logic puzzle for the browser. A doorbell plays its five chimes once for each v
 
 It's written in Stet, whose pages are experimental. It has only been tried in Chromium.
 
-    stet run --watch    # serves it at http://127.0.0.1:8080, and needs Node 22.15 or later
-    stet prove          # proves the claims
-    stet test           # runs the tests, some of them in Chromium
-    stet release        # writes the site to site/dist
+    stet run --watch       # serves it at http://127.0.0.1:8080, and needs Node 22.15 or later
+    stet prove             # proves the claims
+    stet test --scripts    # runs the tests, some of them in Chromium, and listens to the page
+    stet release           # writes the site to site/dist
 
 ## How to play
 
@@ -39,26 +39,47 @@ The brief leaves some things open, and these are the choices made here. Every ta
 
 ## What's proved
 
-These are about the code in site/src/rules. They take a clue's meaning from clue.stet, and that it matches the clue's words is only tested.
+These are about the code in site/src/rules, for every puzzle and table. They stop at values: that the page passes them the right ones, and words and draws their answers rightly, is only tested.
+
+**Puzzles**
+
+- Swapping neighboring pairs is the same thing as changing the order while no chime moves more than one place.
+- Each kind of clue allows just what it's described as allowing. The sentence that the player reads is only tested.
+- Any puzzle that's set starts and ends on 1 2 3 4 5. It has an answer that keeps rules 1 to 3 and every clue, and fits its given chimes, and no other table does. That any door gets a puzzle is only tested.
+- Any puzzle that's set on the two hard streets has a decoy. The search for one isn't proved: what it finds is checked on every call.
+
+**The table**
 
 - A table counts as solved exactly when it's full, and keeps rules 1 to 3 and every clue.
-- Swapping neighboring pairs is the same thing as changing the order while no chime moves more than one place.
-- Any puzzle that's set has an answer that keeps those rules and fits its given chimes, and no other table does.
-- Any puzzle that's set on the two hard streets has a decoy. The search for one isn't proved: what it finds is checked on every call.
-- A hint never places a chime that isn't in the answer, and never blames one that is.
-- If a hint says that a tune fits, then putting it in that row of the table that you asked about marks no rule or clue as broken.
-- No rule or clue is marked as broken while the table can still be finished.
+- A full table is either solved or has a fault to show, and never both, whatever the player wrote.
+- No rule or clue is marked as broken while the table can still be finished. Which faults a wrong table gets is only tested.
 - Nothing that the player writes, or that's in a save, can cover a given chime.
-- Recording the work at one door leaves the others' alone, and a door that has been solved stays so.
+
+**Hints**
+
+- A hint points out a mistake exactly when some chime is wrong. It never places a chime that isn't in the answer, and never blames one that is. That there's always a next step is only tested.
+- Each reason for crossing out a tune is true of the table that you asked about. The tune does break that clue, or is in that row already, or leaves nothing that could go in that row.
+- A list misses no tune that swaps could bring to its row, and where a chime is said to have one place to go, no tune within reach has it in another.
+- If a hint says that a tune fits, then putting it in that row of the table that you asked about marks no rule or clue as broken.
+- Whatever you've done to the table since you asked, "Fill it in" puts the hint's chimes in, and "Take it out" takes the wrong one out. Neither loses a right chime or adds a wrong one. The only other chimes that change are those in the way: one in a spot that's filled, or the same chime elsewhere in that row. That the hint which is up belongs to this door is only tested, after every event of the page tests.
+
+**Saving**
+
+- Recording the work at one door leaves the others' alone, and a door that has been solved stays so. Any way of changing the progress that's added later has to keep every lit house, and all but one door's work.
+- The compiler checks that the page writes to storage in just three functions, and that asking for a hint uses none of them. One saves the progress, and is proved to call the function that records it. The other two, in a file of their own, save the last door and the quiet choice. That the first saves just what was recorded, on top of the newest save, is only tested.
+- This stops at the browser's storage. A save that can't be read is set aside, and the player starts afresh. If two tabs save within a few milliseconds, one change may be lost.
 
 ## What's only tested
 
-- That every door gets a puzzle at all. All 120 are made, and checked against a plain search that shares none of the page's reasoning.
+rules/plain.tests has the rules a second time, sharing none of the page's reasoning.
+
+- That every door gets a puzzle at all. All 120 are made, and checked against a plain search.
 - That nobody has to guess. Hints alone finish all 120, and on the hard streets they cross out an earlier tune on the way. They're also tried from tables with random rows filled in, and on four doors with the chimes placed in random orders.
-- That a hint names the right row for a repeated tune, and offers every chime that the remaining tunes agree on.
-- That a full table which is wrong always shows a fault, which chimes a fault marks, and the words of faults and hints.
-- All that the page draws and does: the table, the braid, keys, dragging, Undo, saving, two tabs, links and small screens, including that a hint and its row are in sight together.
-- Which chimes are struck, in what order and at what pitch. A test runs the synthesizer for errors, but none listens to it.
+- The words of hints, that a list has no extra tunes, and that a hint offers every chime that the remaining tunes agree on. The lists and reasons on the way through all 120 doors are checked by the plain rules, as are those from random right chimes.
+- Which faults a table gets, and their words. Forty tables at each door, most of them spoiled, and every decoy are compared with the plain rules, and each fault has to mark a chime. Just which chimes it marks is tested by examples.
+- That work is saved under the right door, and a house lights only when it's solved. Two tabs play, undo, reload and move between two doors beside a model, and one saves after missing another's save.
+- All that the page draws and does: the table, the braid, notes, keys, dragging, Undo, links and small screens, including that a hint and its row are in sight together.
+- The sound. Page tests check which chimes are struck, and when. site/test/sound.mjs then records the built page in Chromium, and measures each chime's pitch, side and fading, the knock, and that fast strikes don't clip. It also checks that sound starts at the first press, and again after the browser has paused it. Nothing checks that it sounds like a bell.
 
 ## The code
 
@@ -68,6 +89,7 @@ These are about the code in site/src/rules. They take a clue's meaning from clue
 | rules/reach, shortlist, deduce, hint | Solving in steps that a person could follow |
 | rules/puzzle, compose, door | Making each door's puzzle from its number |
 | game, hints, ringing, weaving, address, keys | The page's state, and what the player does to it |
+| saving, choices | All that's kept in the browser |
 | speaker | The synthesizer |
 | views | What's drawn, with a style sheet beside each file |
 
