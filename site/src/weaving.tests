@@ -68,3 +68,21 @@ test "a finger lays a thread, and keeps what it laid if it's interrupted" {
   expect shown(tab) == "12345 21..5 1..5. ....3 .2... .1.4. 12345"
   expect tab.attribute(square(3, 2), "aria-selected") == "true"
 }
+
+fn open_on_phone() -> BrowserTab {
+  tab = open_blank_tab()
+  tab.add_touch_screen()
+  tab.visit("/")
+  tab.resize(390, 640)
+  tab
+}
+
+test "a finger that scrolls the page from just above a chime places nothing" {
+  tab = open_on_phone()
+  box = tab.bounding_box(square(4, 5))
+  tab.finger_down(square(4, 5), box.width / 2.0, 3.0)
+  tab.finger_move(square(4, 5), box.width / 2.0, -150.0)
+  tab.finger_up()
+  expect tab.bounding_box(square(4, 5)).y < box.y - 100.0
+  expect shown(tab) == first_givens
+}
