@@ -1,5 +1,5 @@
 import test_tabs { BrowserTab, css, open_blank_tab, open_tab }
-import ./player { SilentSpeaker, first_givens, shown, square }
+import ./player { SilentSpeaker, first_givens, put, shown, square }
 import ./speaker { Speaker }
 
 with test_tabs, Speaker = SilentSpeaker {}
@@ -85,4 +85,24 @@ test "a finger that scrolls the page from just above a chime places nothing" {
   tab.finger_up()
   expect tab.bounding_box(square(4, 5)).y < box.y - 100.0
   expect shown(tab) == first_givens
+}
+
+// The chime has a gap on every side. `out` is how far from its middle the swipe starts, in squares.
+test "a swipe in any direction lays a thread just when it starts on the chime" {
+  set_time_limit(120s)
+  tab = open_on_phone()
+  put(tab, 4, 3, 4)
+  before = shown(tab)
+  for (across, down) in [(0.0, -1.0), (0.0, 1.0), (-1.0, 0.0), (1.0, 0.0)] {
+    for (out, is_on_chime) in [(0.0, true), (0.22, true), (0.35, false), (0.47, false)] {
+      tab.scroll_by(css(".page"), 0.0, -3000.0)
+      box = tab.bounding_box(square(4, 3))
+      (x, y) = (box.width * (0.5 + across * out), box.height * (0.5 + down * out))
+      tab.finger_down(square(4, 3), x, y)
+      tab.finger_move(square(4, 3), x + across * 160.0, y + down * 160.0)
+      tab.finger_up()
+      expect (shown(tab) != before) == is_on_chime
+      if is_on_chime { tab.click("Undo") }
+    }
+  }
 }
