@@ -81,7 +81,7 @@ view Square(cell: Cell) {
     aria-invalid={@is_wrong}
     on.click={game.select(cell)}
     on.pointerdown={
-      if event.button == 0 and @placed is some(chime) {
+      if starts_drag(event) and @placed is some(chime) {
         @drag = Drag { chime, start: cell, pointer: event.id }
       }
     }
@@ -92,6 +92,13 @@ view Square(cell: Cell) {
   >
     if @placed is some(chime) { <Disc chime={chime}/> } else { <Gap notes={@notes}/> }
   </div>
+}
+
+// A finger or a pen in the margin around a chime scrolls the page. The browser reports its first
+// move before it takes over, and that can reach the next square.
+fn starts_drag(event: PointerEvent) -> Bool {
+  is_scrolling = (event.touch or event.pen) and event.target_is_self
+  event.button == 0 and not is_scrolling
 }
 
 fn contents_text(placed: Chime?, notes: [Chime]) -> Text {
