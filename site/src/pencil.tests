@@ -40,3 +40,14 @@ test "the pencil leaves a placed chime alone" {
   tab.click("Undo")
   expect tab.name_of(square(4, 1)) == "Row 4, first: empty"
 }
+
+test "Backspace takes back a typed chime, and not the notes in the spot after it" {
+  tab = open_tab("/")
+  tab.press("p")
+  for chime in [3, 4] { put(tab, 2, 3, chime) }
+  tab.press("p")
+  put(tab, 2, 1, 2)
+  tab.press("backspace")
+  expect tab.name_of(square(2, 1)) == "Row 2, first: empty"
+  expect tab.name_of(square(2, 3)) == "Row 2, third: maybe 3 or 4"
+}
