@@ -35,7 +35,7 @@ pub live is_solved = solved_rows(@grid, @puzzle.clues) is not none
 
 pub var selected = starting_cell()
 
-// The cells that the selection has moved on from by itself, for Backspace to return to.
+// The cells typed in since the last Undo, Redo or move by hand, for Backspace to return to.
 var trail = List<Cell>()
 
 pub var is_penciling = false
@@ -76,10 +76,11 @@ pub fn enter(chime: Chime) {
   if not can_change(cell) { return }
   if not @is_penciling {
     change(it => it.place(cell, chime))
-    @selected = gap_after(cell, @grid) else return
     @trail.push(cell)
+    @selected = gap_after(cell, @grid) else cell
   } else if chime_at(@grid, cell) is none {
     change(it => it.toggle_note(cell, chime))
+    @trail.push(cell)
   }
 }
 
@@ -105,10 +106,9 @@ pub fn erase() {
   if can_change(cell) { change(it => it.erase(cell)) }
 }
 
-// From an empty square this steps back first, as in text, to take back the chime that was just
-// typed.
+// As in text, this steps back to what was typed last, if any of that is still there.
 pub fn backspace() {
-  if is_empty(@selected) and @trail.pop() is some(cell) { @selected = cell }
+  @selected = @trail.last_where(cell => not is_empty(cell)) else @selected
   erase()
 }
 
@@ -120,11 +120,13 @@ pub fn start_over() {
 }
 
 pub fn undo_change() {
+  @trail.clear()
   var earlier = copy @sheet
   if @history.undo(edit earlier) { save(earlier) }
 }
 
 pub fn redo_change() {
+  @trail.clear()
   var later = copy @sheet
   if @history.redo(edit later) { save(later) }
 }
