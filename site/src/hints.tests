@@ -219,3 +219,11 @@ test "hints alone finish one of the hardest doors" {
   expect shown(tab)
     == "12345 21435 24135 42315 24351 23415 23451 24315 42135 24153 21453 12435 12345"
 }
+
+test "Hint points out a wrong chime that went in while another hint was up" {
+  tab = open_tab("/")
+  for label in ["Hint", "Show me"] { tab.click(label) }
+  put(tab, 4, 1, 1)
+  tab.click("Hint")
+  expect said(tab) == ["One of your chimes in row 4 isn't in the answer."]
+}
