@@ -1,5 +1,6 @@
+import random
 import test_tabs { BrowserTab, css, open_tab, wait }
-import ./player { SilentSpeaker, fill, first_givens, put, shown, square }
+import ./player { SilentSpeaker, fill, first_answer, first_givens, put, shown, square }
 import ./speaker { Speaker }
 
 with test_tabs, Speaker = SilentSpeaker {}
@@ -226,4 +227,31 @@ test "Hint points out a wrong chime that went in while another hint was up" {
   put(tab, 4, 1, 1)
   tab.click("Hint")
   expect said(tab) == ["One of your chimes in row 4 isn't in the answer."]
+}
+
+fn is_wrong_in(table: Str, row: Int) -> Bool {
+  [0, 1, 2, 3, 4]
+    .map(place => (row - 1) * 6 + place)
+    .any(at => { table[at] != '.' and table[at] != first_answer[at] })
+}
+
+test "whatever came before, asking gets a row with a wrong chime just when there is one" {
+  set_time_limit(120s)
+  var rng = random.new(each(1, 2, 3))
+  tab = open_tab("/")
+  for _ in 0..60 {
+    match rng.below(5) {
+      0 => put(tab, 2 + rng.below(5), 1 + rng.below(5), 1 + rng.below(5))
+      1 => tab.press("ctrl+z")
+      2 => if tab.count(css(".hint")) > 0 { tab.click(css(".hint .primary")) }
+      else => {
+        if rng.below(2) == 0 { tab.press("h") } else { tab.click("Hint") }
+        table = shown(tab)
+        row = tab.texts(css(".hinted .row-number"))[0].to_int() else panic("isn't a row")
+        is_blamed = ["One of your chimes", "In the answer"].any(it => said(tab)[0].starts_with(it))
+        expect is_blamed == [2, 3, 4, 5, 6].any(other => is_wrong_in(table, other))
+        expect is_blamed == is_wrong_in(table, row)
+      }
+    }
+  }
 }
