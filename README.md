@@ -13,7 +13,7 @@ It's written in Stet, whose pages are experimental. It has only been tried in Ch
 
 - Pick a spot, and then strike a chime or type its number. Or drag a chime up or down to lay its thread. A chime that you've already put in that row moves. The pencil makes notes.
 - Press the bell beside a row to hear it, with a knock for each gap. The doorbell by the door rings the next row at each press.
-- A broken rule is marked at once. A hint says where to look, then shows its reasoning, and changes the table only if you tell it to. If one of your chimes is wrong, it points that out first.
+- A broken rule is marked at once. A hint says where to look, then shows its reasoning, and changes the table only if you tell it to. If one of your chimes is wrong when you press Hint, it points that out first, even if an earlier hint is still up.
 - When a hint lists tunes, on any street, it crosses out each one that another full row already has, above or below, and names that row, unless it has crossed the tune out for another reason. Notes and rows with a gap don't count. It then offers every chime that the remaining tunes agree on. The list is judged by the table as it stood when you asked, and doesn't change as you play on.
 - On an upright phone, from 360 by 640 up, a hint sits on top of the chimes, and the table scrolls so that the hint's row is in sight above it. On a smaller screen, a long hint scrolls in its own box. The notice about starting over isn't shown while a hint is there.
 - Your work is kept in the browser, and the address names the door, so a friend gets the same puzzle from your link. Undo lasts until you leave the door, reload, or play in another tab. A house stays lit once it's solved, even if you start over.

@@ -26,18 +26,23 @@ task forget_when_done {
   if @current is none { dismiss() }
 }
 
-// Asking again gives more away.
+// Asking again gives more away, unless there's now a mistake to point out first.
 pub fn ask() {
   // The table is whatever is saved, so asking can't change it.
   claim never uses Storage.set
 
-  if @current is not none {
-    @is_explained = true
-  } else if hint_for(game.puzzle, game.grid) is some(hint) {
-    @asked = Asked { door: game.door, grid: game.grid, hint }
-    @is_explained = false
-  }
+  hint = hint_for(game.puzzle, game.grid) else return
+  is_overtaken = @current is some(:step(_)) and hint is :mistake(_, _)
+  if @current is not none and not is_overtaken { return explain() }
+  @asked = Asked { door: game.door, grid: game.grid, hint }
+  @is_explained = false
+  bring_into_view()
+}
 
+pub fn explain() {
+  claim never uses Storage.set
+
+  @is_explained = true
   bring_into_view()
 }
 

@@ -41,7 +41,7 @@ table next_move(hint: Hint, is_explained: Bool) -> Str {
 }
 
 fn go_on() {
-  if not hints.is_explained { return hints.ask() }
+  if not hints.is_explained { return hints.explain() }
   hints.follow()
   focus_selection()
 }
