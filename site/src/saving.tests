@@ -86,6 +86,23 @@ test "a tab that has missed a save keeps that work and its lit house when it sav
   expect tab.name_of(css(".house.begun:not(.opened)")) == "2 Larkspur Lane, begun"
 }
 
+test "a tab that has missed a save at its own door shows that work, and doesn't save over it" {
+  tab = open_tab("/")
+  put(tab, 2, 1, 2)
+  elsewhere = open_tab("/", browser: "elsewhere")
+  fill(elsewhere, two_placed)
+  tab.store(:local, "progress", elsewhere.stored(:local, "progress"), is_heard: false)
+  match each("place", "Undo", "Start over") {
+    "place" => put(tab, 6, 1, 2)
+    label => tab.click(label)
+  }
+
+  expect shown(tab) == two_placed and tab.is_disabled("Undo")
+  put(tab, 3, 3, 4)
+  tab.reload()
+  expect shown(tab) == "12345 21..5 1245. ....3 .2... .1.4. 12345"
+}
+
 test "a save from the first release is still read" {
   tab = open_tab("/")
   sheet = `{"chimes":[[{"row":1,"place":0},2]],"notes":[{"cell":{"row":3,"place":0},"chime":4}]}`
