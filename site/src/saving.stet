@@ -14,5 +14,6 @@ pub live progress = @slot.value
 pub fn record(door: Door, sheet: Sheet, is_solved: Bool) {
   claim Progress.record called
 
-  @slot.change(it => it.record(door, sheet, is_solved))
+  seen = @progress.sheet_at(door)
+  @slot.change(it => it.record(door, seen, sheet, is_solved))
 }

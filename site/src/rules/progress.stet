@@ -32,8 +32,11 @@ pub fn Progress.next_closed(self, after: Door) -> Door? {
   (all_doors[at + 1..] + all_doors[..at]).first_where(door => not @opened.has(door))
 }
 
-pub fn Progress.record(edit self, door: Door, sheet: Sheet, is_solved: Bool) {
-  claim @sheets.get(door) == sheet
+// `seen` is the sheet that the player was looking at when they made the change.
+pub fn Progress.record(edit self, door: Door, seen: Sheet, sheet: Sheet, is_solved: Bool) {
+  // Work that the player hasn't seen is never replaced, and any other change is recorded.
+  spec is_up_to_date = (old @sheets.get(door) else Sheet {}) == seen
+  claim if is_up_to_date { @sheets.get(door) == sheet } else { identical(self, old self) }
 
   // Work at one door never touches another's, and a door that has been opened stays open.
   claim every other: Door {
@@ -41,7 +44,8 @@ pub fn Progress.record(edit self, door: Door, sheet: Sheet, is_solved: Bool) {
   }
 
   claim every other: Door {
-    @opened.has(other) == (old @opened.has(other) or (other == door and is_solved))
+    @opened.has(other)
+      == (old @opened.has(other) or (other == door and is_solved and is_up_to_date))
   }
 
   @sheets[door] = sheet
