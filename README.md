@@ -65,7 +65,7 @@ These are about the code in site/src/rules, for every puzzle and table. They sto
 
 **Saving**
 
-- Recording the work at one door leaves the others' alone, and a door that has been solved stays so. Any way of changing the progress that's added later has to keep every lit house, and all but one door's work.
+- Recording the work at one door leaves the others' alone, and a door that has been solved stays so. It never replaces a table that the player hasn't seen: if a tab has missed a save at its own door, its next move is dropped, and it shows the newer table. Any way of changing the progress that's added later has to keep every lit house, and all but one door's work.
 - The compiler checks that the page writes to storage in just three functions, and that asking for a hint uses none of them. One saves the progress, and is proved to call the function that records it. The other two, in a file of their own, save the last door and the quiet choice. That the first saves just what was recorded, on top of the newest save, is only tested.
 - This stops at the browser's storage. A save that can't be read is set aside, and the player starts afresh. If two tabs save within a few milliseconds, one change may be lost.
 
@@ -77,7 +77,7 @@ rules/plain.tests has the rules a second time, sharing none of the page's reason
 - That nobody has to guess. Hints alone finish all 120, and on the hard streets they cross out an earlier tune on the way. They're also tried from tables with random rows filled in, and on four doors with the chimes placed in random orders.
 - The words of hints, that a list has no extra tunes, and that a hint offers every chime that the remaining tunes agree on. The lists and reasons on the way through all 120 doors are checked by the plain rules, as are those from random right chimes.
 - Which faults a table gets, and their words. Forty tables at each door, most of them spoiled, and every decoy are compared with the plain rules, and each fault has to mark a chime. Just which chimes it marks is tested by examples.
-- That work is saved under the right door, and a house lights only when it's solved. Two tabs play, undo, reload and move between two doors beside a model, and one saves after missing another's save.
+- That work is saved under the right door, and a house lights only when it's solved. Two tabs play, undo, reload and move between two doors beside a model, and one saves after missing another's save, at the same door and at another.
 - All that the page draws and does: the table, the braid, notes, keys, dragging, Undo, links and small screens, including that a hint and its row are in sight together.
 - The sound. Page tests check which chimes are struck, and when. site/test/sound.mjs then records the built page in Chromium, and measures each chime's pitch, side and fading, the knock, and that fast strikes don't clip. It also checks that sound starts at the first press, and again after the browser has paused it. Nothing checks that it sounds like a bell.
 

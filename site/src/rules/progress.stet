@@ -48,6 +48,7 @@ pub fn Progress.record(edit self, door: Door, seen: Sheet, sheet: Sheet, is_solv
       == (old @opened.has(other) or (other == door and is_solved and is_up_to_date))
   }
 
+  if @sheet_at(door) != seen { return }
   @sheets[door] = sheet
   if is_solved { @opened.add(door) }
 }
