@@ -63,6 +63,22 @@ test "the game goes on if the save is damaged, or the storage is full" {
   expect shown(tab) == two_placed
 }
 
+const unreadable = "Your saved progress couldn't be read, so you're starting afresh."
+
+fn is_warned(tab: BrowserTab) -> Bool { tab.count(css(".toast"), showing: unreadable) == 1 }
+
+test "a player whose save can't be read is told so, until they dismiss it" {
+  tab = open_tab("/")
+  tab.store(:local, "progress", `{"opened":[{"street":"larkspur","number":31}]}`)
+  tab.reload()
+  wait(1m)
+  expect is_warned(tab)
+  tab.click(css(".toast button"))
+  put(tab, 2, 1, 2)
+  wait(1s)
+  expect not is_warned(tab)
+}
+
 test "a save can't cover a given chime, or add a row" {
   tab = open_tab("/")
   door = `{"street":"larkspur","number":1}`
