@@ -79,6 +79,29 @@ test "a player whose save can't be read is told so, until they dismiss it" {
   expect not is_warned(tab)
 }
 
+test "however a save is damaged, its work shows, or else the player is told and a copy is kept" {
+  set_time_limit(120s)
+  tab = open_tab("/")
+  put(tab, 2, 1, 2)
+  whole = tab.stored(:local, "progress") else panic("nothing was saved")
+  var saves = List.filled_by(whole.size / 10, at => copy whole[..at * 10 + 1])
+  for (part, damaged) in [("larkspur", "mill"), ("2]", "6]"), (":0", ":-1"), (":1}", ":31}")] {
+    saves.push(whole.replace(part, damaged))
+  }
+
+  for save in saves + [whole] {
+    tab.store(:local, "progress", save, is_heard: false)
+    tab.reload()
+    expect shown(tab) == if save == whole { one_placed } else { first_givens }
+    expect is_warned(tab) == (save != whole)
+    put(tab, 3, 2, 2)
+    expect (tab.stored(:local, "progress.unread") == save) == (save != whole)
+
+    // Otherwise the next copy would get a numbered key.
+    tab.store(:local, "progress.unread", none)
+  }
+}
+
 test "a save can't cover a given chime, or add a row" {
   tab = open_tab("/")
   door = `{"street":"larkspur","number":1}`
