@@ -54,6 +54,7 @@ These are about the code in site/src/rules, for every puzzle and table. They sto
 - A full table is either solved or has a fault to show, and never both, whatever the player wrote.
 - No rule or clue is marked as broken while the table can still be finished. Which faults a wrong table gets is only tested.
 - Nothing that the player writes, or that's in a save, can cover a given chime.
+- Placing a chime rubs out just the notes in its spot, and its own notes in that row. Erasing rubs out just the notes in its spot, and the pencil changes one note.
 
 **Hints**
 

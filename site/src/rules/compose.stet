@@ -13,7 +13,7 @@ import ./tune { Chime, Tune, all_chimes, chime_count, home_tune }
 
 pub fn puzzle_at(door: Door) -> Puzzle {
   // On the harder streets, the answer can't be found without avoiding an earlier tune.
-  claim if door.street.skill.avoids_repeats { result.decoy is not none }
+  claim if door.street is :echo | :belfry { result.decoy is not none }
 
   var rng = random.stream(Int(door.street), door.number)
   loop {

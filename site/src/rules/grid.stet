@@ -40,6 +40,10 @@ pub spec fn is_full(grid: [Line]) -> Bool {
 
 pub fn with_tune(grid: [Line], row: Size, tune: Tune) -> List<Line> {
   require row < grid.size
+  claim result.size == grid.size
+  claim every at in 0..grid.size {
+    result[at] == if at == row { line_of(tune) } else { grid[at] }
+  }
 
   var changed: List<Line> = grid
   changed[row] = line_of(tune)

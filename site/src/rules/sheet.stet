@@ -48,6 +48,10 @@ pub fn Sheet.place(edit self, cell: Cell, chime: Chime) {
   }
 
   claim every other, has in @chimes { other == cell or (old @chimes).get(other) == has }
+  claim every note: Note {
+    is_settled = note.cell == cell or (note.cell.row == cell.row and note.chime == chime)
+    @notes.has(note) == (old @notes.has(note) and not is_settled)
+  }
 
   @chimes.retain((other, had) => other.row != cell.row or had != chime)
   @chimes[cell] = chime
@@ -100,6 +104,9 @@ pub fn Sheet.notes_at(self, cell: Cell) -> List<Chime> {
 
 pub fn Sheet.toggle_note(edit self, cell: Cell, chime: Chime) {
   claim @chimes == old @chimes
+  claim every any_note: Note {
+    (@notes.has(any_note) != old @notes.has(any_note)) == (any_note == Note { cell, chime })
+  }
 
   note = Note { cell, chime }
   if @notes.has(note) { _ = @notes.swap_remove(note) } else { @notes.add(note) }
@@ -108,6 +115,10 @@ pub fn Sheet.toggle_note(edit self, cell: Cell, chime: Chime) {
 pub fn Sheet.erase(edit self, cell: Cell) {
   claim every other: Cell {
     @chimes.get(other) == if other == cell { none } else { (old @chimes).get(other) }
+  }
+
+  claim every note: Note {
+    @notes.has(note) == (old @notes.has(note) and note.cell != cell)
   }
 
   _ = @chimes.swap_remove(cell)
