@@ -11,12 +11,12 @@ It's written in Stet, whose pages are experimental. It has only been tried in Ch
 
 ## How to play
 
-- Pick a spot, and then strike a chime or type its number. Or drag a chime up or down to lay its thread. A chime that you've already put in that row moves. The pencil makes notes.
+- Pick a spot, and then strike a chime or type its number. Or drag a chime up or down to lay its thread. A chime that you've already put in that row moves. The pencil makes notes. Backspace empties the spot that you typed in last, and then the one before. A finger beside a chime scrolls the page, and places nothing.
 - Press the bell beside a row to hear it, with a knock for each gap. The doorbell by the door rings the next row at each press.
 - A broken rule is marked at once. A hint says where to look, then shows its reasoning, and changes the table only if you tell it to. If one of your chimes is wrong when you press Hint, it points that out first, even if an earlier hint is still up.
 - When a hint lists tunes, on any street, it crosses out each one that another full row already has, above or below, and names that row, unless it has crossed the tune out for another reason. Notes and rows with a gap don't count. It then offers every chime that the remaining tunes agree on. The list is judged by the table as it stood when you asked, and doesn't change as you play on.
 - On an upright phone, from 360 by 640 up, a hint sits on top of the chimes, and the table scrolls so that the hint's row is in sight above it. On a smaller screen, a long hint scrolls in its own box. Notices about starting over, or a save that can't be read, aren't shown while a hint is there.
-- Your work is kept in the browser, and the address names the door, so a friend gets the same puzzle from your link. Undo lasts until you leave the door, reload, or play in another tab. A house stays lit once it's solved, even if you start over.
+- Your work is kept in the browser, and the address names the door, so a friend gets the same puzzle from your link. Undo lasts until you leave the door, reload, or play in another tab. If a tab has missed another's save at the same door, its next move is dropped, and it shows the newer table. A house stays lit once it's solved, even if you start over.
 
 There are 120 doors, all open to try, with 30 on each street.
 
@@ -58,7 +58,7 @@ These are about the code in site/src/rules, for every puzzle and table. They sto
 
 **Hints**
 
-- A hint points out a mistake exactly when some chime is wrong. It never places a chime that isn't in the answer, and never blames one that is. That there's always a next step is only tested.
+- A hint points out a mistake exactly when some chime is wrong in the table that you asked about. It never places a chime that isn't in the answer, and never blames one that is. That there's always a next step is only tested.
 - Each reason for crossing out a tune is true of the table that you asked about. The tune does break that clue, or is in that row already, or leaves nothing that could go in that row.
 - A list misses no tune that swaps could bring to its row, and where a chime is said to have one place to go, no tune within reach has it in another.
 - If a hint says that a tune fits, then putting it in that row of the table that you asked about marks no rule or clue as broken.
@@ -66,8 +66,8 @@ These are about the code in site/src/rules, for every puzzle and table. They sto
 
 **Saving**
 
-- Recording the work at one door leaves the others' alone, and a door that has been solved stays so. It never replaces a table that the player hasn't seen: if a tab has missed a save at its own door, its next move is dropped, and it shows the newer table. Any way of changing the progress that's added later has to keep every lit house, and all but one door's work.
-- The compiler checks that the page writes to storage in just three functions, and that asking for a hint uses none of them. One saves the progress, and is proved to call the function that records it. The other two, in a file of their own, save the last door and the quiet choice. That the first saves just what was recorded, on top of the newest save, is only tested.
+- Recording the work at one door leaves the others' alone, and a door that has been solved stays so. It never replaces a table that the player hasn't seen. Any method that's added to `Progress` later has to keep every lit house, and all but one door's work.
+- The compiler checks that the page writes to storage in just three functions, and that asking for a hint uses none of them. One saves the progress, and is proved to call the function that records it. The other two, in a file of their own, save the last door and the quiet choice. What the three write is only tested: that the first saves just what was recorded, on top of the newest save, and that the others leave the progress alone.
 - This stops at the browser's storage. If any part of a save can't be read, the player is told, and starts afresh. The browser keeps a copy of that save, under a key that starts with "progress.unread". A browser that's killed can lose the last minute's moves. If two tabs save within a few milliseconds, one change may be lost.
 
 ## What's only tested

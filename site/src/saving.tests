@@ -142,6 +142,16 @@ test "a tab that has missed a save at its own door shows that work, and doesn't 
   expect shown(tab) == "12345 21..5 1245. ....3 .2... .1.4. 12345"
 }
 
+test "remembering the quiet choice and the last door leaves the saved progress as it was" {
+  tab = open_tab("/")
+  put(tab, 2, 1, 2)
+  saved = tab.stored(:local, "progress") else panic("nothing was saved")
+  for label in ["Place chimes silently", "2 Larkspur Lane", "Place chimes silently"] {
+    tab.click(label)
+    expect tab.stored(:local, "progress") == saved
+  }
+}
+
 test "a save from the first release is still read" {
   tab = open_tab("/")
   sheet = `{"chimes":[[{"row":1,"place":0},2]],"notes":[{"cell":{"row":3,"place":0},"chime":4}]}`
