@@ -70,20 +70,31 @@ test "a door's puzzle doesn't change" {
   expect hard.clues == [:ahead(2, 3), :never_at(5, 2), :swaps(8, 2), :swaps(4, 2), :swaps(3, 2)]
 }
 
+// What a clue means, whatever its words are.
+fn meaning_of(clue: Clue) -> Text {
+  match clue {
+    :apart(a, b) => "apart {a} {b}"
+    :ahead(a, b) => "ahead {a} {b}"
+    :never_at(chime, place) => "never_at {chime} {place}"
+    :restless(chime) => "restless {chime}"
+    :swaps(row, pairs) => "swaps {row} {pairs}"
+  }
+}
+
 // Each street's digest covers the given chimes, the clues and the answers of all its doors.
 test "no door's puzzle changes" {
   (street, digest) = each(
-    (Street.larkspur, "e779a573e8940566"),
-    (Street.market, "6e585b7c85b68ae3"),
-    (Street.echo, "dbf501d877575e45"),
-    (Street.belfry, "2bf461cd3a6feca9"),
+    (Street.larkspur, "98404544c5c0f200"),
+    (Street.market, "769db00e55b08f90"),
+    (Street.echo, "be2ab38ffdc4854b"),
+    (Street.belfry, "21b4437dcc3100b8"),
   )
 
   var written = ""
   for number in 1..=doors_per_street {
     puzzle = puzzle_at(Door { street, number })
     written.add("{digits_of(puzzle.givens)}\n{digits_of(puzzle.answer.rows.map(line_of))}\n")
-    for clue in puzzle.clues { written.add("{clue.text()}\n") }
+    for clue in puzzle.clues { written.add("{meaning_of(clue)}\n") }
   }
 
   expect codec.hex(sha256.sha256(written)[..8]) == digest
