@@ -68,6 +68,16 @@ test "a broken clue is marked in the list" {
   expect tab.texts(css("[aria-invalid=true]")) == ["2", "5"] and tab.count(css(".clue.broken")) == 1
 }
 
+test "the first clue says that it's about one tune, so row 2 may start on 2 after row 1 ends on 5" {
+  tab = open_tab("/")
+  expect tab.texts(css(".clue")) == ["Chimes 2 and 5 are never side by side in a tune."]
+  put(tab, 2, 1, 2)
+  expect tab.count(css("[aria-invalid=true], .broken")) == 0
+    and status(tab) == "16 chimes to place."
+  put(tab, 5, 3, 5)
+  expect status(tab) == "Row 5 breaks a clue: Chimes 2 and 5 are never side by side in a tune."
+}
+
 test "a repeated tune marks both of its rows" {
   tab = open_tab("/")
   fill(tab, "12345 21345 ..... ..... ..... 21345 12345")
