@@ -35,7 +35,7 @@ There are 120 doors, all open to try, with 30 on each street.
 4. Each puzzle has exactly one answer.
 5. On Echo Hill and Belfry Close, at least one step depends on avoiding an earlier tune. That means there's a second table, the *decoy*, which fits the given chimes, the clues and every other rule, and is wrong only because a tune comes twice.
 
-The brief leaves some things open, and these are the choices made here. Every table starts and ends on 1 2 3 4 5. "Never sounding together in succession" means never side by side within a row, in either order, and doesn't count the step from the end of one row to the start of the next.
+The brief leaves some things open, and these are the choices made here. Every table starts and ends on 1 2 3 4 5. "Never sounding together in succession" means never side by side within a row, in either order, and doesn't count the step from the end of one row to the start of the next. So that clue reads "Chimes 2 and 5 are never side by side in a tune."
 
 ## What's proved
 
@@ -75,6 +75,7 @@ These are about the code in site/src/rules, for every puzzle and table. They sto
 rules/plain.tests has the rules a second time, sharing none of the page's reasoning.
 
 - That every door gets a puzzle at all. All 120 are made, and checked against a plain search.
+- That each clue's sentence says what its rule does. A plain reader goes by the words alone, on all 120 answers and on tables that stray from them.
 - That nobody has to guess. Hints alone finish all 120, and on the hard streets they cross out an earlier tune on the way. They're also tried from tables with random rows filled in, and on four doors with the chimes placed in random orders.
 - The words of hints, that a list has no extra tunes, and that a hint offers every chime that the remaining tunes agree on. The lists and reasons on the way through all 120 doors are checked by the plain rules, as are those from random right chimes.
 - Which faults a table gets, and their words. Forty tables at each door, most of them spoiled, and every decoy are compared with the plain rules, and each fault has to mark a chime. Just which chimes it marks is tested by examples.

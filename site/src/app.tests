@@ -7,7 +7,7 @@ test "the first door shows its chimes and its clue" {
   tab = open_tab("/")
   expect tab.is_visible("1 Larkspur Lane")
   expect shown(tab) == first_givens
-  expect tab.texts(css(".clue")) == ["Chimes 2 and 5 never sound one straight after the other."]
+  expect tab.texts(css(".clue")) == ["Chimes 2 and 5 are never side by side in a tune."]
   expect tab.texts(css(".clue .disc")) == ["2", "5"]
 }
 

@@ -63,8 +63,7 @@ test "a broken clue is marked in the list" {
   tab = open_tab("/")
   expect tab.count(css(".clue.broken")) == 0
   put(tab, 5, 3, 5)
-  expect status(tab)
-    == "Row 5 breaks a clue: Chimes 2 and 5 never sound one straight after the other."
+  expect status(tab) == "Row 5 breaks a clue: Chimes 2 and 5 are never side by side in a tune."
   expect tab.texts(css("[aria-invalid=true]")) == ["2", "5"] and tab.count(css(".clue.broken")) == 1
 }
 

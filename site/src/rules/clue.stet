@@ -84,7 +84,7 @@ pub fn Clue.is_mark(self) -> Bool { self is :swaps(_, _) }
 
 pub fn Clue.text(self) -> Text {
   match self {
-    :apart(a, b) => "Chimes {a} and {b} never sound one straight after the other."
+    :apart(a, b) => "Chimes {a} and {b} are never side by side in a tune."
     :ahead(a, b) => "Chime {a} always sounds somewhere before chime {b}."
     :never_at(chime, place) => "Chime {chime} never sounds {ordinal(place)}."
     :restless(chime) => "Chime {chime} moves at every change."

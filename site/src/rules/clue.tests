@@ -6,7 +6,7 @@ import ./plain { ordinal_of, places }
 import ./samples { rows_of, tune, tunes }
 
 test "each clue about one tune allows just what its words say" {
-  expect Clue.apart(2, 5).text() == "Chimes 2 and 5 never sound one straight after the other."
+  expect Clue.apart(2, 5).text() == "Chimes 2 and 5 are never side by side in a tune."
   expect Clue.apart(2, 5).allows(tune("21534"))
   expect not Clue.apart(2, 5).allows(tune("12534")) and not Clue.apart(2, 5).allows(tune("15234"))
 
