@@ -1,3 +1,4 @@
+import sim { always }
 import test_tabs { BrowserTab, css, open_tab, wait }
 import ./player { SilentSpeaker, fill, put, shown }
 import ./speaker { Speaker }
@@ -58,4 +59,68 @@ test "there's no notice when Start over is dropped for being out of date" {
   tab.store(:local, "progress", elsewhere.stored(:local, "progress"), is_heard: false)
   tab.click("Start over")
   expect shown(tab) == newer and notices(tab).is_empty()
+}
+
+type Step = place | note | undo | redo | start_over | hint | pause | leave | reload | other_tab
+
+fn take_step(tab: BrowserTab, step: Step) {
+  match step {
+    :place => tab.press("4")
+    :note => for key in ["p", "4", "p"] { tab.press(key) }
+    :undo => tab.press("ctrl+z")
+    :redo => tab.press("ctrl+shift+z")
+    :start_over => if tab.is_enabled("Start over") { tab.click("Start over") }
+    :hint => tab.press("h")
+    :pause => wait(2501ms)
+    :leave => {
+      tab.click("2 Larkspur Lane")
+      tab.back()
+    }
+    :reload => tab.reload()
+    :other_tab => {
+      other = open_tab("/?door=larkspur-3")
+      if other.is_enabled("Start over") { other.click("Start over") } else { other.press("4") }
+      other.close()
+    }
+  }
+}
+
+// Every chime and note on the table.
+fn work_in(tab: BrowserTab) -> List<Text> { tab.texts(css(".square")) }
+
+test "after any steps, the notice shows just while its promise is new and Undo would keep it" (
+  steps: List<Step>,
+) {
+  set_time_limit(120s)
+  tab = open_tab("/")
+  clear = work_in(tab)
+  var cleared: List<Text>? = none, pauses = 0
+  for step in [Step.place, Step.start_over] + steps {
+    before = work_in(tab)
+    take_step(tab, step)
+    if step == :start_over and before != clear { (cleared, pauses) = (some(before), 0) }
+    if step == :pause { pauses += 1 }
+    if work_in(tab) != clear or tab.is_disabled("Undo") or pauses == 2 { cleared = none }
+    expect tab.count(css(".toast")) == if cleared is none { 0 } else { 1 }
+  }
+
+  if cleared is some(work) {
+    tab.click("Undo")
+    expect work_in(tab) == work
+  }
+}
+
+test "after a missed save, there's a notice only if Undo would bring the work back" {
+  tab = open_tab("/")
+  put(tab, 2, 1, 2)
+  elsewhere = open_tab("/", browser: "elsewhere")
+  put(elsewhere, 2, 1, 2)
+  missed = each("nothing", "Start over", "Chime 4", "2 Larkspur Lane")
+  if missed != "nothing" { elsewhere.click(missed) }
+  if missed == "2 Larkspur Lane" { elsewhere.press("1") }
+  tab.store(:local, "progress", elsewhere.stored(:local, "progress"), is_heard: false)
+
+  // It mustn't show for even a moment, or a screen reader would say it.
+  always(() => notices(tab).is_empty() or tab.is_enabled("Undo"), () => tab.click("Start over"))
+  expect notices(tab).size == if missed == "nothing" { 1 } else { 0 }
 }
