@@ -72,6 +72,9 @@
   container-type: inline-size;
 }
 
+/* Start over's notice has a blank button, with a key for it. game.stet says why. */
+.toast button:empty, .toast button:empty + kbd { display: none; }
+
 /* A tablet has the table on the left, and all the rest in one column beside it. */
 @media (max-width: 62rem) {
   .play {

@@ -20,6 +20,9 @@ var history = undo.History<Sheet>.new()
 pub live can_undo = @history.can_undo()
 pub live can_redo = @history.can_redo()
 
+// Whether this tab's last save was Start over.
+var has_just_started_over = false
+
 // Once another tab has saved, Undo here could erase its work.
 task forget_history {
   restart on saving.outside_changes
@@ -116,7 +119,16 @@ pub fn start_over() {
   ringing.stop()
   change(it => it = Sheet {})
   select(starting_cell())
-  toasts.show("The table is clear. Undo brings your chimes back.")
+  @has_just_started_over = true
+}
+
+// Only a toast with a button goes when its task is stopped. So this has a blank one, which
+// style.css hides.
+task promise_undo {
+  run while @has_just_started_over and @sheet.is_blank() and @can_undo
+
+  promise = "The table is clear. Undo brings your chimes back, until you leave or reload."
+  _ = await toasts.show_with_button(promise, "", duration: 5s)
 }
 
 pub fn undo_change() {
@@ -151,6 +163,7 @@ action celebrate() {
 }
 
 fn save(changed: Sheet) {
+  @has_just_started_over = false
   solves = solved_rows(changed.over(@puzzle.givens), @puzzle.clues) is not none
   saving.record(@door, changed, solves)
 }

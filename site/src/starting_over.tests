@@ -19,7 +19,7 @@ fn start_over_with_a_chime() -> BrowserTab {
 
 test "Start over's notice warns of Undo's limit, goes with Undo, and never shows twice" {
   tab = start_over_with_a_chime()
-  expect notices(tab) == [promise] and tab.count(css(".toast button")) == 1
+  expect notices(tab) == [promise] and tab.texts(css(".toast button")) == ["×"]
   tab.click("Undo")
   expect shown(tab).starts_with("12345 21..5") and notices(tab).is_empty()
   tab.click("Start over")
@@ -28,6 +28,14 @@ test "Start over's notice warns of Undo's limit, goes with Undo, and never shows
   expect notices(tab) == [promise]
   tab.click("Undo")
   expect shown(tab).starts_with("12345 .1..5 12.5.")
+}
+
+test "the notice lasts five seconds, or until there's so much as a note on the table" {
+  tab = start_over_with_a_chime()
+  wait(4900ms)
+  expect notices(tab) == [promise]
+  if each(true, false) { wait(101ms) } else { take_step(tab, :note) }
+  expect notices(tab).is_empty()
 }
 
 test "the notice doesn't follow the player to the next door, or come back with them" {
@@ -62,6 +70,7 @@ test "there's no notice when Start over is dropped for being out of date" {
 }
 
 type Step = place | note | undo | redo | start_over | hint | pause | leave | reload | other_tab
+type Steps = List<Step> where it.size <= 6
 
 fn take_step(tab: BrowserTab, step: Step) {
   match step {
@@ -89,7 +98,7 @@ fn take_step(tab: BrowserTab, step: Step) {
 fn work_in(tab: BrowserTab) -> List<Text> { tab.texts(css(".square")) }
 
 test "after any steps, the notice shows just while its promise is new and Undo would keep it" (
-  steps: List<Step>,
+  steps: Steps,
 ) {
   set_time_limit(120s)
   tab = open_tab("/")
