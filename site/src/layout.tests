@@ -1,5 +1,5 @@
 import test_tabs { BrowserTab, css, open_tab, wait }
-import ./player { SilentSpeaker, fill, put, shown, square }
+import ./player { SilentSpeaker, expect_in_sight, fill, put, shown, square }
 import ./speaker { Speaker }
 
 with test_tabs, Speaker = SilentSpeaker {}
@@ -36,12 +36,7 @@ test "on a phone, a hint comes into view above the chimes" {
 
 // The hint, its row and the dock with the chimes and tools are each whole on the screen, and apart.
 fn expect_hint_in_sight(tab: BrowserTab, width: Int, height: Int) {
-  boxes = [".hint", ".hinted", ".dock"].map(part => tab.bounding_box(css(part)))
-  for at, box in boxes {
-    expect box.x >= 0.0 and box.x + box.width <= F64(width)
-    expect box.y >= 0.0 and box.y + box.height <= F64(height)
-    for other in boxes[..at] { expect not box.overlaps(other) }
-  }
+  expect_in_sight(tab, width, height, [css(".hint"), css(".hinted"), css(".dock")])
 }
 
 test "on a phone, a hint's row is in sight, and a chime can be placed in it" {

@@ -29,6 +29,16 @@ pub fn fill(tab: BrowserTab, table: Str) {
   }
 }
 
+// Each of these is whole on a screen of this size, and none overlaps another.
+pub fn expect_in_sight(tab: BrowserTab, width: Int, height: Int, targets: [Text]) {
+  boxes = targets.flat_map(target => tab.bounding_boxes(target))
+  for at, box in boxes {
+    expect box.x >= 0.0 and box.x + box.width <= F64(width)
+    expect box.y >= 0.0 and box.y + box.height <= F64(height)
+    for other in boxes[..at] { expect not box.overlaps(other) }
+  }
+}
+
 // These are for 1 Larkspur Lane.
 pub const first_givens = "12345 .1..5 1..5. ....3 .2... .1.4. 12345"
 pub const first_answer = "12345 21435 12453 21453 12435 21345 12345"
