@@ -1,6 +1,6 @@
 // A phone on its side.
 import test_tabs { BoundingBox, BrowserTab, css, open_blank_tab, wait }
-import ./player { SilentSpeaker, expect_in_sight, fill, shown, square, status }
+import ./player { SilentSpeaker, expect_in_sight, fill, first_answer, put, shown, square, status }
 import ./speaker { Speaker }
 
 with test_tabs, Speaker = SilentSpeaker {}
@@ -102,4 +102,146 @@ test "on the smallest screen, seven tunes can be read while their row stays in s
   phone.expect_hint()
   phone.press("Fill it in")
   expect shown(phone.tab).starts_with("12345 13254")
+}
+
+// The corners of the range, and each side of the width where upright phones end and tablets begin.
+const sizes = [(640, 360), (640, 430), (752, 360), (753, 360), (932, 360), (932, 430)]
+
+fn Phone.turn(edit self, size: (Int, Int)) {
+  (@width, @height) = size
+  @tab.resize(@width, @height)
+}
+
+// At 7 Belfry Close, this gives the status line as much as it ever has to say.
+const faulty = "12345 ..24. ..... ..... 1.... ..... ..... ..... ..... 5.2.. 52... ..... 12345"
+
+test "at any size, every row is big enough, and is in sight with the chimes wherever it's put" {
+  set_time_limit(240s)
+  var phone = open_phone("belfry-7", sizes[0])
+  fill(phone.tab, faulty)
+  expect status(phone.tab).size > 90
+  for size in sizes {
+    phone.turn(size)
+    phone.scroll_page(css(".page"), 0.0)
+    phone.expect_sight_of([row(1), row(2), row(3)])
+    expect phone.tab.bounding_boxes(css(".square")).all(it => min(it.width, it.height) >= 40.0)
+    for number in 1..=13 {
+      for y in [1.0, F64(phone.height) - phone.tab.bounding_box(row(number)).height - 1.0] {
+        phone.scroll_page(row(number), y)
+        phone.expect_sight_of([row(number), css(".clues")])
+      }
+    }
+  }
+}
+
+test "at any size, the longest hints are in sight with their rows, however the page was scrolled" {
+  set_time_limit(240s)
+  (door, table) = each(
+    ("market-21", "12345 ..... ....5 ..1.5 ....5 32415 23145 21345 12345"),
+    ("belfry-10", "12345 21354 12354 13245 31254 31245 3...5 ..... ..... ..... 1.... ..... 12345"),
+  )
+
+  var phone = open_phone(door, sizes[0])
+  fill(phone.tab, table)
+  for size in sizes {
+    phone.turn(size)
+    for y in [0.0, -3000.0] {
+      phone.scroll_page(css(".page"), y)
+      phone.ask()
+      expect phone.tab.count(css(".hint li")) == 7 and phone.tab.count(css(".hint p .disc")) == 5
+      phone.read_through(css(".hint ul"), css(".hint li"), [css(".hinted"), "Fill it in"])
+      phone.press("Close the hint")
+    }
+  }
+}
+
+test "a mistake in any row is in sight with the hint" {
+  set_time_limit(120s)
+  phone = open_phone("belfry-2", sizes[0])
+  for number in 2..=12 {
+    put(phone.tab, number, if number == 11 { 2 } else { 3 }, 5)
+    phone.scroll_page(css(".page"), if number < 7 { -3000.0 } else { 0.0 })
+    phone.ask()
+    expect phone.tab.texts(css(".hinted .row-number")) == ["{number}"]
+    phone.press("Take it out")
+  }
+}
+
+test "a hint stays in sight with its row when the phone is turned, either way" {
+  set_time_limit(120s)
+  var phone = open_phone("belfry-2", (360, 640))
+  put(phone.tab, each(2, 7, 12), 3, 5)
+  phone.ask()
+  for size in [(640, 360), (360, 640), (932, 430), (430, 932), (932, 430)] {
+    phone.turn(size)
+    phone.expect_hint()
+  }
+
+  // A browser's bars come and go as the player scrolls, and that isn't a turn.
+  phone.scroll_page(css(".page"), -3000.0)
+  before = phone.tab.bounding_box(row(1))
+  phone.turn((932, 380))
+  expect phone.tab.bounding_box(row(1)) == before
+}
+
+// Scrolls to each clue, which has to come clear of any hint or welcome.
+fn Phone.read_clues(self) {
+  for at in 1..=@tab.count(css(".clues li")) {
+    clue = css(".clues li:nth-child({at})")
+    @scroll_page(css(".clues"), 1.0)
+    @tab.scroll_by(css(".clues"), 0.0, @tab.bounding_box(clue).y - 20.0)
+    @expect_sight_of([clue])
+    box = @tab.bounding_box(clue)
+    expect ["#hint", ".welcome"].all(
+      part => not @tab.is_visible(css(part)) or not box.overlaps(@tab.bounding_box(css(part)))
+    )
+  }
+}
+
+test "the clues, the rules and the streets can be reached, with a hint up or without" {
+  set_time_limit(120s)
+  phone = open_phone("belfry-10", each((640, 360), (932, 430)))
+  fill(phone.tab, "12345 21354 12354 13245 31254 31245 3...5 ..... ..... ..... 1.... ..... 12345")
+  phone.read_clues()
+  for label in ["Hint", "Show me"] {
+    phone.press(label)
+    phone.read_clues()
+  }
+
+  phone.scroll_page(css(".rules"), 1.0)
+  phone.expect_sight_of([css(".rules"), css(".hint")])
+  phone.scroll_page(css(".page"), 0.0)
+  phone.press("Choose a door")
+  phone.press(css("[role=tab]:nth-child(1)"))
+  phone.scroll_page(css(".page"), -3000.0)
+  phone.press("30 Larkspur Lane")
+  phone.expect_sight_of([row(1), row(2), row(3), css(".clue")])
+}
+
+test "at any size, solving a door by hand shows the way to the next, and the clues can be reached" {
+  set_time_limit(120s)
+  var phone = open_phone("larkspur-1", sizes[0])
+  fill(phone.tab, first_answer)
+  wait(1s)
+  for size in sizes {
+    phone.turn(size)
+    phone.expect_sight_of([css(".welcome")])
+    phone.read_clues()
+  }
+
+  phone.press("On to 2 Larkspur Lane")
+  phone.expect_sight_of([row(1), row(2), row(3)])
+}
+
+test "notices cover neither the table nor the chimes, and give way to a hint" {
+  set_time_limit(120s)
+  phone = open_phone("larkspur-1", each((640, 360), (932, 430)))
+  phone.tab.store(:local, "progress", "damaged")
+  phone.tab.reload()
+  for label in ["Chime 2", "Start over"] { phone.press(label) }
+  wait(1s)
+  expect phone.tab.texts(css(".toast")).size == 2
+  phone.expect_sight_of([row(1), row(2), row(3), css(".toast")])
+  phone.ask()
+  expect not phone.tab.is_visible(css(".toast"))
 }
