@@ -15,7 +15,9 @@ It's written in Stet, whose pages are experimental. It has only been tried in Ch
 - Press the bell beside a row to hear it, with a knock for each gap. The doorbell by the door rings the next row at each press.
 - A broken rule is marked at once. A hint says where to look, then shows its reasoning, and changes the table only if you tell it to. If one of your chimes is wrong when you press Hint, it points that out first, even if an earlier hint is still up.
 - When a hint lists tunes, on any street, it crosses out each one that another full row already has, above or below, and names that row, unless it has crossed the tune out for another reason. Notes and rows with a gap don't count. It then offers every chime that the remaining tunes agree on. The list is judged by the table as it stood when you asked, and doesn't change as you play on.
-- On an upright phone, from 360 by 640 up, a hint sits on top of the chimes, and the table scrolls so that the hint's row is in sight above it. On a smaller screen, a long hint scrolls in its own box. Notices about starting over, or a save that can't be read, aren't shown while a hint is there.
+- On an upright phone, from 360 by 640 up, a hint sits on top of the chimes, and the table scrolls so that the hint's row is in sight above it. On a smaller screen, a long hint scrolls in its own box.
+- On a phone on its side, from 640 by 360 to 932 by 430, the table and the streets scroll in the left half of the screen. The right half stays put, with the chimes, the tools and the status line, and above them any hint, or the way to the next door. A long list of tunes scrolls in its own box. The clues have the room that's left, and scroll there too, but they wait under the table while a hint lists tunes. Any window from 560 to 992 wide and at most 480 high has this layout.
+- On a phone held either way, turning it brings a hint's row back into sight. Notices about starting over, or a save that can't be read, aren't shown while a hint is there.
 - Start over doesn't ask first. Its notice says that Undo brings your chimes back, and shows only while the table is clear and one Undo would. It goes after five seconds, unless the pointer is resting on it.
 - Your work is kept in the browser, and the address names the door, so a friend gets the same puzzle from your link. Undo lasts until you leave the door, reload, or play in another tab. If a tab has missed another's save at the same door, its next move is dropped, and it shows the newer table. A house stays lit once it's solved, even if you start over.
 
@@ -82,7 +84,7 @@ rules/plain.tests has the rules a second time, sharing none of the page's reason
 - Which faults a table gets, and their words. Forty tables at each door, most of them spoiled, and every decoy are compared with the plain rules, and each fault has to mark a chime. Just which chimes it marks is tested by examples.
 - That work is saved under the right door, and a house lights only when it's solved. Two tabs play, undo, reload and move between two doors beside a model, and one saves after missing another's save, at the same door and at another.
 - That Start over's notice never promises an Undo that's gone. It's checked after generated runs of playing, undoing, waiting, leaving and another tab's saves, and after missed saves. A tab can't know of a save that it has missed until it hears of it or moves.
-- All that the page draws and does: the table, the braid, notes, keys, dragging, Undo, links and small screens, including that a hint and its row are in sight together.
+- All that the page draws and does: the table, the braid, notes, keys, dragging, Undo, links and small screens, including that a hint and its row are in sight together on a phone held either way.
 - The sound. Page tests check which chimes are struck, and when. site/test/sound.mjs then records the built page in Chromium, and measures each chime's pitch, side and fading, the knock, and that fast strikes don't clip. It also checks that sound starts at the first press, and again after the browser has paused it. Nothing checks that it sounds like a bell.
 
 ## The code

@@ -90,7 +90,7 @@
 }
 
 /* A phone has one column, and the chimes stay at the bottom of the screen. */
-@media (max-width: 47rem) {
+@media (max-width: 47rem), (35rem <= width <= 62rem) and (height <= 30rem) {
   :root { scroll-padding-bottom: 12rem; }
   .page .toasts { --toasts-inset: auto 1rem 12rem auto; }
 
@@ -151,5 +151,52 @@
   .page:has(.hint) :is(.square, .bell) { scroll-margin-bottom: var(--tray-room); }
 
   /* A notice would lie over the hint. */
+  .page:has(.hint) .toasts { display: none; }
+}
+
+/* A phone on its side scrolls that column in the left half of the screen. The right half stays put,
+   with the chimes at the bottom, then any hint or welcome, and the clues in the room that's left.
+   hints.stet and several views have the same query. */
+@media (35rem <= width <= 62rem) and (height <= 30rem) {
+  :root { scroll-padding: 0; }
+  .page { --aids-height: 10.75rem; padding-right: 50%; }
+  .page:has(.hint, .welcome) { --aids-height: 16.5rem; }
+  .play { max-width: none; padding-inline: 0.35rem; }
+  .hinted { scroll-margin-top: 40dvh; }
+
+  .aids {
+    position: fixed;
+    inset: auto 0 0 50%;
+    z-index: 3;
+    display: flex;
+    flex-direction: column;
+    justify-content: end;
+    min-height: var(--aids-height);
+    max-height: 100dvh;
+    background: #0d1126;
+  }
+
+  .dock { position: static; margin: 0; padding: 0.15rem 0.4rem 0.35rem; }
+
+  /* A list of tunes needs all the room, so the clues wait under the table. */
+  .page:has(.hint ul) { --aids-height: 100dvh; }
+  .page:has(.hint ul) .clues { order: 1; }
+
+  .page:not(:has(.hint ul)) .clues {
+    position: fixed;
+    inset: 0 0 var(--aids-height) 50%;
+    z-index: 3;
+    overflow-y: auto;
+    overscroll-behavior: contain;
+    padding: 0.5rem 0.4rem 0.75rem;
+    background: #0d1126;
+  }
+
+  .page .toasts {
+    --toasts-inset: auto 0.4rem var(--aids-height) auto;
+
+    max-width: calc(50% - 0.8rem);
+  }
+
   .page:has(.hint) .toasts { display: none; }
 }

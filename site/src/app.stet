@@ -28,7 +28,7 @@ view Page() {
     <main class="play">
       <div class="brief">
         <Porch/>
-        <Clues/>
+        <Clues key={game.door}/>
         <Rules/>
       </div>
       <Board key={game.door}/>

@@ -46,13 +46,28 @@ pub fn explain() {
   bring_into_view()
 }
 
-// On an upright phone the hint stays on the screen with the chimes, so it's the row that has to
-// come. style.css has the same query.
+// style.css has the same queries.
+const upright_phone = "(max-width: 47rem) and (orientation: portrait)"
+const sideways_phone = "(35rem <= width <= 62rem) and (height <= 30rem)"
+
+// On a phone the hint stays on the screen with the chimes, so it's the row that has to come.
 fn bring_into_view() {
-  if Window.matches_media("(max-width: 47rem) and (orientation: portrait)") {
+  if Window.matches_media("{upright_phone}, {sideways_phone}") {
     if @current is some(hint) { Window.scroll_to("row-{hint.row()}") }
   } else {
     Window.scroll_into_view("hint")
+  }
+}
+
+// Turning a phone lays the page out afresh. Any other change of size may be the browser's bars
+// sliding away as the player scrolls.
+task keep_in_view {
+  run while @current is not none
+
+  loop {
+    was_sideways = Window.matches_media(sideways_phone)
+    await Window.wait_for(["resize"])
+    if Window.matches_media(sideways_phone) != was_sideways { bring_into_view() }
   }
 }
 

@@ -159,15 +159,6 @@ test "on a phone, the arrows don't take the selection behind a hint" {
   }
 }
 
-test "a phone on its side has no room for both, and shows the hint above the chimes" {
-  tab = open_tab("/?door=belfry-7")
-  tab.resize(667, 375)
-  tab.click("Hint")
-  hint = tab.bounding_box(css(".hint"))
-  expect hint.y >= 0.0 and not hint.overlaps(tab.bounding_box(css(".dock")))
-  expect hint.y > tab.bounding_box(square(13, 1)).y
-}
-
 test "on a phone, the way to the next door comes into view when a hint finishes the table" {
   set_time_limit(120s)
   tab = open_tab("/")

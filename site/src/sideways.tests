@@ -214,8 +214,21 @@ test "the clues, the rules and the streets can be reached, with a hint up or wit
   phone.press("Choose a door")
   phone.press(css("[role=tab]:nth-child(1)"))
   phone.scroll_page(css(".page"), -3000.0)
-  phone.press("30 Larkspur Lane")
+
+  // The page scrolls by whole pixels, so a fraction of one at its very end stays out of sight.
+  last = phone.tab.bounding_box("30 Larkspur Lane")
+  expect last.y >= 0.0 and last.y + last.height < F64(phone.height + 1)
+  phone.tab.click("30 Larkspur Lane")
   phone.expect_sight_of([row(1), row(2), row(3), css(".clue")])
+}
+
+test "the next door's clues start at their top, wherever the last door's were left" {
+  phone = open_phone("belfry-10", sizes[0])
+  top = phone.tab.bounding_box(css(".clues h2")).y
+  phone.tab.scroll_by(css(".clues"), 0.0, 1000.0)
+  expect phone.tab.bounding_box(css(".clues h2")).y < top
+  phone.tab.click("11 Belfry Close")
+  expect phone.tab.bounding_box(css(".clues h2")).y == top
 }
 
 test "at any size, solving a door by hand shows the way to the next, and the clues can be reached" {

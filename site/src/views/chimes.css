@@ -76,7 +76,7 @@
   72% { rotate: -1deg; }
 }
 
-@media (max-width: 47rem) {
+@media (max-width: 47rem), (35rem <= width <= 62rem) and (height <= 30rem) {
   .chimes { padding-top: 0.45rem; }
   .chimes::before { height: 0.45rem; }
 
@@ -86,4 +86,8 @@
     height: calc(2.55rem + var(--length) * 0.16rem);
     padding-top: 0.3rem;
   }
+}
+
+@media (35rem <= width <= 62rem) and (height <= 30rem) {
+  .tube { height: calc(2.1rem + var(--length) * 0.12rem); font-size: 1.25rem; }
 }

@@ -38,3 +38,10 @@ li { margin: 0; }
   padding-left: 0.7rem;
   border-left: 2px solid #ffffff26;
 }
+
+@media (35rem <= width <= 62rem) and (height <= 30rem) {
+  h2 { margin-bottom: 0.3rem; }
+  ul { gap: 0.25rem; }
+  .clue { padding: 0.2rem 0.5rem; font-size: 0.85rem; }
+  .key { font-size: 0.8rem; line-height: 1.3; }
+}

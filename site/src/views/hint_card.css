@@ -56,3 +56,30 @@ li {
   p { line-height: 1.45; }
   ul { gap: 0.15rem; }
 }
+
+/* On a phone on its side only the list scrolls, so the sentences and the button stay in sight. */
+@media (35rem <= width <= 62rem) and (height <= 30rem) {
+  .slot { display: flex; flex-direction: column; min-height: 0; padding: 0.25rem 0.4rem 0; }
+
+  .hint {
+    grid-template-columns: 1fr auto;
+    align-items: end;
+    gap: 0.25rem 0.4rem;
+    overflow-y: auto;
+    padding: 0.4rem 0.5rem;
+    font-size: 0.85rem;
+  }
+
+  .close { top: 0.15rem; right: 0.15rem; }
+  .primary { grid-column: 2; }
+  p { line-height: 1.35; }
+  p:first-of-type, ul { grid-column: 1 / -1; }
+
+  ul {
+    place-self: stretch;
+    overflow-y: auto;
+    overscroll-behavior: contain;
+    padding: 0.15rem 3px;
+    border-block: 1px solid #ffffff1f;
+  }
+}

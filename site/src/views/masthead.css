@@ -26,6 +26,10 @@ button { color: var(--soft); font-size: 1.15rem; }
   .tagline { display: none; }
 }
 
-@media (max-width: 47rem) {
+@media (max-width: 47rem), (35rem <= width <= 62rem) and (height <= 30rem) {
   .masthead { gap: 0; padding: 0.5rem 0.25rem 0.5rem 0.75rem; }
+}
+
+@media (35rem <= width <= 62rem) and (height <= 30rem) {
+  h1 { font-size: 2.5vw; }
 }

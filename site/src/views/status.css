@@ -9,7 +9,7 @@
 
 .wrong { color: #ffb3ba; }
 
-@media (max-width: 47rem) {
+@media (max-width: 47rem), (35rem <= width <= 62rem) and (height <= 30rem) {
   .standing {
     order: -1;
     align-content: center;

@@ -68,6 +68,11 @@ small { color: inherit; font-size: clamp(0.65rem, 2.8vw, 0.75rem); font-weight: 
   .houses { grid-template-columns: repeat(15, 1fr); }
 }
 
-@media (max-width: 34rem) {
+@media (max-width: 34rem), (35rem <= width <= 62rem) and (height <= 30rem) {
   .houses { grid-template-columns: repeat(10, 1fr); }
+}
+
+@media (35rem <= width <= 62rem) and (height <= 30rem) {
+  .name { font-size: 0.8rem; }
+  small { font-size: 0.65rem; }
 }
