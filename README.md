@@ -30,13 +30,32 @@ There are 120 doors, all open to try, with 30 on each street.
 | Echo Hill | 11 | Also ruling out a tune because it has already rung |
 | Belfry Close | 13 | Also looking one row ahead or back |
 
+## Setting a door
+
+"Set a door", at the top of every door, opens your one draft. It's kept in the browser as work at a door is.
+
+1. **Compose.** Choose 5 to 13 rows, and fill the table as at any door, but with no hints. Rows come and go just above the last, and Undo takes that back. "Bring it home" fills every gap by the rules, as one step of Undo, and changes no placed chime. If it can't, it says "No table fits these chimes."
+2. **Choose the clues,** once the table is full and keeps the rules. Press a chime to show or hide it, and add or remove any true clue. All start hidden. After each change you get the first of these verdicts that applies:
+   - "Nothing is left to solve."
+   - "More than one table fits." It marks a hidden spot where another table differs.
+   - "One table fits, but hints can't finish it."
+   - "Ready to send."
+
+   After the middle two, "Show enough" shows more chimes until the door is ready, and none that it adds is spare. If you go back and change the table, then on your return the same spots are shown, and clues that are no longer true are dropped.
+3. **Send.** Only a ready door has a link, to copy or open. The link holds the shown chimes, the clues and a name, so it needs no server, and changing the draft never changes a door that was sent. A name has up to 30 characters, and is "A friend's door" if it's blank.
+
+A link's door plays as any other. It says that a step depends on avoiding an earlier tune exactly when a second table would fit if tunes could repeat. Links share their work just when they have the same rows, shown chimes and clues. "Friends' doors" lists each one that has been opened, under the name it was last opened with, and lights it when it's solved. They don't count toward the streets. A link that's cut short or unreadable, or whose door isn't ready, says "This link doesn't hold a door that can be played.", offers the streets, and changes no save.
+
+Every verdict, button and link answers within two seconds, on any table.
+
 ## The rules that it keeps
 
 1. Every row has each chime once.
 2. Each row comes from the last by swapping one or more neighboring pairs, so no chime moves more than one place.
 3. Only the first and last rows match.
-4. Each puzzle has exactly one answer.
+4. Each puzzle has exactly one answer, and hints alone finish it. That includes any door that can be sent, or that opens from a link.
 5. On Echo Hill and Belfry Close, at least one step depends on avoiding an earlier tune. That means there's a second table, the *decoy*, which fits the given chimes, the clues and every other rule, and is wrong only because a tune comes twice.
+6. Work on the draft or at one door never changes another's.
 
 The brief leaves some things open, and these are the choices made here. Every table starts and ends on 1 2 3 4 5. "Never sounding together in succession" means never side by side within a row, in either order, and doesn't count the step from the end of one row to the start of the next. So that clue reads "Chimes 2 and 5 are never side by side in a tune."
 
