@@ -2,24 +2,8 @@ import codec
 import sha256
 import ./deduce { easiest_step, merged }
 import ./door { doors_per_street }
-import ./plain { keeps, matches, swapped }
+import ./plain { has_no_repeat, tables_fitting }
 import ./samples { digits_of, rows_of }
-
-// This plain search shares none of the page's reasoning. Its rows are texts such as "21354".
-fn tables_for(puzzle: Puzzle) -> List<List<Text>> {
-  var tables: List<List<Text>> = [["12345"]]
-  for pattern in rows_of(puzzle.givens)[1..] {
-    tables = tables.flat_map(rows => {
-      swapped(rows[rows.size - 1])
-        .filter(
-          next => matches(next, pattern) and puzzle.clues.all(clue => keeps(clue, rows, next))
-        )
-        .map(next => rows + [next])
-    })
-  }
-
-  tables
-}
 
 // Follows the solver's steps from the start, and counts those that need to rule out an earlier
 // tune.
@@ -42,8 +26,8 @@ test "every door's puzzle has one answer, and is as hard as its street says" {
   var seen = Set<Text>()
   for number in 1..=doors_per_street {
     puzzle = puzzle_at(Door { street, number })
-    tables = tables_for(puzzle)
-    without_repeats = tables.filter(rows => Set.of(rows).size == rows.size - 1)
+    tables = tables_fitting(rows_of(puzzle.givens), puzzle.clues)
+    without_repeats = tables.filter(has_no_repeat)
     expect without_repeats.map(rows => rows.join(" "))
       == [digits_of(puzzle.answer.rows.map(line_of))]
     expect puzzle.givens.size == street.rows

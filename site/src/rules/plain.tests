@@ -26,6 +26,22 @@ pub fn keeps(clue: Clue, rows: [Text], next: Str) -> Bool {
   }
 }
 
+// Every table that starts on 1 2 3 4 5 and fits the patterns and the clues, if tunes may repeat.
+pub fn tables_fitting(patterns: [Text], clues: [Clue]) -> List<List<Text>> {
+  var tables: List<List<Text>> = [["12345"]]
+  for pattern in patterns[1..] {
+    tables = tables.flat_map(rows => {
+      swapped(rows[rows.size - 1])
+        .filter(next => matches(next, pattern) and clues.all(clue => keeps(clue, rows, next)))
+        .map(next => rows + [next])
+    })
+  }
+
+  tables
+}
+
+pub fn has_no_repeat(rows: [Text]) -> Bool { Set.of(rows).size == rows.size - 1 }
+
 fn places_of(chime: Int, row: Str) -> List<Int> {
   places.filter(place => row[place..place + 1] == "{chime}")
 }

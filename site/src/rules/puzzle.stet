@@ -1,10 +1,10 @@
 // A puzzle is a grid and some clues that have exactly one answer.
 import ./clue { Clue }
 import ./deduce { work_out }
-import ./grid { Line, completes, fits, is_full, line_of, tune_in }
+import ./grid { Line, completes, fits, is_full, line_of }
 import ./judge { answers, faultless_is_solved, faults_in, solved_rows }
 import ./peal { Peal, changes_by_neighbors, only_ends_match }
-import ./reach { Reach, reach_in }
+import ./search { Wanted, find_table }
 import ./sheet { Sheet }
 import ./shortlist { Skill }
 import ./tune { Tune, home_tune }
@@ -22,7 +22,11 @@ pub type Puzzle {
   claim every rows: List<Tune> {
     if answers(rows, @givens, @clues) { rows == @answer.rows }
   }
+  // It has a decoy exactly when there is one.
   claim if @decoy is some(rows) { is_decoy(rows, @givens, @clues) }
+  claim every rows: List<Tune> {
+    if is_decoy(rows, @givens, @clues) { @decoy is not none }
+  }
   // The first and last rows are given, and both are 1 2 3 4 5.
   claim @givens.first() == line_of(home_tune) and @givens.last() == line_of(home_tune)
 
@@ -57,8 +61,7 @@ pub fn Puzzle.of(givens: [Line], clues: [Clue], skill: Skill) -> Puzzle? {
   worked = work_out(givens, clues, skill)
   answer = try solved_rows(worked, clues)
   if not is_filling(answer.rows, givens) { return none }
-  decoy = find_decoy(givens, clues)
-  if decoy is some(rows) and not checks_as_decoy(rows, givens, clues) { panic("a decoy is wrong") }
+  decoy = find_table(Wanted { grid: givens, clues, may_repeat: true, besides: answer.rows })
   Puzzle { givens, clues, answer, decoy }
 }
 
@@ -71,43 +74,4 @@ fn is_filling(rows: [Tune], givens: [Line]) -> Bool {
   }
 
   true
-}
-
-fn checks_as_decoy(rows: [Tune], givens: [Line], clues: [Clue]) -> Bool {
-  claim if result { is_decoy(rows, givens, clues) }
-
-  for row in 1..rows.size {
-    if not rows[row - 1].neighbors().has(rows[row]) { return false }
-  }
-
-  rows.size >= 2
-    and is_filling(rows, givens)
-    and rows.first() == rows.last()
-    and clues.all(clue => clue.holds_in(rows))
-    and Peal.of(rows) is none
-}
-
-fn find_decoy(givens: [Line], clues: [Clue]) -> List<Tune>? {
-  var rows: List<Tune> = [try tune_in(try givens.first())]
-  reaches = List.filled_by(givens.size, row => reach_in(givens, row))
-  if extend_to_decoy(edit rows, reaches, clues) { rows } else { none }
-}
-
-// Tries every way to go on from these rows, and leaves them as they were if none is a decoy.
-fn extend_to_decoy(edit rows: List<Tune>, reaches: [Reach], clues: [Clue]) -> Bool {
-  row = rows.size
-  if row == reaches.size { return rows.first() == rows.last() and Peal.of(rows) is none }
-  above = rows[row - 1]
-  for tune in above.neighbors() {
-    if not reaches[row].admits(tune) { continue }
-    if not clues.all(clue => clue.allows(tune) and clue.allows_change(row, above, tune)) {
-      continue
-    }
-
-    rows.push(tune)
-    if extend_to_decoy(edit rows, reaches, clues) { return true }
-    rows.truncate(row)
-  }
-
-  false
 }

@@ -85,6 +85,21 @@ pub fn Tune.neighbors(self) -> List<Tune> {
   Change.all.map(change => @after(change))
 }
 
+// Whether the other tune is one of this one's neighbors. It's quicker than listing them.
+pub fn Tune.is_beside(self, other: Tune) -> Bool {
+  claim result == (self != other and moves_one_place_at_most(self, other))
+
+  for place in 0..chime_count {
+    chime = @chimes[place]
+    is_near = other.chimes[place] == chime
+      or (place > 0 and other.chimes[place - 1] == chime)
+      or (place < chime_count - 1 and other.chimes[place + 1] == chime)
+    if not is_near { return false }
+  }
+
+  self != other
+}
+
 proof fn small_moves_are_swaps(tune: Tune, next: Tune) {
   claim if tune != next and moves_one_place_at_most(tune, next) {
     Change.all.any(change => tune.after(change) == next)
