@@ -135,6 +135,46 @@ fn crossed_if_repeated(option: Option, grid: [Line]) -> Option {
   Option { ..option, objection: :repeats(other) }
 }
 
+// Where no step is left, a row may still be settled by crossing out tunes that ring later. A hint
+// does that along with some other step, so a player who has taken just that step needs this one.
+pub fn step_by_later_rows(grid: [Line], clues: [Clue]) -> Step? {
+  claim if result is some(step) {
+    is_certain(step, grid, clues) and is_well_weighed(step, grid, clues)
+  }
+
+  claim if result is some(step) { is_truthful(step, grid, clues) }
+
+  for row in 1..grid.size - 1 {
+    if not grid[row].has(none) { continue }
+    step = step_by_shortlist(grid, clues, row, :foresight) else continue
+    if cross_out_repeats(step, grid).found != empty_line { return step }
+  }
+
+  none
+}
+
+// What a player gets by following one hint after another, and doing nothing else.
+pub fn follow_hints(givens: [Line], clues: [Clue]) -> List<Line> {
+  claim every rows: List<Tune> {
+    if answers(rows, givens, clues) { answers(rows, result, clues) }
+  }
+
+  var grid: List<Line> = givens
+  while easiest_step(grid, clues) is some(easiest) {
+    invariant every rows: List<Tune> {
+      if answers(rows, givens, clues) { answers(rows, grid, clues) }
+    }
+
+    step = cross_out_repeats(easiest, grid)
+
+    // Every tune is crossed out, so the grid has no answer.
+    if step.found == empty_line { break }
+    grid[step.row] = merged(grid[step.row], step.found)
+  }
+
+  grid
+}
+
 // Takes steps until there are none left at this skill.
 pub fn work_out(givens: [Line], clues: [Clue], skill: Skill) -> List<Line> {
   claim every rows: List<Tune> {
@@ -179,7 +219,8 @@ fn step_in(grid: [Line], clues: [Clue], row: Size, skill: Skill) -> Step? {
 
   if not grid[row].has(none) { return none }
   if step_by_reach(grid, clues, row) is some(step) { return step }
-  step_by_shortlist(grid, clues, row, skill)
+  step = try step_by_shortlist(grid, clues, row, skill)
+  if step.found == empty_line { none } else { step }
 }
 
 fn step_by_reach(grid: [Line], clues: [Clue], row: Size) -> Step? {
@@ -200,6 +241,7 @@ fn step_by_reach(grid: [Line], clues: [Clue], row: Size) -> Step? {
   none
 }
 
+// The step may find no chime.
 fn step_by_shortlist(grid: [Line], clues: [Clue], row: Size, skill: Skill) -> Step? {
   require 0 < row < grid.size - 1 and grid[row].has(none)
   claim if result is some(step) { step.row == row and is_certain(step, grid, clues) }
@@ -223,8 +265,7 @@ fn step_by_shortlist(grid: [Line], clues: [Clue], row: Size, skill: Skill) -> St
     options.push(Option { tune, objection })
   }
 
-  found = agreed_by(left, grid[row])
-  if found == empty_line { none } else { Step { row, found, reason: :shortlist(options) } }
+  Step { row, found: agreed_by(left, grid[row]), reason: :shortlist(options) }
 }
 
 // The chimes that all of the tunes put in the same gap of the line.

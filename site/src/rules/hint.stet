@@ -1,5 +1,5 @@
 // A hint points out a mistake if there is one, and otherwise gives the easiest next step.
-import ./deduce { Step, cross_out_repeats, easiest_step, is_truthful }
+import ./deduce { Step, cross_out_repeats, easiest_step, is_truthful, step_by_later_rows }
 import ./grid { Cell, Line, chime_at, completes, fits, line_of, with_tune }
 import ./judge { adds_no_fault, faults_in, suits }
 import ./puzzle { Puzzle }
@@ -51,7 +51,8 @@ pub fn hint_for(puzzle: Puzzle, grid: [Line]) -> Hint? {
   }
 
   prove completes(puzzle.answer.rows, grid)
-  next = cross_out_repeats(try easiest_step(grid, puzzle.clues), grid)
+  easiest = easiest_step(grid, puzzle.clues) else try step_by_later_rows(grid, puzzle.clues)
+  next = cross_out_repeats(easiest, grid)
   prove every tune: Tune {
     if suits(tune, grid, puzzle.clues, next.row) and not grid.has(line_of(tune)) {
       faults_in(with_tune(grid, next.row, tune), puzzle.clues).is_empty()

@@ -1,8 +1,10 @@
 import random
 import ./compose { puzzle_at }
-import ./deduce { merged }
+import ./deduce { merged, work_out }
 import ./door { Door, Street, all_doors }
 import ./grid { tune_in }
+import ./clue { Clue }
+import ./samples { lines }
 import ./shortlist { Option }
 
 test "there's a next step whatever order the right chimes go in" (street: Street, seed: u32) {
@@ -77,4 +79,20 @@ test "they do the same whichever rows the player has filled" (door: Door, seed: 
   }
 
   follow_hints(puzzle, grid)
+}
+
+test "a door that needs a later row's tune crossed out has a hint wherever the solver stops" {
+  givens = lines("12345 ....5 ...5. 32... ..... ..35. 12345")
+  clues: List<Clue> = [:apart(1, 4)]
+  expect Puzzle.of(givens, clues, :foresight) is none
+  puzzle = Puzzle.by_hints(givens, clues) else panic("no puzzle")
+  follow_hints(puzzle, givens)
+
+  // This player takes just the solver's part of each hint, so the rest has to be offered again.
+  var grid = work_out(givens, clues, :foresight)
+  while hint_for(puzzle, grid) is some(:step(step)) {
+    grid[step.row] = merged(grid[step.row], step.found)
+  }
+
+  expect grid == puzzle.answer.rows.map(line_of)
 }

@@ -1,6 +1,6 @@
 // A puzzle is a grid and some clues that have exactly one answer.
 import ./clue { Clue }
-import ./deduce { work_out }
+import ./deduce { follow_hints, work_out }
 import ./grid { Line, completes, fits, is_full, line_of }
 import ./judge { answers, faultless_is_solved, faults_in, solved_rows }
 import ./peal { Peal, changes_by_neighbors, only_ends_match }
@@ -56,9 +56,29 @@ spec fn is_decoy(rows: [Tune], givens: [Line], clues: [Clue]) -> Bool {
 pub fn Puzzle.of(givens: [Line], clues: [Clue], skill: Skill) -> Puzzle? {
   claim if result is some(puzzle) { puzzle.givens == givens and puzzle.clues == clues }
 
+  Puzzle.from_work(givens, clues, work_out(givens, clues, skill))
+}
+
+// The same, where it's hints that have to fill the rest. They see a little more than any skill.
+pub fn Puzzle.by_hints(givens: [Line], clues: [Clue]) -> Puzzle? {
+  claim if result is some(puzzle) { puzzle.givens == givens and puzzle.clues == clues }
+  claim if result is some(puzzle) {
+    follow_hints(givens, clues) == puzzle.answer.rows.map(line_of)
+  }
+
+  Puzzle.from_work(givens, clues, follow_hints(givens, clues))
+}
+
+fn Puzzle.from_work(givens: [Line], clues: [Clue], worked: [Line]) -> Puzzle? {
+  proved require every rows: List<Tune> {
+    if answers(rows, givens, clues) { answers(rows, worked, clues) }
+  }
+
+  claim if result is some(puzzle) { puzzle.givens == givens and puzzle.clues == clues }
+  claim if result is some(puzzle) { worked == puzzle.answer.rows.map(line_of) }
+
   home = line_of(home_tune)
   if givens.first() != home or givens.last() != home { return none }
-  worked = work_out(givens, clues, skill)
   answer = try solved_rows(worked, clues)
   if not is_filling(answer.rows, givens) { return none }
   decoy = find_table(Wanted { grid: givens, clues, may_repeat: true, besides: answer.rows })

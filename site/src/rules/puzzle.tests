@@ -21,3 +21,15 @@ test "a grid that doesn't start and end on 1 2 3 4 5 isn't a puzzle" (skill: Ski
   expect Puzzle.of(lines(".2345 21345 21354 12354 12345"), [], skill) is none
   expect Puzzle.of(lines("21345 21354 12354 12345 21345"), [], skill) is none
 }
+
+test "a grid that hints can't finish isn't a puzzle, whether it has two answers, one or none" {
+  grid = lines(
+    each(
+      "12345 .1..5 1..5. ....3 .2... .1.4. 12345",
+      "12345 ....5 .1... 1...5 ..... 12345",
+      "12345 21345 12... 12354 12345",
+    )
+  )
+
+  expect Puzzle.by_hints(grid, []) is none
+}
