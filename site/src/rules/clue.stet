@@ -1,5 +1,6 @@
 // Clues are the extra rules of one puzzle.
-import ./tune { Change, Chime, Pairs, Place, Tune, chime_count }
+import json { Json }
+import ./tune { Change, Chime, Pairs, Place, Tune, all_chimes, chime_count }
 
 pub type Clue =
   | apart(Chime, Chime)
@@ -7,6 +8,30 @@ pub type Clue =
   | never_at(Chime, Place)
   | restless(Chime)
   | swaps(row: Size, pairs: Pairs)  // This many pairs swap on the way to that row.
+
+pub Clue is Json
+
+// Every clue that could be given about a table of this many rows, once each, and kind by kind.
+pub fn possible_clues(row_count: Size) -> List<Clue> {
+  var clues = List<Clue>()
+  for a in all_chimes {
+    for b in a + 1..=chime_count { clues.push(:apart(a, b)) }
+  }
+
+  for a in all_chimes {
+    for b in all_chimes {
+      if a != b { clues.push(:ahead(a, b)) }
+    }
+  }
+
+  for chime in all_chimes {
+    for place in 0..chime_count { clues.push(:never_at(chime, place)) }
+  }
+
+  for chime in all_chimes { clues.push(:restless(chime)) }
+  for row in 1..row_count { clues.extend([:swaps(row, 1), :swaps(row, 2)]) }
+  clues
+}
 
 pub fn Clue.allows(self, tune: Tune) -> Bool {
   match self {

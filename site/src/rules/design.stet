@@ -1,0 +1,44 @@
+// A design is a door that a player has set: its rows, the chimes that are shown, and its clues.
+import json { Json }
+import ./clue { Clue, possible_clues }
+import ./deduce { follow_hints }
+import ./grid { Line, is_full }
+import ./puzzle { Puzzle }
+
+pub const fewest_rows = 5
+pub const most_rows = 13
+
+pub type RowCount = Int where fewest_rows <= it <= most_rows
+
+// The clues are always in the same order, so that doors which are alike are equal.
+pub type Design { pub readonly givens: List<Line>, pub readonly clues: List<Clue> }
+
+pub Design is Json
+
+pub fn Design.new(givens: [Line], clues: [Clue]) -> Design {
+  claim result.givens == givens
+  claim every clue: Clue {
+    result.clues.has(clue) == (clues.has(clue) and possible_clues(givens.size).has(clue))
+  }
+
+  Design { givens, clues: possible_clues(givens.size).filter(clue => clues.has(clue)) }
+}
+
+// The order in which clues were chosen makes no difference.
+pub proof fn alike_designs_are_equal(givens: [Line], clues: [Clue], same_clues: [Clue]) {
+  require every clue: Clue { clues.has(clue) == same_clues.has(clue) }
+  claim Design(givens, clues) == Design(givens, same_clues)
+}
+
+// It's none unless the door is ready to send.
+pub fn Design.puzzle(self) -> Puzzle? {
+  claim if result is some(puzzle) {
+    puzzle.givens == @givens
+      and puzzle.clues == @clues
+      and not is_full(@givens)
+      and is_full(follow_hints(@givens, @clues))
+  }
+
+  if not @givens.any(line => line.has(none)) { return none }
+  Puzzle.by_hints(@givens, @clues)
+}
