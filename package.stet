@@ -7,5 +7,6 @@ limits site
   // Two small files do all the saving, and only one can start the player's progress afresh.
   only site/src/saving, site/src/choices may use Storage
   only site/src/saving may use site/src/rules/progress.Progress.new
+  only site/src/saving may use site/src/rules/friends.Friends.new
 
 ui site/

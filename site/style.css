@@ -160,6 +160,7 @@
 @media (35rem <= width <= 62rem) and (height <= 30rem) {
   :root { scroll-padding: 0; }
   .page { --aids-height: 10.75rem; padding-right: 50%; }
+  .page:has(.bad-link) { padding-right: 0; }
   .page:has(.hint, .welcome) { --aids-height: 16.5rem; }
   .play { max-width: none; padding-inline: 0.35rem; }
   .hinted { scroll-margin-top: 40dvh; }

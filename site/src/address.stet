@@ -3,22 +3,43 @@ import router
 import ./choices
 import ./game
 import ./rules/door { Door }
+import ./rules/invitation { Invitation }
+import ./rules/scene { Scene }
+import ./saving
 
-live asked_for = Door.from_code(router.query("door") else "")
+live asked_for: Scene? = if router.query("friend") is some(code) {
+  Scene.from_link(code)
+} else if router.url.cut('?').1 is some(query) and is_cut_link(query) {
+  Scene.bad_link
+} else {
+  Door.from_code(router.query("door") else "").map(door => Scene.street(door))
+}
 
-// An address that names no door goes on from the last one that was visited.
-pub fn wanted_door() -> Door { @asked_for else choices.last_door }
+// Whether this is what's left of a link that was cut off before its code.
+fn is_cut_link(query: Str) -> Bool { not query.is_empty() and "friend".starts_with(query) }
+
+// An address that names no door goes on from the last one that was visited on the streets.
+pub fn wanted_scene() -> Scene { @asked_for else :street(choices.last_door) }
 
 pub fn link_to(door: Door) -> Href { "?door={door.code()}" }
+
+pub fn link_to_friend(invitation: Invitation) -> Href { "?friend={invitation.code()}" }
 
 task follow_address {
   restart on @asked_for
 
-  door = wanted_door()
-  if @asked_for is none { router.replace(link_to(door)) }
-  choices.remember_door(door)
-  if door != game.door {
-    game.visit(door)
+  scene = wanted_scene()
+  match scene {
+    :street(door) => {
+      if @asked_for is none { router.replace(link_to(door)) }
+      choices.remember_door(door)
+    }
+    :friend(invitation) => saving.list_friend(invitation)
+    :bad_link => {}
+  }
+
+  if scene != game.scene {
+    game.visit(scene)
     Window.scroll_to("top")
   }
 }

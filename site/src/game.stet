@@ -3,18 +3,28 @@ import extra/undo
 import widgets/toasts
 import ./address
 import ./ringing
+import ./rules/clue { Clue }
 import ./rules/compose { puzzle_at }
 import ./rules/cursor { Direction, first_gap, gap_after, moved }
-import ./rules/door { Door }
-import ./rules/grid { Cell, chime_at }
+import ./rules/grid { Cell, Line, chime_at }
 import ./rules/hint { Hint }
 import ./rules/judge { faults_in, solved_rows }
+import ./rules/puzzle { Puzzle }
+import ./rules/scene { Scene }
 import ./rules/sheet { Sheet }
 import ./rules/tune { Chime }
 import ./saving
 
-pub var door = address.wanted_door()
-pub live puzzle = puzzle_at(@door)
+pub var scene = address.wanted_scene()
+
+pub live puzzle: Puzzle? = match @scene {
+  :street(door) => puzzle_at(door)
+  :friend(invitation) => invitation.design.puzzle()
+  :bad_link => none
+}
+
+pub live givens: List<Line> = @puzzle?.givens else []
+pub live clues: List<Clue> = @puzzle?.clues else []
 
 var history = undo.History<Sheet>.new()
 pub live can_undo = @history.can_undo()
@@ -25,16 +35,21 @@ var has_just_started_over = false
 
 // Once another tab has saved, Undo here could erase its work.
 task forget_history {
-  restart on saving.outside_changes
+  restart on saving.outside_changes(@scene)
   @history.clear()
 }
 
 pub live progress = saving.progress
 
-pub live sheet = @progress.sheet_at(@door)
-pub live grid = @sheet.over(@puzzle.givens)
-pub live faults = faults_in(@grid, @puzzle.clues)
-pub live is_solved = solved_rows(@grid, @puzzle.clues) is not none
+pub live sheet = match @scene {
+  :street(door) => @progress.sheet_at(door)
+  :friend(invitation) => saving.friends.sheet_at(invitation.design)
+  :bad_link => Sheet {}
+}
+
+pub live grid = @sheet.over(@givens)
+pub live faults = faults_in(@grid, @clues)
+pub live is_solved = solved_rows(@grid, @clues) is not none
 
 pub var selected = starting_cell()
 
@@ -46,14 +61,14 @@ pub live can_erase = can_change(@selected) and not is_empty(@selected)
 
 fn starting_cell() -> Cell { first_gap(@grid) else Cell { row: 0, place: 0 } }
 
-pub fn visit(next: Door) {
+pub fn visit(next: Scene) {
   ringing.leave_door()
-  @door = next
+  @scene = next
   @history.clear()
   select(starting_cell())
 }
 
-pub fn is_given(cell: Cell) -> Bool { chime_at(@puzzle.givens, cell) is not none }
+pub fn is_given(cell: Cell) -> Bool { chime_at(@givens, cell) is not none }
 
 pub fn can_change(cell: Cell) -> Bool { not @is_solved and not is_given(cell) }
 
@@ -89,7 +104,7 @@ pub fn enter(chime: Chime) {
 
 // Puts a dragged chime in an empty spot, unless the puzzle has already placed it in that row.
 pub fn lay(cell: Cell, chime: Chime, is_same_step: Bool = false) -> Bool {
-  if chime_at(@grid, cell) is not none or @puzzle.givens[cell.row].has(chime) { return false }
+  if chime_at(@grid, cell) is not none or @givens[cell.row].has(chime) { return false }
   ringing.echo(chime)
   change(it => it.place(cell, chime), is_same_step: is_same_step)
   true
@@ -164,6 +179,10 @@ action celebrate() {
 
 fn save(changed: Sheet) {
   @has_just_started_over = false
-  solves = solved_rows(changed.over(@puzzle.givens), @puzzle.clues) is not none
-  saving.record(@door, changed, solves)
+  solves = solved_rows(changed.over(@givens), @clues) is not none
+  match @scene {
+    :street(door) => saving.record(door, changed, solves)
+    :friend(invitation) => saving.record_friend(invitation, changed, solves)
+    :bad_link => {}
+  }
 }

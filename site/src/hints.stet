@@ -1,16 +1,16 @@
 // The hint that the player has asked for.
 import ./game
-import ./rules/door { Door }
 import ./rules/grid { Line }
 import ./rules/hint { Hint, hint_for, is_right }
+import ./rules/scene { Scene }
 
-data Asked { door: Door, grid: List<Line>, hint: Hint }
+data Asked { scene: Scene, grid: List<Line>, hint: Hint }
 
 var asked: Asked? = none
 pub var is_explained = false
 
 pub live current: Hint? = if @asked is some(it)
-    and it.door == game.door
+    and it.scene == game.scene
     and it.hint.still_helps(it.grid, game.grid) {
   it.hint
 } else {
@@ -18,7 +18,7 @@ pub live current: Hint? = if @asked is some(it)
 }
 
 // The proofs about following a hint take it to be one for this door's puzzle.
-tested claim if @current is some(hint) { is_right(hint, game.puzzle) }
+tested claim if @current is some(hint) { game.puzzle is some(puzzle) and is_right(hint, puzzle) }
 
 // Otherwise Undo would bring an old hint back.
 task forget_when_done {
@@ -31,10 +31,11 @@ pub fn ask() {
   // The table is whatever is saved, so asking can't change it.
   claim never uses Storage.set
 
-  hint = hint_for(game.puzzle, game.grid) else return
+  puzzle = game.puzzle else return
+  hint = hint_for(puzzle, game.grid) else return
   is_overtaken = @current is some(:step(_)) and hint is :mistake(_, _)
   if @current is not none and not is_overtaken { return explain() }
-  @asked = Asked { door: game.door, grid: game.grid, hint }
+  @asked = Asked { scene: game.scene, grid: game.grid, hint }
   @is_explained = false
   bring_into_view()
 }

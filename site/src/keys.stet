@@ -46,6 +46,7 @@ pub const others: List<Command<Shortcut>> = [
 var listener = shortcuts.Listener()
 
 pub fn press(event: KeyEvent) {
+  if game.scene == :bad_link { return }
   shortcut = @listener.press(event, typing + others) else return
   if event.repeat and shortcut is not :move(_) | :undo | :redo { return }
   match shortcut {

@@ -1,5 +1,9 @@
 // What page tests do and read, as a player would.
 import test_tabs { BrowserTab, css }
+import ./rules/clue { Clue }
+import ./rules/design { Design }
+import ./rules/invitation { Invitation, Name }
+import ./rules/samples { lines }
 import ./rules/tune { Chime }
 import ./speaker { Speaker }
 
@@ -37,6 +41,22 @@ pub fn expect_in_sight(tab: BrowserTab, width: Int, height: Int, targets: [Text]
     expect box.y >= 0.0 and box.y + box.height <= F64(height)
     for other in boxes[..at] { expect not box.overlaps(other) }
   }
+}
+
+// A well-formed link, whether or not its door is ready.
+pub fn link_for(givens: Str, clues: [Clue], name: Name = "") -> Text {
+  "/?friend={Invitation { design: Design(lines(givens), clues), name }.code()}"
+}
+
+pub fn follow_every_hint(tab: BrowserTab) {
+  while tab.is_enabled("Hint") {
+    for label in ["Hint", "Show me", "Fill it in"] { tab.click(label) }
+  }
+}
+
+// All that the browser has saved.
+pub fn saves(tab: BrowserTab) -> List<(Text, Text?)> {
+  tab.stored_keys(:local).sorted().map(key => (key, tab.stored(:local, key)))
 }
 
 // These are for 1 Larkspur Lane.

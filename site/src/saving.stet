@@ -1,24 +1,45 @@
-// Keeps the player's progress in the browser. app.stet claims that only `record` writes it.
+// Keeps the player's work in the browser. app.stet claims that only the functions here write it.
+// The streets and friends' doors have a save each, so that damage to one can't cost the other.
 import storage
 import widgets/toasts
 import ./rules/door { Door }
+import ./rules/friends { Friends }
+import ./rules/invitation { Invitation }
 import ./rules/progress { Progress }
+import ./rules/scene { Scene }
 import ./rules/sheet { Sheet }
 
-// How often another tab has saved.
-pub var outside_changes = 0
+var street_changes = 0
+var friend_changes = 0
 
-live slot = storage.slot("progress", Progress(), on.outside_change: @outside_changes += 1)
+// How often another tab has changed the save that has this scene's work.
+pub fn outside_changes(scene: Scene) -> Int {
+  match scene {
+    :street(_) => @street_changes
+    :friend(_) => @friend_changes
+    :bad_link => 0
+  }
+}
+
+live slot = storage.slot("progress", Progress(), on.outside_change: @street_changes += 1)
 pub live progress = @slot.value
+
+live friends_slot = storage.slot("friends", Friends(), on.outside_change: @friend_changes += 1)
+pub live friends = @friends_slot.value
 
 task warn_if_unreadable {
   run while @slot.is_unreadable
+  warn_of_lost("progress")
+}
 
-  toasts.show(
-    "Your saved progress couldn't be read, so you're starting afresh.",
-    kind: :warning,
-    duration: 0s,
-  )
+task warn_if_friends_unreadable {
+  run while @friends_slot.is_unreadable
+  warn_of_lost("list of friends' doors")
+}
+
+fn warn_of_lost(work: Str) {
+  words = "Your saved {work} couldn't be read, so you're starting afresh."
+  toasts.show(words, kind: :warning, duration: 0s)
 }
 
 // This changes the newest save and not `progress`, which may be behind what another tab has done.
@@ -27,4 +48,17 @@ pub fn record(door: Door, sheet: Sheet, is_solved: Bool) {
 
   seen = @progress.sheet_at(door)
   @slot.change(it => it.record(door, seen, sheet, is_solved))
+}
+
+pub fn list_friend(invitation: Invitation) {
+  claim Friends.open called
+
+  @friends_slot.change(it => it.open(invitation))
+}
+
+pub fn record_friend(invitation: Invitation, sheet: Sheet, is_solved: Bool) {
+  claim Friends.record called
+
+  seen = @friends.sheet_at(invitation.design)
+  @friends_slot.change(it => it.record(invitation, seen, sheet, is_solved))
 }

@@ -34,7 +34,7 @@ view Row(row: Size) {
   >
     <div role="rowheader" class="gutter">
       <span class="row-number">"{row + 1}"</span>
-      for clue in game.puzzle.clues key clue {
+      for clue in game.clues key clue {
         if clue is :swaps(at, pairs) and at == row { <SwapMark clue={clue} pairs={pairs}/> }
       }
     </div>

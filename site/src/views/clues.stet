@@ -7,16 +7,17 @@ pub view Clues() {
   <section class="clues">
     <h2>"Clues for this door"</h2>
     <ul>
-      for clue in game.puzzle.clues if not clue.is_mark() key clue {
+      for clue in game.clues if not clue.is_mark() key clue {
         <li class="clue" class.broken={is_broken(clue)}><Sentence text={clue.text()}/></li>
       }
-      if game.puzzle.clues.any(clue => clue.is_mark()) {
+      if game.clues.any(clue => clue.is_mark()) {
         <li class="key">
           "Between two rows, " <span class="swap-mark">"×"</span> " means that one pair swaps, and "
           <span class="swap-mark">"××"</span> " that two do."
         </li>
       }
-      if game.puzzle.decoy is not none {
+      if game.clues.is_empty() { <li class="key">"There are none but the chimes in the table."</li> }
+      if game.puzzle?.decoy is not none {
         <li class="key echo">"At least one step here depends on avoiding an earlier tune."</li>
       }
     </ul>

@@ -9,6 +9,7 @@
 .street-market { --wall: #5a3448; --paint: #2f6b45; }
 .street-echo { --wall: #294656; --paint: #b0452f; }
 .street-belfry { --wall: #3a3650; --paint: #5c2a55; }
+.street-friends { --wall: #54405c; --paint: #2c5d9b; }
 
 .front { position: relative; }
 svg { display: block; width: 100%; }
@@ -21,7 +22,7 @@ svg { display: block; width: 100%; }
 .hall { fill: var(--lamp); }
 .paint { fill: var(--paint); }
 .panels { fill: #0000001f; stroke: #ffffff2b; }
-.knob, .numeral { fill: var(--brass); }
+.knob, .numeral, .heart { fill: var(--brass); }
 .numeral { font: 600 22px var(--font-heading); text-anchor: middle; }
 .step { fill: #8f8aa0; }
 .leaves { fill: #2c6a4f; }
@@ -77,8 +78,15 @@ svg { display: block; width: 100%; }
 
 .push:active { scale: 0.92; }
 
-.plate { padding: 0.5rem 0.75rem; text-align: center; }
-h2 { margin: 0; font: 500 1.2rem / 1.3 var(--font-heading); }
+.plate { min-width: 0; padding: 0.5rem 0.75rem; text-align: center; }
+
+h2 {
+  margin: 0;
+  font: 500 1.2rem / 1.3 var(--font-heading);
+  overflow-wrap: anywhere;
+  white-space: pre-wrap;
+}
+
 .gist { display: none; margin: 0; color: var(--soft); font-size: 0.8rem; line-height: 1.25; }
 
 @media (max-width: 62rem) {

@@ -7,11 +7,13 @@ import ../rules/tune { Chime, all_chimes }
 import ./residents { resident_at }
 
 pub view Porch() {
-  <div class="porch street-{game.door.street.name}" class.open={game.is_solved}>
+  live street = if game.scene is :street(door) { door.street.name } else { "friends" }
+
+  <div class="porch street-{@street}" class.open={game.is_solved}>
     <div class="front">
       <Doorway/>
       if game.is_solved {
-        <span class="resident"><Icon name={resident_at(game.door).icon}/></span>
+        <span class="resident"><Icon name={resident_at(game.scene).icon}/></span>
       }
       <button
         class="plain push"
@@ -21,7 +23,7 @@ pub view Porch() {
       ></button>
     </div>
     <div class="plate">
-      <h2>{game.door.address()}</h2>
+      <h2 dir="auto">{game.scene.title()}</h2>
       // On a small screen the rules are out of sight, so the gist of them is here.
       <p class="gist">"Neighbors swap from row to row, and no tune comes twice."</p>
     </div>
@@ -55,7 +57,11 @@ view Doorway() {
         class="panels"
         d="M130 104h25v30h-25zM165 104h25v30h-25zM130 143h25v35h-25zM165 143h25v35h-25z"
       />
-      <text class="numeral" x="160" y="92">"{game.door.number}"</text>
+      if game.scene is :street(door) {
+        <text class="numeral" x="160" y="92">"{door.number}"</text>
+      } else {
+        <path class="heart" d="M160 95l-9-9a5.6 5.6 0 1 1 9-6.6a5.6 5.6 0 1 1 9 6.6z"/>
+      }
       <circle class="knob" cx="194" cy="138" r="3"/>
     </g>
     <path class="step" d="M102 188h116v6h10v6H92v-6h10z"/>

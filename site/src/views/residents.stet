@@ -1,6 +1,7 @@
 // Someone answers each door.
 import icons
-import ../rules/door { Door }
+import ../rules/grid { gaps_in }
+import ../rules/scene { Scene }
 
 pub data Resident { icon: icons.Drawing, greeting: Text }
 
@@ -18,6 +19,12 @@ const residents = [
   Resident { icon: icons.panda, greeting: "A panda answers. You've woken him, but nicely." },
 ]
 
-pub fn resident_at(door: Door) -> Resident {
-  residents[(door.number - 1 + 3 * Int(door.street)) % residents.size]
+pub fn resident_at(scene: Scene) -> Resident {
+  turn = match scene {
+    :street(door) => door.number - 1 + 3 * Int(door.street)
+    :friend(invitation) => gaps_in(invitation.design.givens)
+    else => 0
+  }
+
+  residents[turn % residents.size]
 }

@@ -14,7 +14,7 @@ pub view Status() {
       if @others > 0 { " There's more to mend, too." }
     } else if game.is_penciling {
       "The pencil is on, so a chime that you strike in an empty spot is only a note."
-    } else if game.grid == game.puzzle.givens {
+    } else if game.grid == game.givens {
       "Pick an empty spot and strike a chime, or drag a chime along its path."
     } else {
       "{gaps_in(game.grid).with_noun("chime", "chimes")} to place."

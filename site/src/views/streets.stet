@@ -1,15 +1,16 @@
 // The streets, where each house is a puzzle, and lights up when it's solved.
 import widgets/tabs
 import ../address
+import ../choices
 import ../game
 import ../rules/door { Door, Street, doors_per_street }
 
 pub view Streets() {
-  var street = game.door.street
+  var street = choices.last_door.street
 
   task follow_door {
-    restart on game.door
-    @street = game.door.street
+    restart on game.scene
+    if game.scene is :street(door) { @street = door.street }
   }
 
   // The arrow keys belong to the tabs here, and mustn't also move about the table.
@@ -61,7 +62,7 @@ view House(door: Door) {
     class.begun={@is_begun}
     href={address.link_to(door)}
     aria-label="{door.address()}{@state}"
-    aria-current={if door == game.door { "page" }}
+    aria-current={if game.scene == :street(door) { "page" }}
   >
     <svg viewBox="0 0 40 70" aria-hidden="true">
       <path class="walls" d={outline((door.number * 3 + door.number / 4 + Int(door.street)) % 5)}/>

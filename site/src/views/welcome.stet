@@ -2,21 +2,26 @@
 import icons { Icon }
 import ../address
 import ../game
+import ../rules/door { Door }
 import ./residents { resident_at }
 
 pub view Welcome() {
-  live resident = resident_at(game.door)
+  live resident = resident_at(game.scene)
 
   <section id="welcome" class="welcome" tabindex="-1">
     <Icon name={@resident.icon}/>
     <h2>"The door opens"</h2>
     <p>{@resident.greeting}</p>
-    if game.progress.next_closed(game.door) is some(next) {
-      <a class="button primary" href={address.link_to(next)}>
-        "On to {next.address()}"<Icon name={icons.arrow_right}/>
-      </a>
-    } else {
-      <p>"That was the last one. Every house in town is lit."</p>
-    }
+    if game.scene is :street(door) { <WayOn door={door}/> }
   </section>
+}
+
+view WayOn(door: Door) {
+  if game.progress.next_closed(door) is some(next) {
+    <a class="button primary" href={address.link_to(next)}>
+      "On to {next.address()}"<Icon name={icons.arrow_right}/>
+    </a>
+  } else {
+    <p>"That was the last one. Every house in town is lit."</p>
+  }
 }

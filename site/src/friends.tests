@@ -1,0 +1,111 @@
+// Doors that come in links.
+import test_tabs { css, open_tab, wait }
+import ./player {
+  SilentSpeaker, fill, first_answer, first_givens, follow_every_hint, link_for, put, saves, shown,
+  status,
+}
+import ./speaker { Speaker }
+
+with test_tabs, Speaker = SilentSpeaker {}
+
+const refusal = "This link doesn't hold a door that can be played."
+const echo = "At least one step here depends on avoiding an earlier tune."
+
+// It has the same chimes and clue as 1 Larkspur Lane.
+fn anns_link() -> Text {
+  link_for(first_givens, [:apart(2, 5)], name: "Ann's <b>door</b>")
+}
+
+test "a link's door has its name as plain text, and plays with hints, sound and saved work" {
+  tab = open_tab(anns_link())
+  expect tab.texts(css(".plate h2")) == ["Ann's <b>door</b>"] and tab.count(css("b")) == 0
+  expect tab.title() == "Ann's <b>door</b> · The Doorbell Never Repeats"
+  expect shown(tab) == first_givens and not tab.is_visible(echo)
+  expect tab.texts(css(".clues li")) == ["Chimes 2 and 5 are never side by side in a tune."]
+  put(tab, 2, 1, 2)
+  expect status(tab) == "16 chimes to place." and Speaker.strike.calls.size == 1
+  tab.reload()
+  expect shown(tab).starts_with("12345 21..5")
+  follow_every_hint(tab)
+  expect shown(tab) == first_answer and tab.is_visible("The door opens")
+  tab.click("1 Larkspur Lane")
+  expect shown(tab) == first_givens and tab.is_visible("Gentle · 0/30")
+}
+
+test "a link's door says that it hangs on an earlier tune just when it does" {
+  expect open_tab(link_for("12345 21345 ..... 12435 12345", [])).is_visible(echo)
+  tab = open_tab(link_for("12345 21345 2.... 12435 12345", []))
+  expect tab.texts(css(".clues li")) == ["There are none but the chimes in the table."]
+}
+
+test "links share their work just when their rows, chimes and clues are the same" {
+  tab = open_tab(link_for(first_givens, [:apart(2, 5), :ahead(1, 5)], name: "Ann"))
+  put(tab, 2, 1, 2)
+  tab.visit(link_for(first_givens, [:ahead(1, 5), :apart(2, 5)], name: "Ben"))
+  expect shown(tab).starts_with("12345 21..5")
+  tab.visit(
+    each(
+      link_for(first_givens, [:apart(2, 5)]),
+      link_for(first_givens, [:apart(2, 5), :ahead(1, 5), :swaps(3, 1)]),
+      link_for(first_givens.replace("....3", "2...3"), [:apart(2, 5), :ahead(1, 5)]),
+    )
+  )
+
+  expect shown(tab).starts_with("12345 .1..5")
+}
+
+test "a link that's cut short, or whose door isn't ready, offers the streets and saves nothing" {
+  tab = open_tab("/")
+  put(tab, 2, 1, 2)
+  before = saves(tab)
+  whole = anns_link()
+  for link in [
+    whole[..whole.size - 1],
+    "/?friend=",
+    "/?friend",
+    "/?fr",
+    link_for(first_givens, []),
+    link_for("12345 ....5 .1... 1...5 ..... 12345", []),
+    link_for("12345 21345 12... 12354 12345", []),
+    link_for(first_answer, []),
+    link_for(first_givens, [:apart(2, 5), :apart(1, 2)]),
+    link_for("21345 21354 ..... 12345 21345", []),
+  ] {
+    tab.visit(link)
+    for key in ["2", "down", "a", "r", "h", "ctrl+z"] { tab.press(key) }
+    expect tab.is_visible(refusal) and tab.count(css(".square")) == 0
+    expect tab.count(css(".house")) == 30 and tab.count(css(".toast")) == 0
+    expect saves(tab) == before
+  }
+
+  tab.click("Go to 1 Larkspur Lane")
+  expect shown(tab).starts_with("12345 21..5") and not tab.is_visible(refusal)
+  tab.back()
+  expect tab.is_visible(refusal)
+}
+
+test "two tabs share a friend's door, and one that has missed a save doesn't wipe it" {
+  (tab, other) = (open_tab(anns_link()), open_tab(anns_link()))
+  put(tab, 2, 1, 2)
+  put(other, 3, 2, 2)
+  wait(1s)
+  expect shown(tab).starts_with("12345 21..5 12.5.") and tab.is_disabled("Undo")
+
+  elsewhere = open_tab(anns_link(), browser: "elsewhere")
+  fill(elsewhere, "12345 214.5")
+  other.store(:local, "friends", elsewhere.stored(:local, "friends"), is_heard: false)
+  other.click("Start over")
+  expect shown(other) == shown(elsewhere) and other.is_disabled("Undo")
+}
+
+test "if friends' doors can't be read, the player is told, and keeps the streets' work" {
+  tab = open_tab("/")
+  put(tab, 2, 1, 2)
+  tab.store(:local, "friends", `{"doors": 7`, is_heard: false)
+  tab.visit(anns_link())
+  warning = "Your saved list of friends' doors couldn't be read, so you're starting afresh."
+  expect tab.count(css(".toast"), showing: warning) == 1
+  expect tab.stored(:local, "friends.unread") == `{"doors": 7`
+  tab.click("1 Larkspur Lane, begun")
+  expect shown(tab).starts_with("12345 21..5")
+}

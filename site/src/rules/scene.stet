@@ -1,0 +1,21 @@
+// What the page is showing.
+import ./door { Door }
+import ./invitation { Invitation, title_for }
+
+pub type Scene = street(Door) | friend(Invitation) | bad_link
+
+pub fn Scene.from_link(code: Str) -> Scene {
+  // No link opens a door that isn't ready.
+  claim result == :bad_link or (result is :friend(it) and it.design.puzzle() is not none)
+
+  invitation = Invitation.from_code(code) else return :bad_link
+  if invitation.design.puzzle() is none { :bad_link } else { :friend(invitation) }
+}
+
+pub fn Scene.title(self) -> Text {
+  match self {
+    :street(door) => door.address()
+    :friend(invitation) => title_for(invitation.name)
+    :bad_link => "No door here"
+  }
+}
