@@ -1,5 +1,5 @@
 // Doors that come in links.
-import test_tabs { css, open_tab, wait }
+import test_tabs { BrowserTab, css, open_tab, wait }
 import ./player {
   SilentSpeaker, fill, first_answer, first_givens, follow_every_hint, link_for, put, saves, shown,
   status,
@@ -28,6 +28,7 @@ test "a link's door has its name as plain text, and plays with hints, sound and 
   expect shown(tab).starts_with("12345 21..5")
   follow_every_hint(tab)
   expect shown(tab) == first_answer and tab.is_visible("The door opens")
+  tab.click(css("[role=tab]:nth-child(1)"))
   tab.click("1 Larkspur Lane")
   expect shown(tab) == first_givens and tab.is_visible("Gentle · 0/30")
 }
@@ -80,6 +81,7 @@ test "a link that's cut short, or whose door isn't ready, offers the streets and
 
   tab.click("Go to 1 Larkspur Lane")
   expect shown(tab).starts_with("12345 21..5") and not tab.is_visible(refusal)
+  expect listed(tab) == []
   tab.back()
   expect tab.is_visible(refusal)
 }
@@ -106,6 +108,31 @@ test "if friends' doors can't be read, the player is told, and keeps the streets
   warning = "Your saved list of friends' doors couldn't be read, so you're starting afresh."
   expect tab.count(css(".toast"), showing: warning) == 1
   expect tab.stored(:local, "friends.unread") == `{"doors": 7`
-  tab.click("1 Larkspur Lane, begun")
+  tab.visit("/")
   expect shown(tab).starts_with("12345 21..5")
+}
+
+// Each door's name, and whether it's begun or solved.
+fn listed(tab: BrowserTab) -> List<Text> {
+  tab.click("Friends' doors")
+  List.filled_by(tab.count(css(".house")), at => tab.name_of(css(".house:nth-child({at + 1})")))
+}
+
+test "friends' doors lists each door once, by its last name, and lights it when it's solved" {
+  tab = open_tab("/")
+  expect listed(tab) == [] and tab.is_visible(css(".vacant"))
+  tab.visit(anns_link())
+  expect listed(tab) == ["Ann's <b>door</b>"]
+  put(tab, 2, 1, 2)
+  tab.visit(link_for(first_givens, [:apart(2, 5)], name: "Ben"))
+  expect shown(tab).starts_with("12345 21..5") and listed(tab) == ["Ben, begun"]
+  follow_every_hint(tab)
+  tab.click("Start over")
+  expect tab.texts(css(".house.opened")) == ["Ben"] and tab.is_visible("Gentle · 0/30")
+
+  tab.visit(link_for(first_givens.replace("....3", "2...3"), [:apart(2, 5)]))
+  expect shown(tab).starts_with("12345 .1..5") and listed(tab) == ["Ben, solved", "A friend's door"]
+  expect tab.texts(css(".house[aria-current]")) == ["A friend's door"]
+  tab.click("Ben, solved")
+  expect shown(tab) == first_givens and tab.texts(css(".plate h2")) == ["Ben"]
 }

@@ -64,12 +64,47 @@ small { color: inherit; font-size: clamp(0.65rem, 2.8vw, 0.75rem); font-weight: 
 .house[aria-current] .walls { stroke: var(--brass); stroke-width: 1.5; stroke-linejoin: round; }
 .house[aria-current] span { background: var(--brass); color: #241a05; font-weight: 700; }
 
+/* Each name has room for three lines, so that the houses in a row stand on the same ground. */
+.friends {
+  --walls: #3a2d52;
+
+  display: flex;
+  flex-wrap: wrap;
+  justify-content: center;
+  background: linear-gradient(transparent 4.5rem, #0d1126 0) top / 100% 7.75rem;
+}
+
+.friends .house { grid-template: 4.5rem 3.25rem / minmax(0, 1fr); width: min(50%, 9rem); }
+.friends .house svg { height: 100%; }
+
+.friends .house span {
+  align-content: center;
+  overflow: hidden;
+  padding: 0 0.3rem;
+  line-height: 1.3;
+  overflow-wrap: anywhere;
+}
+
+.vacant {
+  align-content: center;
+  min-height: 5.5rem;
+  margin: 0;
+  padding: 0.5rem 1rem;
+  color: #f4f1ea;
+  font: italic 1rem var(--font-heading);
+  text-align: center;
+}
+
 @media (max-width: 62rem) {
   .houses { grid-template-columns: repeat(15, 1fr); }
 }
 
 @media (max-width: 34rem), (35rem <= width <= 62rem) and (height <= 30rem) {
   .houses { grid-template-columns: repeat(10, 1fr); }
+
+  /* There's room for just the four streets in a line. */
+  .streets :global([role="tablist"]) { display: grid; grid-template-columns: repeat(4, 1fr); }
+  .streets :global([role="tab"]:last-of-type) { grid-column: 1 / -1; min-height: 2.25rem; }
 }
 
 @media (35rem <= width <= 62rem) and (height <= 30rem) {

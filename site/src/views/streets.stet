@@ -4,13 +4,24 @@ import ../address
 import ../choices
 import ../game
 import ../rules/door { Door, Street, doors_per_street }
+import ../rules/grid { gaps_in }
+import ../rules/invitation { Invitation, title_for }
+import ../saving
+
+type Quarter = street(Street) | friends
+
+const quarters: List<Quarter> = Street.all.map(street => Quarter.street(street)) + [Quarter.friends]
 
 pub view Streets() {
-  var street = choices.last_door.street
+  var quarter = Quarter.street(choices.last_door.street)
 
   task follow_door {
     restart on game.scene
-    if game.scene is :street(door) { @street = door.street }
+    match game.scene {
+      :street(door) => @quarter = :street(door.street)
+      :friend(_) => @quarter = :friends
+      else => @quarter = :street(choices.last_door.street)
+    }
   }
 
   // The arrow keys belong to the tabs here, and mustn't also move about the table.
@@ -23,23 +34,31 @@ pub view Streets() {
     <tabs.Tabs
       id="street"
       aria-label="Streets"
-      items={Street.all}
-      selected={@street}
-      on.select={@street = value}
+      items={quarters}
+      selected={@quarter}
+      on.select={@quarter = value}
     >
-      view label(each_street) {
-        <span class="name">{each_street.title}</span>
-        <small>
-          "{each_street.level} · {game.progress.opened_on(each_street)}/{doors_per_street}"
-        </small>
-      }
+      view label(each_quarter) { <Sign quarter={each_quarter}/> }
     </tabs.Tabs>
     <tabs.Panel id="street">
-      <div class="houses street-{@street.name}">
-        for number in 1..=doors_per_street { <House door={Door { street: @street, number }}/> }
-      </div>
+      if @quarter is :street(street) {
+        <div class="houses street-{street.name}">
+          for number in 1..=doors_per_street { <House door={Door { street, number }}/> }
+        </div>
+      } else {
+        <FriendsDoors/>
+      }
     </tabs.Panel>
   </nav>
+}
+
+view Sign(quarter: Quarter) {
+  if quarter is :street(street) {
+    <span class="name">{street.title}</span>
+    <small>"{street.level} · {game.progress.opened_on(street)}/{doors_per_street}"</small>
+  } else {
+    <span class="name">"Friends' doors"</span>
+  }
 }
 
 // Each house takes its outline from its number, so that the street isn't all alike.
@@ -52,23 +71,61 @@ table outline(style: Int) -> Literal {
 }
 
 view House(door: Door) {
-  live is_opened = game.progress.opened.has(door)
-  live is_begun = not game.progress.sheet_at(door).is_blank()
-  live state = if @is_opened { ", solved" } else if @is_begun { ", begun" } else { "" }
+  <Facade
+    title={door.address()}
+    plate="{door.number}"
+    style_number={door.number * 3 + door.number / 4 + Int(door.street)}
+    is_opened={game.progress.opened.has(door)}
+    is_begun={not game.progress.sheet_at(door).is_blank()}
+    is_current={game.scene == :street(door)}
+    link={address.link_to(door)}
+  />
+}
+
+view FriendsDoors() {
+  if saving.friends.doors.is_empty() {
+    <p class="vacant">"When you open a link to a door that somebody has set, it's kept here."</p>
+  } else {
+    <div class="friends">
+      for design, friend in saving.friends.doors key design {
+        <Facade
+          title={title_for(friend.name)}
+          plate={title_for(friend.name)}
+          style_number={gaps_in(design.givens)}
+          is_opened={friend.is_solved}
+          is_begun={not friend.sheet.is_blank()}
+          is_current={game.scene is :friend(it) and it.design == design}
+          link={address.link_to_friend(Invitation { design, name: friend.name })}
+        />
+      }
+    </div>
+  }
+}
+
+view Facade(
+  title: Text,
+  plate: Text,
+  style_number: Int,
+  is_opened: Bool,
+  is_begun: Bool,
+  is_current: Bool,
+  link: Href,
+) {
+  live state = if is_opened { ", solved" } else if is_begun { ", begun" } else { "" }
 
   <a
     class="house"
-    class.opened={@is_opened}
-    class.begun={@is_begun}
-    href={address.link_to(door)}
-    aria-label="{door.address()}{@state}"
-    aria-current={if game.scene == :street(door) { "page" }}
+    class.opened={is_opened}
+    class.begun={is_begun}
+    href={link}
+    aria-label="{title}{@state}"
+    aria-current={if is_current { "page" }}
   >
     <svg viewBox="0 0 40 70" aria-hidden="true">
-      <path class="walls" d={outline((door.number * 3 + door.number / 4 + Int(door.street)) % 5)}/>
+      <path class="walls" d={outline(style_number % 5)}/>
       <path class="windows" d="M8 34h8v10H8zM24 34h8v10h-8z"/>
       <path class="entrance" d="M14.5 70V57a5.5 5.5 0 0 1 11 0v13z"/>
     </svg>
-    <span>"{door.number}"</span>
+    <span dir="auto">{plate}</span>
   </a>
 }
