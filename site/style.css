@@ -91,8 +91,9 @@
 
 /* A phone has one column, and the chimes stay at the bottom of the screen. */
 @media (max-width: 47rem), (35rem <= width <= 62rem) and (height <= 30rem) {
-  :root { scroll-padding-bottom: 12rem; }
-  .page .toasts { --toasts-inset: auto 1rem 12rem auto; }
+  :root { --dock-height: 12rem; scroll-padding-bottom: var(--dock-height); }
+  :root:has(.composer) { --dock-height: 14.5rem; }
+  .page .toasts { --toasts-inset: auto 1rem var(--dock-height) auto; }
 
   .play {
     display: flex;
@@ -161,6 +162,7 @@
   :root { scroll-padding: 0; }
   .page { --aids-height: 10.75rem; padding-right: 50%; }
   .page:has(.bad-link) { padding-right: 0; }
+  .page:has(.composer) { --aids-height: 13.25rem; }
   .page:has(.hint, .welcome) { --aids-height: 16.5rem; }
   .play { max-width: none; padding-inline: 0.35rem; }
   .hinted { scroll-margin-top: 40dvh; }

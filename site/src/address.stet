@@ -11,6 +11,8 @@ live asked_for: Scene? = if router.query("friend") is some(code) {
   Scene.from_link(code)
 } else if router.url.cut('?').1 is some(query) and is_cut_link(query) {
   Scene.bad_link
+} else if router.query("door") == "draft" {
+  Scene.draft
 } else {
   Door.from_code(router.query("door") else "").map(door => Scene.street(door))
 }
@@ -25,6 +27,8 @@ pub fn link_to(door: Door) -> Href { "?door={door.code()}" }
 
 pub fn link_to_friend(invitation: Invitation) -> Href { "?friend={invitation.code()}" }
 
+pub const link_to_draft: Href = "?door=draft"
+
 task follow_address {
   restart on @asked_for
 
@@ -35,7 +39,7 @@ task follow_address {
       choices.remember_door(door)
     }
     :friend(invitation) => saving.list_friend(invitation)
-    :bad_link => {}
+    :draft | :bad_link => {}
   }
 
   if scene != game.scene {

@@ -4,11 +4,13 @@ import ./choices
 import ./game
 import ./keys
 import ./saving
+import ./setting
 import ./speaker { Speaker, WebAudio }
 import ./views/bad_link { BadLink }
 import ./views/board { Board }
 import ./views/chimes { Chimes }
-import ./views/clues { Clues, Rules }
+import ./views/clues { Clues, Guide, Rules }
+import ./views/composer { Composer }
 import ./views/hint_card { HintCard }
 import ./views/masthead { Masthead }
 import ./views/porch { Porch }
@@ -17,8 +19,15 @@ import ./views/streets { Streets }
 import ./views/tools { Tools }
 import ./views/welcome { Welcome }
 
-// Work is saved only by recording it at one door. The others save a door's name, or a choice each.
-claim never uses Storage.set except [saving.record, saving.record_friend, saving.list_friend, choices.remember_door, choices.remember_quiet]
+// Work is saved only by recording it at one door or the draft. The rest save a name or a choice.
+claim never uses Storage.set except [
+  saving.record,
+  saving.record_friend,
+  saving.record_draft,
+  saving.list_friend,
+  choices.remember_door,
+  choices.remember_quiet,
+]
 
 with Speaker = WebAudio {}
 
@@ -37,7 +46,7 @@ view Play() {
   <main class="play">
     <div class="brief">
       <Porch/>
-      <Clues key={game.scene}/>
+      if game.scene == :draft { <Guide/> } else { <Clues key={game.scene}/> }
       <Rules/>
     </div>
     <Board key={game.scene}/>
@@ -47,6 +56,7 @@ view Play() {
           <Chimes/>
           <Tools/>
           <Status/>
+          if setting.is_composing { <Composer/> }
         </div>
         <HintCard/>
       </div>

@@ -6,6 +6,8 @@ import ./ringing
 import ./rules/clue { Clue }
 import ./rules/compose { puzzle_at }
 import ./rules/cursor { Direction, first_gap, gap_after, moved }
+import ./rules/design { RowCount }
+import ./rules/draft { Draft }
 import ./rules/grid { Cell, Line, chime_at }
 import ./rules/hint { Hint }
 import ./rules/judge { faults_in, solved_rows }
@@ -20,13 +22,22 @@ pub var scene = address.wanted_scene()
 pub live puzzle: Puzzle? = match @scene {
   :street(door) => puzzle_at(door)
   :friend(invitation) => invitation.design.puzzle()
-  :bad_link => none
+  :draft | :bad_link => none
 }
 
-pub live givens: List<Line> = @puzzle?.givens else []
+pub live givens: List<Line> = if @scene == :draft {
+  saving.draft.ends()
+} else {
+  @puzzle?.givens else []
+}
+
 pub live clues: List<Clue> = @puzzle?.clues else []
 
-var history = undo.History<Sheet>.new()
+// What Undo brings back. Only the draft's rows ever change.
+data Work { rows: Size, sheet: Sheet }
+
+live work = Work { rows: @givens.size, sheet: @sheet }
+var history = undo.History<Work>.new()
 pub live can_undo = @history.can_undo()
 pub live can_redo = @history.can_redo()
 
@@ -44,14 +55,18 @@ pub live progress = saving.progress
 pub live sheet = match @scene {
   :street(door) => @progress.sheet_at(door)
   :friend(invitation) => saving.friends.sheet_at(invitation.design)
+  :draft => saving.draft.sheet
   :bad_link => Sheet {}
 }
 
 pub live grid = @sheet.over(@givens)
 pub live faults = faults_in(@grid, @clues)
-pub live is_solved = solved_rows(@grid, @clues) is not none
+pub live is_solved = @puzzle is not none and solved_rows(@grid, @clues) is not none
 
-pub var selected = starting_cell()
+var picked = starting_cell()
+
+// The draft can lose the row that was picked.
+pub live selected = Cell { ..@picked, row: min(@picked.row, max(@grid.size - 1, 0)) }
 
 // The cells typed in since the last Undo, Redo or move by hand, for Backspace to return to.
 var trail = List<Cell>()
@@ -80,7 +95,7 @@ fn is_empty(cell: Cell) -> Bool {
 pub fn toggle_pencil() { @is_penciling = not @is_penciling }
 
 pub fn select(cell: Cell) {
-  @selected = cell
+  @picked = cell
   @trail.clear()
 }
 
@@ -95,7 +110,7 @@ pub fn enter(chime: Chime) {
   if not @is_penciling {
     change(it => it.place(cell, chime))
     @trail.push(cell)
-    @selected = gap_after(cell, @grid) else cell
+    @picked = gap_after(cell, @grid) else cell
   } else if chime_at(@grid, cell) is none {
     change(it => it.toggle_note(cell, chime))
     @trail.push(cell)
@@ -126,7 +141,7 @@ pub fn erase() {
 
 // As in text, this steps back to what was typed last, if any of that is still there.
 pub fn backspace() {
-  @selected = @trail.last_where(cell => not is_empty(cell)) else @selected
+  @picked = @trail.last_where(cell => not is_empty(cell)) else @selected
   erase()
 }
 
@@ -148,21 +163,32 @@ task promise_undo {
 
 pub fn undo_change() {
   @trail.clear()
-  var earlier = copy @sheet
+  var earlier = copy @work
   if @history.undo(edit earlier) { save(earlier) }
 }
 
 pub fn redo_change() {
   @trail.clear()
-  var later = copy @sheet
+  var later = copy @work
   if @history.redo(edit later) { save(later) }
 }
 
+// Replaces the draft's table, as one step of Undo.
+pub fn rewrite(rows: RowCount, sheet: Sheet) {
+  ringing.stop()
+  @trail.clear()
+  take_step(Work { rows, sheet })
+}
+
 fn change(make_change: fn(edit Sheet), is_same_step: Bool = false) {
-  var changed = copy @sheet
-  make_change(edit changed)
-  if changed == @sheet { return }
-  if not is_same_step { @history.record(@sheet) }
+  var changed = copy @work
+  make_change(edit changed.sheet)
+  take_step(changed, is_same_step: is_same_step)
+}
+
+fn take_step(changed: Work, is_same_step: Bool = false) {
+  if changed == @work { return }
+  if not is_same_step { @history.record(@work) }
   save(changed)
   if @is_solved { celebrate() }
 }
@@ -177,12 +203,14 @@ action celebrate() {
   Window.scroll_into_view("welcome")
 }
 
-fn save(changed: Sheet) {
+fn save(changed: Work) {
   @has_just_started_over = false
-  solves = solved_rows(changed.over(@givens), @clues) is not none
+  solves = solved_rows(changed.sheet.over(@givens), @clues) is not none
   match @scene {
-    :street(door) => saving.record(door, changed, solves)
-    :friend(invitation) => saving.record_friend(invitation, changed, solves)
+    :street(door) => saving.record(door, changed.sheet, solves)
+    :friend(invitation) => saving.record_friend(invitation, changed.sheet, solves)
+    :draft =>
+      saving.record_draft(Draft { ..saving.draft, rows: changed.rows, sheet: changed.sheet })
     :bad_link => {}
   }
 }

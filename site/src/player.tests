@@ -1,5 +1,5 @@
 // What page tests do and read, as a player would.
-import test_tabs { BrowserTab, css }
+import test_tabs { BrowserTab, css, open_tab, role }
 import ./rules/clue { Clue }
 import ./rules/design { Design }
 import ./rules/invitation { Invitation, Name }
@@ -52,6 +52,19 @@ pub fn follow_every_hint(tab: BrowserTab) {
   while tab.is_enabled("Hint") {
     for label in ["Hint", "Show me", "Fill it in"] { tab.click(label) }
   }
+}
+
+pub fn choose_rows(tab: BrowserTab, rows: Int) {
+  tab.click("Rows")
+  tab.click(role(:option, "{rows} rows"))
+}
+
+// Opens an empty draft, and fills it in.
+pub fn compose(table: Str) -> BrowserTab {
+  tab = open_tab("/?door=draft")
+  choose_rows(tab, (table.size + 1) / 6)
+  fill(tab, table)
+  tab
 }
 
 // All that the browser has saved.

@@ -1,8 +1,9 @@
 // Keeps the player's work in the browser. app.stet claims that only the functions here write it.
-// The streets and friends' doors have a save each, so that damage to one can't cost the other.
+// The streets, friends' doors and the draft have a save each, so damage to one can't cost another.
 import storage
 import widgets/toasts
 import ./rules/door { Door }
+import ./rules/draft { Draft }
 import ./rules/friends { Friends }
 import ./rules/invitation { Invitation }
 import ./rules/progress { Progress }
@@ -11,12 +12,14 @@ import ./rules/sheet { Sheet }
 
 var street_changes = 0
 var friend_changes = 0
+var draft_changes = 0
 
 // How often another tab has changed the save that has this scene's work.
 pub fn outside_changes(scene: Scene) -> Int {
   match scene {
     :street(_) => @street_changes
     :friend(_) => @friend_changes
+    :draft => @draft_changes
     :bad_link => 0
   }
 }
@@ -27,6 +30,9 @@ pub live progress = @slot.value
 live friends_slot = storage.slot("friends", Friends(), on.outside_change: @friend_changes += 1)
 pub live friends = @friends_slot.value
 
+live draft_slot = storage.slot("draft", Draft {}, on.outside_change: @draft_changes += 1)
+pub live draft = @draft_slot.value
+
 task warn_if_unreadable {
   run while @slot.is_unreadable
   warn_of_lost("progress")
@@ -35,6 +41,11 @@ task warn_if_unreadable {
 task warn_if_friends_unreadable {
   run while @friends_slot.is_unreadable
   warn_of_lost("list of friends' doors")
+}
+
+task warn_if_draft_unreadable {
+  run while @draft_slot.is_unreadable
+  warn_of_lost("draft")
 }
 
 fn warn_of_lost(work: Str) {
@@ -61,4 +72,11 @@ pub fn record_friend(invitation: Invitation, sheet: Sheet, is_solved: Bool) {
 
   seen = @friends.sheet_at(invitation.design)
   @friends_slot.change(it => it.record(invitation, seen, sheet, is_solved))
+}
+
+pub fn record_draft(changed: Draft) {
+  claim Draft.record called
+
+  seen = copy @draft
+  @draft_slot.change(it => it.record(seen, changed))
 }

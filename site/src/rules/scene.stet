@@ -2,7 +2,7 @@
 import ./door { Door }
 import ./invitation { Invitation, title_for }
 
-pub type Scene = street(Door) | friend(Invitation) | bad_link
+pub type Scene = street(Door) | friend(Invitation) | draft | bad_link
 
 pub fn Scene.from_link(code: Str) -> Scene {
   // No link opens a door that isn't ready.
@@ -16,6 +16,7 @@ pub fn Scene.title(self) -> Text {
   match self {
     :street(door) => door.address()
     :friend(invitation) => title_for(invitation.name)
+    :draft => "Your own door"
     :bad_link => "No door here"
   }
 }

@@ -14,7 +14,7 @@ ul {
   list-style: none;
 }
 
-li { margin: 0; }
+li, p { margin: 0; }
 
 .clue {
   padding: 0.5rem 0.75rem;

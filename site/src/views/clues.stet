@@ -16,11 +16,23 @@ pub view Clues() {
           <span class="swap-mark">"××"</span> " that two do."
         </li>
       }
-      if game.clues.is_empty() { <li class="key">"There are none but the chimes in the table."</li> }
+      if game.clues.is_empty() {
+        <li class="key">"There are none but the chimes in the table."</li>
+      }
       if game.puzzle?.decoy is not none {
         <li class="key echo">"At least one step here depends on avoiding an earlier tune."</li>
       }
     </ul>
+  </section>
+}
+
+// The draft has this in place of its clues.
+pub view Guide() {
+  <section class="clues">
+    <h2>"Compose a table"</h2>
+    <p class="key">
+      "Weave any braid that keeps the rules. “Bring it home” fills the gaps that you leave."
+    </p>
   </section>
 }
 

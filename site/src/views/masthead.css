@@ -12,9 +12,12 @@ h1 {
   font: 500 clamp(1rem, 4.6vw, 1.7rem) / 1.1 var(--font-heading);
 }
 
-em { color: var(--brass); }
+em { color: var(--brass); white-space: nowrap; }
 
 button { color: var(--soft); font-size: 1.15rem; }
+
+.set { border: 1px solid #e9c46f66; color: var(--brass); }
+.set[aria-current] { background: #e9c46f26; }
 
 .tagline {
   margin: 0 auto 0 0;
@@ -28,6 +31,16 @@ button { color: var(--soft); font-size: 1.15rem; }
 
 @media (max-width: 47rem), (35rem <= width <= 62rem) and (height <= 30rem) {
   .masthead { gap: 0; padding: 0.5rem 0.25rem 0.5rem 0.75rem; }
+
+  .set {
+    flex: 0 1 auto;
+    margin-inline: 0.25rem 0.15rem;
+    padding: 0 0.4rem;
+    font-size: 0.775rem;
+    line-height: 1.1;
+    text-align: center;
+    white-space: normal;
+  }
 }
 
 @media (35rem <= width <= 62rem) and (height <= 30rem) {

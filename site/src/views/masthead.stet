@@ -1,5 +1,6 @@
 // The title, and the buttons that aren't about one puzzle.
 import icons { Icon }
+import ../address
 import ../game
 import ../ringing
 import ./help { Help }
@@ -12,6 +13,13 @@ pub view Masthead() {
     <p class="tagline">
       "Five chimes, and a new tune for every visitor. Can you fill in the gaps?"
     </p>
+    <a
+      class="button ghost set"
+      href={address.link_to_draft}
+      aria-current={if game.scene == :draft { "page" }}
+    >
+      "Set a door"
+    </a>
     <button
       class="ghost icon"
       aria-label="Choose a door"

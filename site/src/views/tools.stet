@@ -18,9 +18,11 @@ pub view Tools() {
     <button disabled={not game.can_redo} on.click={game.redo_change()}>
       <Icon name={icons.redo_2}/>"Redo"
     </button>
-    <button disabled={game.is_solved} on.click={hints.ask()}>
-      <Icon name={icons.lightbulb}/>"Hint"
-    </button>
+    if game.puzzle is not none {
+      <button disabled={game.is_solved} on.click={hints.ask()}>
+        <Icon name={icons.lightbulb}/>"Hint"
+      </button>
+    }
     <button on.click={ringing.toggle_table()}>
       if ringing.is_ringing {
         <Icon name={icons.square}/>"Stop"

@@ -12,7 +12,13 @@ pub view Welcome() {
     <Icon name={@resident.icon}/>
     <h2>"The door opens"</h2>
     <p>{@resident.greeting}</p>
-    if game.scene is :street(door) { <WayOn door={door}/> }
+    if game.scene is :street(door) {
+      <WayOn door={door}/>
+    } else {
+      <a class="button primary" href={address.link_to_draft}>
+        "Set a door of your own"<Icon name={icons.arrow_right}/>
+      </a>
+    }
   </section>
 }
 

@@ -1,0 +1,63 @@
+// The door that the player is setting.
+import json { Json }
+import ./design { RowCount }
+import ./grid { Cell, Line, completes, empty_line, line_of }
+import ./judge { answers, solved_rows }
+import ./peal { Peal }
+import ./search { Wanted, find_table }
+import ./sheet { Sheet }
+import ./tune { Tune, home_tune }
+
+pub data Draft is Json { rows: RowCount = 7, sheet: Sheet = Sheet {} }
+
+// The first and last rows, with nothing between them.
+pub fn Draft.ends(self) -> List<Line> {
+  List.filled_by(@rows, row => if 0 < row < @rows - 1 { empty_line } else { line_of(home_tune) })
+}
+
+pub fn Draft.grid(self) -> List<Line> { @sheet.over(@ends()) }
+
+// It's none unless the table is full, and keeps the rules.
+pub fn Draft.answer(self) -> Peal? { solved_rows(@grid(), []) }
+
+// The sheet once the table has this many rows. They come and go just above the last.
+pub fn Draft.sheet_for(self, rows: RowCount) -> Sheet {
+  claim every cell: Cell {
+    result.chimes.get(cell)
+      == if cell.row < min(rows, @rows) - 1 { @sheet.chimes.get(cell) } else { none }
+  }
+
+  kept_rows = min(rows, @rows) - 1
+  var sheet = copy @sheet
+  sheet.chimes.retain((cell, _) => cell.row < kept_rows)
+  sheet.notes.retain(note => note.cell.row < kept_rows)
+  sheet
+}
+
+// The sheet after "Bring it home".
+pub fn Draft.brought_home(self) -> Sheet? {
+  // The table is full and keeps the rules, and has every chime that was there before.
+  claim if result is some(sheet) {
+    any rows: List<Tune> {
+      answers(rows, @grid(), []) and sheet.over(@ends()) == rows.map(line_of)
+    }
+  }
+
+  // It gives up only if that's impossible.
+  claim every rows: List<Tune> {
+    if answers(rows, @grid(), []) { result is not none }
+  }
+
+  tunes = try find_table(Wanted { grid: @grid() })
+  var sheet = Sheet {}
+  for row in 1..@rows - 1 { sheet.place_all(row, line_of(tunes[row])) }
+  sheet
+}
+
+// `seen` is the draft that the setter was looking at when they made the change.
+pub fn Draft.record(edit self, seen: Draft, changed: Draft) {
+  // Work that the setter hasn't seen is never replaced, and any other change is recorded.
+  claim self == if old self == seen { changed } else { old self }
+
+  if self == seen { self = changed }
+}

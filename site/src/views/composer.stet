@@ -1,0 +1,28 @@
+// What a setter has while they compose, besides the chimes and the tools.
+import widgets/menus
+import ../game
+import ../rules/design { RowCount, fewest_rows, most_rows }
+import ../setting
+import ./board { focus_selection }
+
+pub view Composer() {
+  <div class="composer">
+    <menus.Select aria-label="Rows">
+      view label() { "{game.grid.size} rows" }
+      for rows in fewest_rows..=most_rows {
+        <menus.Option selected={rows == game.grid.size} on.click={choose_rows(rows)}>
+          "{rows} rows"
+        </menus.Option>
+      }
+    </menus.Select>
+    <button disabled={setting.answer is not none} on.click={setting.bring_home()}>
+      "Bring it home"
+    </button>
+  </div>
+}
+
+// If the list's button kept the focus, the next chime that's typed would open it again.
+fn choose_rows(rows: RowCount) {
+  setting.choose_rows(rows)
+  focus_selection()
+}
