@@ -59,6 +59,24 @@ pub fn tune_in(line: Line) -> Tune? {
 
 pub fn gaps_in(grid: [Line]) -> Int { grid.sum(line => line.count(placed => placed is none)) }
 
+// The cells that have no chime, from the top down.
+pub fn gap_cells(grid: [Line]) -> List<Cell> {
+  claim every cell: Cell {
+    result.has(cell) == (cell.row < grid.size and grid[cell.row][cell.place] is none)
+  }
+
+  claim result.is_empty() == is_full(grid)
+
+  var cells = List<Cell>()
+  for row, line in grid {
+    for place in 0..chime_count {
+      if line[place] is none { cells.push(Cell { row, place }) }
+    }
+  }
+
+  cells
+}
+
 // It's none for a gap, or for a cell that's below the last row.
 pub fn chime_at(grid: [Line], cell: Cell) -> Chime? {
   if cell.row < grid.size { grid[cell.row][cell.place] } else { none }
