@@ -72,6 +72,9 @@
   container-type: inline-size;
 }
 
+[role="menu"], [role="listbox"] { max-width: calc(100vw - 1rem); background: #1c2245; }
+[role="menuitem"], [role="option"] { height: auto; min-height: 2.25rem; white-space: normal; }
+
 /* Start over's notice has a blank button, with a key for it. game.stet says why. */
 .toast button:empty, .toast button:empty + kbd { display: none; }
 
@@ -163,6 +166,7 @@
   .page { --aids-height: 10.75rem; padding-right: 50%; }
   .page:has(.bad-link) { padding-right: 0; }
   .page:has(.composer) { --aids-height: 13.25rem; }
+  .page:has(.judgment) { --aids-height: 7rem; }
   .page:has(.hint, .welcome) { --aids-height: 16.5rem; }
   .play { max-width: none; padding-inline: 0.35rem; }
   .hinted { scroll-margin-top: 40dvh; }

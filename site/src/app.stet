@@ -9,6 +9,7 @@ import ./speaker { Speaker, WebAudio }
 import ./views/bad_link { BadLink }
 import ./views/board { Board }
 import ./views/chimes { Chimes }
+import ./views/chooser { CluePicker, VerdictCard }
 import ./views/clues { Clues, Guide, Rules }
 import ./views/composer { Composer }
 import ./views/hint_card { HintCard }
@@ -53,14 +54,19 @@ view Play() {
     <div class="aids">
       <div class="tray">
         <div class="dock">
-          <Chimes/>
-          <Tools/>
-          <Status/>
-          if setting.is_composing { <Composer/> }
+          if setting.verdict is some(verdict) {
+            <VerdictCard verdict={verdict}/>
+          } else {
+            <Chimes/>
+            <Tools/>
+            <Status/>
+            if setting.is_composing { <Composer/> }
+          }
         </div>
         <HintCard/>
       </div>
       if game.is_solved { <Welcome/> }
+      if game.plan is some(plan) { <CluePicker plan={plan}/> }
     </div>
   </main>
 }

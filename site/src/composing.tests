@@ -24,8 +24,10 @@ test "every door leads to an empty draft of seven rows, which has no hints" {
 test "Bring it home and the choice of rows are each one step of Undo" {
   (gapped, full) = ("12345 21345 ..... 12435 12345", "12345 21345 21435 12435 12345")
   tab = compose(gapped)
+  expect tab.is_disabled("Choose the clues")
   tab.click("Bring it home")
   expect shown(tab) == full and not tab.is_visible("The door opens")
+  expect tab.is_focused("Choose the clues")
   tab.click("Undo")
   expect shown(tab) == gapped
   tab.click("Redo")
@@ -79,7 +81,7 @@ test "a broken rule is marked, and a full table can still be changed" {
   fill(tab, "12345 21345 12345 12435 12345")
   expect status(tab) == "Row 3 repeats the tune of row 1. There's more to mend, too."
   tab.click("Bring it home")
-  expect status(tab) == no_table
+  expect status(tab) == no_table and tab.is_disabled("Choose the clues")
   tab.click("Start over")
   expect shown(tab) == "12345 ..... ..... ..... 12345"
 }

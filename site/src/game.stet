@@ -11,6 +11,7 @@ import ./rules/draft { Draft }
 import ./rules/grid { Cell, Line, chime_at }
 import ./rules/hint { Hint }
 import ./rules/judge { faults_in, solved_rows }
+import ./rules/plan { Plan }
 import ./rules/puzzle { Puzzle }
 import ./rules/scene { Scene }
 import ./rules/sheet { Sheet }
@@ -25,21 +26,25 @@ pub live puzzle: Puzzle? = match @scene {
   :draft | :bad_link => none
 }
 
+// The draft, while its clues are being chosen. Its table is full then, and can't be changed.
+pub live plan: Plan? = if @scene == :draft { saving.draft.plan() } else { none }
+pub live is_choosing = @plan is not none
+
 pub live givens: List<Line> = if @scene == :draft {
-  saving.draft.ends()
+  @plan?.design.givens else saving.draft.ends()
 } else {
   @puzzle?.givens else []
 }
 
-pub live clues: List<Clue> = @puzzle?.clues else []
+pub live clues: List<Clue> = @puzzle?.clues else @plan?.design.clues else []
 
 // What Undo brings back. Only the draft's rows ever change.
 data Work { rows: Size, sheet: Sheet }
 
 live work = Work { rows: @givens.size, sheet: @sheet }
 var history = undo.History<Work>.new()
-pub live can_undo = @history.can_undo()
-pub live can_redo = @history.can_redo()
+pub live can_undo = @history.can_undo() and not @is_choosing
+pub live can_redo = @history.can_redo() and not @is_choosing
 
 // Whether this tab's last save was Start over.
 var has_just_started_over = false
@@ -62,6 +67,7 @@ pub live sheet = match @scene {
 pub live grid = @sheet.over(@givens)
 pub live faults = faults_in(@grid, @clues)
 pub live is_solved = @puzzle is not none and solved_rows(@grid, @clues) is not none
+pub live is_locked = @is_solved or @is_choosing
 
 var picked = starting_cell()
 
@@ -85,7 +91,7 @@ pub fn visit(next: Scene) {
 
 pub fn is_given(cell: Cell) -> Bool { chime_at(@givens, cell) is not none }
 
-pub fn can_change(cell: Cell) -> Bool { not @is_solved and not is_given(cell) }
+pub fn can_change(cell: Cell) -> Bool { not @is_locked and not is_given(cell) }
 
 // Whether the cell has neither a chime nor a note.
 fn is_empty(cell: Cell) -> Bool {
@@ -164,13 +170,13 @@ task promise_undo {
 pub fn undo_change() {
   @trail.clear()
   var earlier = copy @work
-  if @history.undo(edit earlier) { save(earlier) }
+  if @can_undo and @history.undo(edit earlier) { save(earlier) }
 }
 
 pub fn redo_change() {
   @trail.clear()
   var later = copy @work
-  if @history.redo(edit later) { save(later) }
+  if @can_redo and @history.redo(edit later) { save(later) }
 }
 
 // Replaces the draft's table, as one step of Undo.
@@ -209,8 +215,12 @@ fn save(changed: Work) {
   match @scene {
     :street(door) => saving.record(door, changed.sheet, solves)
     :friend(invitation) => saving.record_friend(invitation, changed.sheet, solves)
-    :draft =>
-      saving.record_draft(Draft { ..saving.draft, rows: changed.rows, sheet: changed.sheet })
+    :draft => saving.record_draft(Draft {
+      ..saving.draft,
+      rows: changed.rows,
+      sheet: changed.sheet,
+      is_choosing: false,
+    })
     :bad_link => {}
   }
 }

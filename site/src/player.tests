@@ -67,6 +67,40 @@ pub fn compose(table: Str) -> BrowserTab {
   tab
 }
 
+// The chimes that a setter has chosen to show, written as `shown` writes a table.
+pub fn chosen(tab: BrowserTab) -> Text {
+  var table = shown(tab).into_bytes()
+  for at, edit digit in table {
+    if digit != ' ' and not tab.name_of(square(at / 6 + 1, at % 6 + 1)).ends_with(", shown") {
+      digit = '.'
+    }
+  }
+
+  table.utf8_lossy()
+}
+
+// Presses each chime that isn't shown or hidden as it is in this table.
+pub fn choose(tab: BrowserTab, table: Str) {
+  before = chosen(tab)
+  for at, digit in table.bytes {
+    if (digit == '.') != (before[at] == '.') { tab.click(square(at / 6 + 1, at % 6 + 1)) }
+  }
+}
+
+pub fn set_door(answer: Str, givens: Str) -> BrowserTab {
+  tab = compose(answer)
+  tab.click("Choose the clues")
+  choose(tab, givens)
+  tab
+}
+
+pub fn add_clue(tab: BrowserTab, kind: Str, sentence: Str) {
+  tab.click(kind)
+  tab.click(role(:menuitem, sentence))
+}
+
+pub fn verdict(tab: BrowserTab) -> Text { tab.texts(css(".verdict")).join("") }
+
 // All that the browser has saved.
 pub fn saves(tab: BrowserTab) -> List<(Text, Text?)> {
   tab.stored_keys(:local).sorted().map(key => (key, tab.stored(:local, key)))

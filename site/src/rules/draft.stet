@@ -1,14 +1,23 @@
 // The door that the player is setting.
 import json { Json }
+import ./clue { Clue }
 import ./design { RowCount }
 import ./grid { Cell, Line, completes, empty_line, line_of }
 import ./judge { answers, solved_rows }
 import ./peal { Peal }
+import ./plan { Plan }
 import ./search { Wanted, find_table }
 import ./sheet { Sheet }
 import ./tune { Tune, home_tune }
 
-pub data Draft is Json { rows: RowCount = 7, sheet: Sheet = Sheet {} }
+// `shown` and `clues` wait as they are while the setter goes back and changes the table.
+pub data Draft is Json {
+  rows: RowCount = 7,
+  sheet: Sheet = Sheet {},
+  is_choosing: Bool = false,
+  shown: Set<Cell> = Set(),
+  clues: List<Clue> = [],
+}
 
 // The first and last rows, with nothing between them.
 pub fn Draft.ends(self) -> List<Line> {
@@ -52,6 +61,26 @@ pub fn Draft.brought_home(self) -> Sheet? {
   var sheet = Sheet {}
   for row in 1..@rows - 1 { sheet.place_all(row, line_of(tunes[row])) }
   sheet
+}
+
+// It's none while the table is being composed.
+pub fn Draft.plan(self) -> Plan? {
+  if @is_choosing { Plan(try @answer(), @shown, @clues) } else { none }
+}
+
+pub fn Draft.is_inner(self, cell: Cell) -> Bool { 0 < cell.row < @rows - 1 }
+
+// Goes on to choosing the clues, if the table is full and keeps the rules. What was chosen before
+// is kept, apart from spots that have gone, and clues that are no longer true.
+pub fn Draft.start_choosing(edit self) {
+  answer = @answer() else return
+  @is_choosing = true
+  @shown = Set.of(@shown.keys().filter(cell => @is_inner(cell)))
+  @clues = Plan(answer, @shown, @clues).design.clues
+}
+
+pub fn Draft.toggle_shown(edit self, cell: Cell) {
+  if @shown.has(cell) { _ = @shown.swap_remove(cell) } else if @is_inner(cell) { @shown.add(cell) }
 }
 
 // `seen` is the draft that the setter was looking at when they made the change.

@@ -48,7 +48,7 @@ fn any_plan(rows: Size, percent_shown: Int, edit rng: Rng) -> Plan {
 test "verdicts, decoys and true clues agree with the plain rules" (seed: u32) {
   set_time_limit(120s)
   var rng = random.new(seed)
-  plan = any_plan(5 + rng.below(4), 20 + rng.below(40), edit rng)
+  plan = any_plan(5 + rng.below(4), [20, 30, 40, 50, 60, 95][rng.below(6)], edit rng)
   (givens, answer) = (rows_of(plan.design.givens), rows_of(plan.answer.rows.map(line_of)))
   if_repeating = tables_fitting(givens, plan.design.clues)
   tables = if_repeating.filter(has_no_repeat)

@@ -81,6 +81,34 @@
   box-shadow: inset 0 0 0 3px var(--chime);
 }
 
+/* While a setter chooses, what their friend won't see is faint. */
+.faint { opacity: 0.18; }
+.choosing .square { touch-action: manipulation; }
+
+.board.choosing .tune .square:not(.given) :global(.disc) {
+  border: 1.5px dashed #bfae8a;
+  background: var(--paper);
+  color: #7a6a50;
+  box-shadow: none;
+  font-weight: 400;
+}
+
+.in-doubt :global(.disc) { outline: 3px solid #2f9ad0; outline-offset: 2px; }
+
+.in-doubt::after {
+  content: "?";
+  position: absolute;
+  top: calc(50% - 1.5rem);
+  left: calc(50% + 0.45rem);
+  z-index: 2;
+  width: 1.1rem;
+  border-radius: 50%;
+  background: #1a74a3;
+  color: white;
+  font: 700 0.8rem / 1.1rem var(--font-sans);
+  text-align: center;
+}
+
 .square[aria-invalid="true"] :global(.disc) {
   outline: 3px solid var(--wrong);
   outline-offset: 2px;

@@ -6,14 +6,21 @@ import ../ringing
 import ../rules/clue { Clue, ordinal }
 import ../rules/grid { Cell, chime_at }
 import ../rules/tune { Chime, chime_count }
+import ../setting
 import ../weaving { Drag }
 import ./braid { Braid }
 import ./clues { is_broken }
 import ./disc { Disc }
 
 pub view Board() {
-  <div class="board light" class.solved={game.is_solved} style.--rows="{game.grid.size}">
-    <div class="loom"><Braid grid={game.grid}/></div>
+  <div
+    class="board light"
+    class.solved={game.is_solved}
+    class.choosing={game.is_choosing}
+    style.--rows="{game.grid.size}"
+  >
+    <div class="loom" class.faint={game.is_choosing}><Braid grid={game.grid}/></div>
+    if game.is_choosing { <div class="loom"><Braid grid={game.givens}/></div> }
     <div role="grid" aria-label="Tunes">
       for row in 0..game.grid.size { <Row row={row}/> }
     </div>
@@ -66,6 +73,8 @@ view Square(cell: Cell) {
   live is_selected = game.selected == cell
   live is_wrong = @placed is some(chime) and game.faults.any(fault => fault.involves(cell, chime))
   live notes = game.sheet.notes_at(cell)
+  live is_in_doubt = setting.verdict == :ambiguous(cell)
+  live choice = if game.is_choosing { choice_text(@is_given, @is_in_doubt) } else { "" }
 
   <div
     role="gridcell"
@@ -73,13 +82,23 @@ view Square(cell: Cell) {
     class="square"
     tabindex={if @is_selected { 0 } else { -1 }}
     class.sounding={ringing.playhead == cell}
-    class.draggable={@placed is not none and not game.is_solved}
+    class.draggable={@placed is not none and not game.is_locked}
     class.given={@is_given}
-    aria-label="Row {cell.row + 1}, {ordinal(cell.place)}: {contents_text(@placed, @notes)}"
+    class.in-doubt={@is_in_doubt}
+    aria-label="Row {cell.row + 1}, {ordinal(cell.place)}: {contents_text(@placed, @notes)}{@choice}"
     aria-readonly={not game.can_change(cell)}
     aria-selected={@is_selected}
     aria-invalid={@is_wrong}
-    on.click={game.select(cell)}
+    on.click={
+      game.select(cell)
+      setting.toggle_shown(cell)
+    }
+    on.keydown={
+      if game.is_choosing and event.key is "Enter" | " " {
+        event.prevent_default()
+        if not event.repeat { setting.toggle_shown(cell) }
+      }
+    }
     on.pointerdown={
       if starts_drag(event) and @placed is some(chime) {
         @drag = Drag { chime, start: cell, pointer: event.id }
@@ -104,6 +123,12 @@ fn starts_drag(event: PointerEvent) -> Bool {
 fn contents_text(placed: Chime?, notes: [Chime]) -> Text {
   if placed is some(chime) { return "chime {chime}" }
   if notes.is_empty() { "empty" } else { "maybe {notes.map(chime => "{chime}").join(" or ")}" }
+}
+
+table choice_text(is_shown: Bool, is_in_doubt: Bool) -> Str {
+  true  | _     => ", shown"
+  false | false => ", hidden"
+  false | true  => ", hidden, and another table differs here"
 }
 
 view Gap(notes: List<Chime>) {

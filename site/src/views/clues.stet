@@ -28,12 +28,19 @@ pub view Clues() {
 
 // The draft has this in place of its clues.
 pub view Guide() {
-  <section class="clues">
-    <h2>"Compose a table"</h2>
-    <p class="key">
-      "Weave any braid that keeps the rules. “Bring it home” fills the gaps that you leave."
-    </p>
-  </section>
+  if game.is_choosing {
+    <section class="guide">
+      <h2>"Step 2 · Choose the clues"</h2>
+      <p class="key">"Press a chime to show or hide it. Your friend has to find the faint ones."</p>
+    </section>
+  } else {
+    <section class="clues">
+      <h2>"Step 1 · Compose"</h2>
+      <p class="key">
+        "Weave any braid that keeps the rules. “Bring it home” fills the gaps that you leave."
+      </p>
+    </section>
+  }
 }
 
 pub fn is_broken(clue: Clue) -> Bool {

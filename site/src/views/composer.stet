@@ -15,8 +15,17 @@ pub view Composer() {
         </menus.Option>
       }
     </menus.Select>
-    <button disabled={setting.answer is not none} on.click={setting.bring_home()}>
-      "Bring it home"
+    <button disabled={setting.answer is not none} on.click={bring_home()}>"Bring it home"</button>
+    <button
+      id="choose-clues"
+      class="primary"
+      disabled={setting.answer is none}
+      on.click={
+        setting.start_choosing()
+        focus_selection()
+      }
+    >
+      "Choose the clues"
     </button>
   </div>
 }
@@ -25,4 +34,10 @@ pub view Composer() {
 fn choose_rows(rows: RowCount) {
   setting.choose_rows(rows)
   focus_selection()
+}
+
+// The button is disabled once it has worked, so the focus has to go on.
+fn bring_home() {
+  setting.bring_home()
+  if setting.answer is not none { Window.focus("choose-clues") }
 }

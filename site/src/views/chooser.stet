@@ -1,0 +1,109 @@
+// What a setter has while they choose the clues.
+import icons { Icon }
+import widgets/menus
+import ../rules/clue { Clue, ordinal }
+import ../rules/plan { Plan, Verdict }
+import ../setting
+import ./board { focus_selection }
+import ./disc { Sentence }
+
+pub view VerdictCard(verdict: Verdict) {
+  live needs_more = verdict is :ambiguous(_) | :too_hard
+
+  <div class="judgment" class.ready={verdict == :ready}>
+    <div role="status">
+      <p class="verdict">{verdict.text}</p>
+      <p class="advice">{advice_on(verdict)}</p>
+    </div>
+    <div class="moves">
+      <button
+        on.click={
+          setting.go_back()
+          focus_selection()
+        }
+      >
+        <Icon name={icons.arrow_left}/>"Change the table"
+      </button>
+      <button class="primary" disabled={not @needs_more} on.click={setting.show_enough()}>
+        "Show enough"
+      </button>
+    </div>
+  </div>
+}
+
+fn advice_on(verdict: Verdict) -> Text {
+  match verdict {
+    :nothing_left => "Press a chime to hide it."
+    :ambiguous(cell) => "Another differs at the mark: row {cell.row + 1}, {ordinal(cell.place)}."
+    :too_hard => "Show another chime, or add a clue."
+    :ready => "It has one answer, and hints can finish it."
+  }
+}
+
+table Kind | title: Str {
+  apart    | "Kept apart"
+  ahead    | "In order"
+  never_at | "Never there"
+  restless | "On the move"
+  swaps    | "Swap marks"
+}
+
+table kind_of(clue: Clue) -> Kind {
+  :apart(_, _)    => :apart
+  :ahead(_, _)    => :ahead
+  :never_at(_, _) => :never_at
+  :restless(_)    => :restless
+  :swaps(_, _)    => :swaps
+}
+
+pub view CluePicker(plan: Plan) {
+  live offered = plan.true_clues().filter(clue => not plan.design.clues.has(clue))
+
+  // It takes the focus when a clue's button goes.
+  <section class="clues picker" tabindex="-1">
+    <h2>"Add a clue"</h2>
+    <div class="kinds">
+      for kind in Kind.all {
+        <Offers kind={kind} clues={@offered.filter(clue => kind_of(clue) == kind)}/>
+      }
+    </div>
+    <ul>
+      for clue in plan.design.clues key clue {
+        <li class="chosen">
+          <Wording clue={clue}/>
+          <button
+            class="ghost icon"
+            aria-label="Remove: {clue.text()}"
+            on.click={setting.remove_clue(clue)}
+          >
+            <Icon name={icons.trash_2}/>
+          </button>
+        </li>
+      }
+    </ul>
+  </section>
+}
+
+view Offers(kind: Kind, clues: List<Clue>) {
+  <menus.Menu popup_label={kind.title}>
+    view label() { <Icon name={icons.plus}/>{kind.title} }
+    for clue in clues key clue {
+      <menus.MenuItem aria-label={clue.text()} on.click={setting.add_clue(clue)}>
+        <Wording clue={clue}/>
+      </menus.MenuItem>
+    }
+    if clues.is_empty() {
+      <menus.MenuItem disabled>"There's no true clue of this kind to add."</menus.MenuItem>
+    }
+  </menus.Menu>
+}
+
+view Wording(clue: Clue) {
+  <span>
+    if clue is :swaps(_, pairs) {
+      <span class="swap-mark" aria-hidden="true">{"×".repeat(pairs)}</span>
+      " "
+    }
+    <Sentence text={clue.text()}/>
+  </span>
+}
