@@ -1,4 +1,5 @@
 // Keeps the door in the page's address, so that Back, a bookmark and a shared link all work.
+import browser
 import router
 import ./choices
 import ./game
@@ -26,6 +27,9 @@ pub fn wanted_scene() -> Scene { @asked_for else :street(choices.last_door) }
 pub fn link_to(door: Door) -> Href { "?door={door.code()}" }
 
 pub fn link_to_friend(invitation: Invitation) -> Href { "?friend={invitation.code()}" }
+
+// What goes before a link, for it to work from anywhere.
+pub fn whole_address() -> Text { "{window.origin}{window.location.pathname}" }
 
 pub const link_to_draft: Href = "?door=draft"
 

@@ -4,11 +4,22 @@ import ./rules/clue { Clue }
 import ./rules/design { RowCount }
 import ./rules/draft { Draft }
 import ./rules/grid { Cell }
+import ./rules/invitation { Invitation, name_from }
+import ./rules/scene { Scene }
 import ./saving
 
 pub live is_composing = game.scene == :draft and not game.is_choosing
 pub live answer = saving.draft.answer()
 pub live verdict = game.plan.map(plan => plan.verdict())
+
+// Only a door that's ready has one.
+pub live invitation: Invitation? = if game.plan is some(plan) and @verdict == :ready {
+  Invitation { design: plan.design, name: saving.draft.name }
+} else {
+  none
+}
+
+tested claim if @invitation is some(it) { Scene.from_link(it.code()) == :friend(it) }
 
 // Whether "Bring it home" has failed on the table as it stands.
 pub var is_stuck = false
@@ -46,6 +57,8 @@ pub fn show_enough() {
   cells = plan.enough()
   change(it => for cell in cells { it.shown.add(cell) })
 }
+
+pub fn rename(typed: Str) { change(it => it.name = name_from(typed)) }
 
 fn change(make_change: fn(edit Draft)) {
   var changed = copy saving.draft

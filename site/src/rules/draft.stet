@@ -3,6 +3,7 @@ import json { Json }
 import ./clue { Clue }
 import ./design { RowCount }
 import ./grid { Cell, Line, completes, empty_line, line_of }
+import ./invitation { Name }
 import ./judge { answers, solved_rows }
 import ./peal { Peal }
 import ./plan { Plan }
@@ -17,6 +18,7 @@ pub data Draft is Json {
   is_choosing: Bool = false,
   shown: Set<Cell> = Set(),
   clues: List<Clue> = [],
+  name: Name = "",
 }
 
 // The first and last rows, with nothing between them.

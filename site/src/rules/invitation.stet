@@ -13,6 +13,16 @@ pub type Name = Text where it.char_count() <= longest_name
 
 pub data Invitation { design: Design, name: Name }
 
+// As much of what was typed as a name can hold.
+pub fn name_from(typed: Str) -> Name {
+  var name = ""
+  for char in typed.chars {
+    if name.char_count() < longest_name { name.push_char(char) }
+  }
+
+  name
+}
+
 pub fn title_for(name: Str) -> Text {
   if unicode.trim(name).is_empty() { "A friend's door" } else { name }
 }

@@ -22,7 +22,7 @@ p { margin: 0; }
 .advice { margin-top: 0.25rem; color: var(--soft); font-size: 0.875rem; line-height: 1.3; }
 
 .moves, .kinds { display: flex; flex-wrap: wrap; gap: 0.35rem; }
-.moves button { flex: 1 1 8rem; }
+.moves > :global(button) { flex: 1 1 8rem; }
 
 .moves button:not(.primary), .kinds > :global(button) {
   border-color: #ffffff1f;

@@ -6,10 +6,9 @@ import ../rules/plan { Plan, Verdict }
 import ../setting
 import ./board { focus_selection }
 import ./disc { Sentence }
+import ./sender { Sender }
 
 pub view VerdictCard(verdict: Verdict) {
-  live needs_more = verdict is :ambiguous(_) | :too_hard
-
   <div class="judgment" class.ready={verdict == :ready}>
     <div role="status">
       <p class="verdict">{verdict.text}</p>
@@ -24,11 +23,22 @@ pub view VerdictCard(verdict: Verdict) {
       >
         <Icon name={icons.arrow_left}/>"Change the table"
       </button>
-      <button class="primary" disabled={not @needs_more} on.click={setting.show_enough()}>
-        "Show enough"
-      </button>
+      if setting.invitation is some(invitation) {
+        <Sender invitation={invitation}/>
+      } else {
+        <button class="primary" disabled={verdict == :nothing_left} on.click={show_enough(event)}>
+          "Show enough"
+        </button>
+      }
     </div>
   </div>
+}
+
+// On a phone this is where "Choose the clues" was, so a double tap on that mustn't count.
+fn show_enough(event: PointerEvent) {
+  if event.click_count > 1 { return }
+  setting.show_enough()
+  Window.focus("send")
 }
 
 fn advice_on(verdict: Verdict) -> Text {
