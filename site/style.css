@@ -92,10 +92,16 @@
   .rules { order: 1; }
 }
 
+/* There, a friend's door could have enough clues to push the chimes off the screen. */
+@media (47rem < width <= 62rem) and (height > 30rem) {
+  .brief .clues { max-height: max(24rem, 40dvh); overflow-y: auto; }
+}
+
 /* A phone has one column, and the chimes stay at the bottom of the screen. */
 @media (max-width: 47rem), (35rem <= width <= 62rem) and (height <= 30rem) {
   :root { --dock-height: 12rem; scroll-padding-bottom: var(--dock-height); }
   :root:has(.composer) { --dock-height: 14.5rem; }
+  :root:has(.judgment) { --dock-height: 7.5rem; }
   .page .toasts { --toasts-inset: auto 1rem var(--dock-height) auto; }
 
   .play {
@@ -153,6 +159,13 @@
      out of sight too, and scroll the row away when one of them took the focus. */
   :root:has(.hint) { scroll-padding-bottom: 0; }
   .page:has(.hint) :is(.square, .bell) { scroll-margin-bottom: var(--tray-room); }
+
+  /* It's the same for a setter, whose focus is often moved to a button in the dock. */
+  :root:has(.composer, .judgment) { scroll-padding-bottom: 0; }
+
+  .page:has(.composer, .judgment) :is(.square, .bell, .picker button) {
+    scroll-margin-bottom: var(--dock-height);
+  }
 
   /* A notice would lie over the hint. */
   .page:has(.hint) .toasts { display: none; }

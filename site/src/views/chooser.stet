@@ -26,7 +26,7 @@ pub view VerdictCard(verdict: Verdict) {
       if setting.invitation is some(invitation) {
         <Sender invitation={invitation}/>
       } else {
-        <button class="primary" disabled={verdict == :nothing_left} on.click={show_enough(event)}>
+        <button class="primary" disabled={verdict == :nothing_left} on.click={show_enough()}>
           "Show enough"
         </button>
       }
@@ -34,9 +34,8 @@ pub view VerdictCard(verdict: Verdict) {
   </div>
 }
 
-// On a phone this is where "Choose the clues" was, so a double tap on that mustn't count.
-fn show_enough(event: PointerEvent) {
-  if event.click_count > 1 { return }
+// The button gives way to "Send it", so the focus has to go on.
+fn show_enough() {
   setting.show_enough()
   Window.focus("send")
 }
