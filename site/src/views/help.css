@@ -6,6 +6,7 @@
 p { color: inherit; }
 
 h2 { font: 500 1.5rem / 1.2 var(--font-heading); outline: none; }
+h3 { color: var(--brass); font: 500 1.15rem / 1.2 var(--font-heading); }
 
 .examples {
   display: grid;

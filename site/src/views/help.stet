@@ -28,9 +28,24 @@ pub view Help(on.close) {
       <li>"Press the bell beside any row to hear it."</li>
       <li>"Each door has one answer, and you never have to guess. A hint shows the next step."</li>
     </ul>
+    <h3>"Set a door of your own"</h3>
+    <ol>
+      <li>
+        "Press “Set a door”, and compose a table of 5 to 13 rows. “Bring it home” fills any gaps."
+      </li>
+      <li>
+        "Choose the clues. Press a chime to show or hide it, and add any true clue. You're told "
+        "when the door is ready, and “Show enough” shows more chimes until it is."
+      </li>
+      <li>
+        "Name it, and send its link. Any door that you open from a link is kept under “Friends' "
+        "doors”, beside the streets."
+      </li>
+    </ol>
     <details>
       <summary>"Keys"</summary>
       <p>"The arrows move about the table, 1 to 5 place a chime, and Backspace takes one back."</p>
+      <p>"While you choose a door's clues, Space or Enter shows or hides a chime."</p>
       <shortcuts.Sheet commands={keys.others}/>
     </details>
     <footer><button class="primary" on.click={on.close()}>"Got it"</button></footer>
