@@ -28,6 +28,15 @@ pub fn Design.new(givens: [Line], clues: [Clue]) -> Design {
 pub proof fn alike_designs_are_equal(givens: [Line], clues: [Clue], same_clues: [Clue]) {
   require every clue: Clue { clues.has(clue) == same_clues.has(clue) }
   claim Design(givens, clues) == Design(givens, same_clues)
+
+  proof same_picks(possible_clues(givens.size), clues, same_clues)
+}
+
+proof fn same_picks(possible: [Clue], clues: [Clue], same_clues: [Clue]) {
+  require every clue: Clue { clues.has(clue) == same_clues.has(clue) }
+  claim possible.filter(clue => clues.has(clue)) == possible.filter(clue => same_clues.has(clue))
+
+  if possible.size > 0 { same_picks(possible[..possible.size - 1], clues, same_clues) }
 }
 
 // It's none unless the door is ready to send.

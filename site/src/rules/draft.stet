@@ -61,7 +61,16 @@ pub fn Draft.brought_home(self) -> Sheet? {
 
   tunes = try find_table(Wanted { grid: @grid() })
   var sheet = Sheet {}
-  for row in 1..@rows - 1 { sheet.place_all(row, line_of(tunes[row])) }
+  for row in 1..@rows - 1 {
+    invariant every cell: Cell {
+      if 0 < cell.row < row { sheet.chimes.get(cell) == tunes[cell.row].chimes[cell.place] }
+    }
+
+    sheet.place_all(row, line_of(tunes[row]))
+  }
+
+  prove every row in 0..@rows { sheet.over(@ends())[row] == line_of(tunes[row]) }
+  prove answers(tunes, @grid(), []) and sheet.over(@ends()) == tunes.map(line_of)
   sheet
 }
 
@@ -75,6 +84,11 @@ pub fn Draft.is_inner(self, cell: Cell) -> Bool { 0 < cell.row < @rows - 1 }
 // Goes on to choosing the clues, if the table is full and keeps the rules. What was chosen before
 // is kept, apart from spots that have gone, and clues that are no longer true.
 pub fn Draft.start_choosing(edit self) {
+  claim @rows == old @rows and @sheet == old @sheet and @name == old @name
+  claim every cell: Cell {
+    if @is_inner(cell) { @shown.has(cell) == old @shown.has(cell) }
+  }
+
   answer = @answer() else return
   @is_choosing = true
   @shown = Set.of(@shown.keys().filter(cell => @is_inner(cell)))

@@ -5,20 +5,27 @@ import ./design { Design }
 import ./grid { Cell, Line, gap_cells, is_full, line_of }
 import ./judge { answers }
 import ./peal { Peal }
+import ./puzzle { has_home_ends }
 import ./search { Wanted, find_table }
-import ./tune { Tune, chime_count }
+import ./tune { Tune, chime_count, home_tune }
 
 pub type Plan { pub readonly answer: Peal, pub readonly design: Design }
   // Every chime that's shown, and every clue, is true of the table.
   claim answers(@answer.rows, @design.givens, @design.clues)
+  claim has_home_ends(@design.givens)
 
 // The first and last rows are always shown, and a clue that isn't true is left out.
 pub fn Plan.new(answer: Peal, shown: Set<Cell>, clues: [Clue]) -> Plan {
+  require answer.rows.first() == home_tune and answer.rows.last() == home_tune
   claim result.answer == answer
   claim every row in 1..answer.rows.size - 1 {
     every place in 0..chime_count {
       (result.design.givens[row][place] is not none) == shown.has(Cell { row, place })
     }
+  }
+
+  claim every clue in possible_clues(answer.rows.size) {
+    result.design.clues.has(clue) == (clues.has(clue) and clue.holds_in(answer.rows))
   }
 
   givens = List.filled_by(answer.rows.size, row => shown_in(answer.rows, row, shown))

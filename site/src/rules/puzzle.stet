@@ -66,6 +66,14 @@ pub fn Puzzle.by_hints(givens: [Line], clues: [Clue]) -> Puzzle? {
     follow_hints(givens, clues) == puzzle.answer.rows.map(line_of)
   }
 
+  claim every rows: List<Tune> {
+    if answers(rows, givens, clues)
+        and has_home_ends(givens)
+        and is_full(follow_hints(givens, clues)) {
+      result is not none
+    }
+  }
+
   Puzzle.from_work(givens, clues, follow_hints(givens, clues))
 }
 
@@ -76,13 +84,25 @@ fn Puzzle.from_work(givens: [Line], clues: [Clue], worked: [Line]) -> Puzzle? {
 
   claim if result is some(puzzle) { puzzle.givens == givens and puzzle.clues == clues }
   claim if result is some(puzzle) { worked == puzzle.answer.rows.map(line_of) }
+  claim every rows: List<Tune> {
+    if answers(rows, givens, clues) and has_home_ends(givens) and is_full(worked) {
+      result is not none
+    }
+  }
 
-  home = line_of(home_tune)
-  if givens.first() != home or givens.last() != home { return none }
+  prove every rows: List<Tune> {
+    if answers(rows, worked, clues) and is_full(worked) { worked == rows.map(line_of) }
+  }
+
+  if not has_home_ends(givens) { return none }
   answer = try solved_rows(worked, clues)
   if not is_filling(answer.rows, givens) { return none }
   decoy = find_table(Wanted { grid: givens, clues, may_repeat: true, besides: answer.rows })
   Puzzle { givens, clues, answer, decoy }
+}
+
+pub fn has_home_ends(givens: [Line]) -> Bool {
+  givens.first() == line_of(home_tune) and givens.last() == line_of(home_tune)
 }
 
 fn is_filling(rows: [Tune], givens: [Line]) -> Bool {

@@ -57,16 +57,25 @@ fn find_among(take choices: Choices, wanted: Wanted, edit setbacks: [Int]) -> Li
   }
 
   left = narrowed(choices, wanted)
-  if left.any(tunes => tunes.is_empty()) { return none }
+  if left.any(it => it.is_empty()) { return none }
   row = tightest_row(left, setbacks) else {
-    only = left.map(tunes => tunes[0])
+    only = left.map(it => it[0])
     return if checks_out(only, wanted) { only } else { none }
   }
 
   // The tunes that are farthest from 1 2 3 4 5 go first, since they make a livelier braid.
-  for tune in reverse left[row] {
+  tunes = left[row].reversed()
+  for at, tune in tunes {
+    invariant every rows: List<Tune> {
+      if is_wanted(rows, wanted) and is_among(rows, left) { not tunes[..at].has(rows[row]) }
+    }
+
     var tried = copy left
     tried[row] = [tune]
+    prove every rows: List<Tune> {
+      if is_among(rows, left) and rows[row] == tune { is_among(rows, tried) }
+    }
+
     if find_among(tried, wanted, edit setbacks) is some(found) { return found }
     setbacks[row] += 1
   }
