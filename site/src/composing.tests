@@ -137,3 +137,19 @@ test "a setter whose draft can't be read is told, and a copy is kept" {
   put(tab, 2, 1, 2)
   expect tab.stored(:local, "draft.unread") == `{"rows":14}`
 }
+
+test "ringing stops at the last row, if rows are taken away meanwhile" {
+  tab = open_tab("/?door=draft")
+  choose_rows(tab, 13)
+  for label in ["Ring all", "Undo"] { tab.click(label) }
+  wait(1m)
+  expect Speaker.strike.calls.size == 10 and Speaker.knock.calls.size == 25
+}
+
+test "the draft goes on if the storage is full" {
+  tab = open_tab("/?door=draft")
+  tab.set_storage_full(true)
+  put(tab, 2, 1, 2)
+  for label in ["Bring it home", "Choose the clues", "Show enough"] { tab.click(label) }
+  expect shown(tab).starts_with("12345 2") and tab.is_visible("Ready to send.")
+}

@@ -181,7 +181,6 @@ pub fn redo_change() {
 
 // Replaces the draft's table, as one step of Undo.
 pub fn rewrite(rows: RowCount, sheet: Sheet) {
-  ringing.stop()
   @trail.clear()
   take_step(Work { rows, sheet })
 }

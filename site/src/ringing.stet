@@ -68,6 +68,9 @@ action ring(first_row: Size, last_row: Size, after: Duration = 0ms) {
   @playhead = none
   if after > 0ms { await sleep(after) }
   for row in first_row..=last_row {
+    // The draft can lose rows while it's being rung.
+    if row >= game.grid.size { break }
+
     // A beat's rest sets each tune apart from the one before it.
     if row > first_row { await sleep(beat) }
     for place in 0..chime_count {

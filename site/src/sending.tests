@@ -140,3 +140,8 @@ test "the link stops being called copied when it changes, and goes if the door i
   wait(1s)
   expect not has_link(tab) and tab.count(role(:dialog)) == 0
 }
+
+test "no run of clicks, keys and reloads breaks a draft that's ready" {
+  set_time_limit(240s)
+  ready_door().run_random_steps(80)
+}

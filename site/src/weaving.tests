@@ -106,3 +106,10 @@ test "a swipe in any direction lays a thread just when it starts on the chime" {
     }
   }
 }
+
+test "a drag lays a thread in the draft too" {
+  tab = open_tab("/?door=draft")
+  pull(tab, [(1, 2), (2, 1), (3, 2)])
+  tab.pointer_up()
+  expect shown(tab) == "12345 2.... .2... ..... ..... ..... 12345"
+}
