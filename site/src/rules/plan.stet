@@ -2,7 +2,7 @@
 import ./clue { Clue, possible_clues }
 import ./deduce { follow_hints }
 import ./design { Design }
-import ./grid { Cell, Line, gap_cells, is_full, line_of }
+import ./grid { Cell, Line, fits, gap_cells, is_full, line_of }
 import ./judge { answers }
 import ./peal { Peal }
 import ./puzzle { has_home_ends }
@@ -33,6 +33,15 @@ pub fn Plan.new(answer: Peal, shown: Set<Cell>, clues: [Clue]) -> Plan {
 }
 
 fn shown_in(rows: [Tune], row: Size, shown: Set<Cell>) -> Line {
+  require row < rows.size
+  claim fits(rows[row], result)
+  claim if row == 0 or row == rows.size - 1 { result == line_of(rows[row]) }
+  claim every place in 0..chime_count {
+    if 0 < row < rows.size - 1 {
+      (result[place] is not none) == shown.has(Cell { row, place })
+    }
+  }
+
   var line = line_of(rows[row])
   for place in 0..chime_count {
     if 0 < row < rows.size - 1 and not shown.has(Cell { row, place }) { line[place] = none }
