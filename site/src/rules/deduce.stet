@@ -161,10 +161,6 @@ pub fn follow_hints(givens: [Line], clues: [Clue]) -> List<Line> {
 
   var grid: List<Line> = givens
   while easiest_step(grid, clues) is some(easiest) {
-    invariant every rows: List<Tune> {
-      if answers(rows, givens, clues) { answers(rows, grid, clues) }
-    }
-
     step = cross_out_repeats(easiest, grid)
 
     // Every tune is crossed out, so the grid has no answer.

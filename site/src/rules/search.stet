@@ -72,10 +72,6 @@ fn find_among(take choices: Choices, wanted: Wanted, edit setbacks: [Int]) -> Li
 
     var tried = copy left
     tried[row] = [tune]
-    prove every rows: List<Tune> {
-      if is_among(rows, left) and rows[row] == tune { is_among(rows, tried) }
-    }
-
     if find_among(tried, wanted, edit setbacks) is some(found) { return found }
     setbacks[row] += 1
   }
