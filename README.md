@@ -1,12 +1,12 @@
 # The Doorbell Never Repeats
 
-A logic puzzle for the browser. A doorbell plays its five chimes once for each visitor, and then swaps one or two neighboring pairs, so the next visitor hears a new tune. You get a few chimes and some clues, and fill in the rest of the table. Each chime's path braids down the page as you go, and the page synthesizes the sound.
+A logic puzzle for the browser. A doorbell plays its five chimes once for each visitor, and then swaps one or two neighboring pairs, so the next visitor hears a new tune. You get a few chimes and some clues, and fill in the rest of the table. Each chime's path braids down the page as you go, and the page synthesizes the sound. You can also set a door of your own, and send it to a friend.
 
 It's written in Stet, whose pages are experimental. It has only been tried in Chromium.
 
     stet run --watch       # serves it at http://127.0.0.1:8080, and needs Node 22.15 or later
     stet prove             # proves the claims
-    stet test --scripts    # runs the tests, some of them in Chromium, and listens to the page
+    stet test --scripts    # runs the tests, some of them in Chromium, and listens to and times the page
     stet release           # writes the site to site/dist
 
 ## How to play
@@ -19,7 +19,7 @@ It's written in Stet, whose pages are experimental. It has only been tried in Ch
 - On a phone on its side, from 640 by 360 to 932 by 430, the table and the streets scroll in the left half of the screen. The right half stays put, with the chimes, the tools and the status line, and above them any hint, or the way to the next door. A long list of tunes scrolls in its own box. The clues have the room that's left, and scroll there too, but they wait under the table while a hint lists tunes. Any window from 560 to 992 wide and at most 480 high has this layout.
 - On a phone held either way, turning it brings a hint's row back into sight. Notices about starting over, or a save that can't be read, aren't shown while a hint is there.
 - Start over doesn't ask first. Its notice says that Undo brings your chimes back, and shows only while the table is clear and one Undo would. It goes after five seconds, unless the pointer is resting on it.
-- Your work is kept in the browser, and the address names the door, so a friend gets the same puzzle from your link. Undo lasts until you leave the door, reload, or play in another tab. If a tab has missed another's save at the same door, its next move is dropped, and it shows the newer table. A house stays lit once it's solved, even if you start over.
+- Your work is kept in the browser, and the address names the door, so a friend gets the same puzzle from your link. Undo lasts until you leave the door, reload, or play in another tab. The streets, friends' doors and the draft are saved apart, so it's only another tab's change to the same one of those that ends it. If a tab has missed another's save at the same door, its next move is dropped, and it shows the newer table. A house stays lit once it's solved, even if you start over.
 
 There are 120 doors, all open to try, with 30 on each street.
 
@@ -35,18 +35,27 @@ There are 120 doors, all open to try, with 30 on each street.
 "Set a door", at the top of every door, opens your one draft. It's kept in the browser as work at a door is.
 
 1. **Compose.** Choose 5 to 13 rows, and fill the table as at any door, but with no hints. Rows come and go just above the last, and Undo takes that back. "Bring it home" fills every gap by the rules, as one step of Undo, and changes no placed chime. If it can't, it says "No table fits these chimes."
-2. **Choose the clues,** once the table is full and keeps the rules. Press a chime to show or hide it, and add or remove any true clue. All start hidden. After each change you get the first of these verdicts that applies:
+2. **Choose the clues,** once the table is full and keeps the rules. Press a chime to show or hide it, or use the arrows and Space. Add any true clue from the five menus, or remove one. All start hidden. After each change you get the first of these verdicts that applies:
    - "Nothing is left to solve."
    - "More than one table fits." It marks a hidden spot where another table differs.
    - "One table fits, but hints can't finish it."
    - "Ready to send."
 
    After the middle two, "Show enough" shows more chimes until the door is ready, and none that it adds is spare. If you go back and change the table, then on your return the same spots are shown, and clues that are no longer true are dropped.
-3. **Send.** Only a ready door has a link, to copy or open. The link holds the shown chimes, the clues and a name, so it needs no server, and changing the draft never changes a door that was sent. A name has up to 30 characters, and is "A friend's door" if it's blank.
+3. **Send.** Only a ready door has "Send it", which gives its link to copy or open. The link holds the shown chimes, the clues and a name, so it needs no server, and changing the draft never changes a door that was sent. A name has up to 30 characters, and is "A friend's door" if it's blank.
 
 A link's door plays as any other. It says that a step depends on avoiding an earlier tune exactly when a second table would fit if tunes could repeat. Links share their work just when they have the same rows, shown chimes and clues. "Friends' doors" lists each one that has been opened, under the name it was last opened with, and lights it when it's solved. They don't count toward the streets. A link that's cut short or unreadable, or whose door isn't ready, says "This link doesn't hold a door that can be played.", offers the streets, and changes no save.
 
-Every verdict, button and link answers within two seconds, on any table.
+Every verdict, button and link answers within two seconds, on any table. It all works by keys, and on a phone held either way, where the verdict stays in sight in place of the chimes.
+
+The ticket left some things open, and these are the choices made here.
+
+- "Hints finish it" means that following one hint after another, from the start, fills the table. A player who goes their own way can reach a table where the only step is to cross out a tune that rings later, and a hint then offers that.
+- Undo and Start over are about the draft's table. Start over goes back to composing, and keeps the number of rows, the shown spots, the clues and the name. There's no Undo while clues are being chosen.
+- If rows have been removed, their shown spots and marks are dropped when you return to the clues.
+- "Bring it home" always fills the same chimes in the same way.
+- A name's characters are counted as Unicode code points, so a flag counts as two. Any past the thirtieth are cut off.
+- An address that names no door goes to the last door that was visited on the streets, and never to the draft or a friend's door.
 
 ## The rules that it keeps
 
@@ -68,7 +77,19 @@ These are about the code in site/src/rules, for every puzzle and table. They sto
 - Swapping neighboring pairs is the same thing as changing the order while no chime moves more than one place.
 - Each kind of clue allows just what it's described as allowing. The sentence that the player reads is only tested.
 - Any puzzle that's set starts and ends on 1 2 3 4 5. It has an answer that keeps rules 1 to 3 and every clue, and fits its given chimes, and no other table does. That any door gets a puzzle is only tested.
-- Any puzzle that's set on the two hard streets has a decoy. The search for one isn't proved: what it finds is checked on every call.
+- A puzzle has a decoy exactly when a second table would fit if tunes could repeat. Any that's set on the two hard streets has one.
+
+**Setting a door**
+
+These hold whenever a search ends. That it does, and in time, is only tested.
+
+- "Bring it home" gives a full table that keeps the rules and every placed chime, and gives up only if there's no such table.
+- A change in the number of rows keeps the chimes in the rows that stay, and any new row has none.
+- A door shows just the spots that were chosen, and has just those of the chosen clues that are true. No false clue is offered. That every true one is offered is only tested.
+- The verdict is the first that applies. The spot that it marks is hidden, and another table that fits has a different chime there.
+- Hints finish the door with the chimes that "Show enough" adds, and don't if any one of them is left out. That it leaves something to solve, and changes nothing else, is only tested.
+- A door that's called ready, or that opens from any link, has something to solve and exactly one answer, and hints finish it. Here "hints" is a loop over the functions that hints are made from. That the Hint button gives the same steps is only tested.
+- Two doors count as the same just when they have the same rows, shown chimes and clues, in any order. Writing a door in a link, and reading it back, is only tested.
 
 **The table**
 
@@ -89,8 +110,9 @@ These are about the code in site/src/rules, for every puzzle and table. They sto
 **Saving**
 
 - Recording the work at one door leaves the others' alone, and a door that has been solved stays so. It never replaces a table that the player hasn't seen. Any method that's added to `Progress` later has to keep every lit house, and all but one door's work.
-- The compiler checks that the page writes to storage in just three functions, and that asking for a hint uses none of them. One saves the progress, and is proved to call the function that records it. The other two, in a file of their own, save the last door and the quiet choice. What the three write is only tested: that the first saves just what was recorded, on top of the newest save, and that the others leave the progress alone.
-- This stops at the browser's storage. If any part of a save can't be read, the player is told, and starts afresh. The browser keeps a copy of that save, under a key that starts with "progress.unread". A browser that's killed can lose the last minute's moves. If two tabs save within a few milliseconds, one change may be lost.
+- The same goes for friends' doors, and opening one changes its name but no work. A change to the draft never replaces one that the setter hasn't seen.
+- The compiler checks that the page writes to storage in just six functions, and that asking for a hint uses none of them. Four save the streets' progress, the work at a friend's door, its name, and the draft, and each is proved to call the function that records that. The other two, in a file of their own, save the last door and the quiet choice. What the six write is only tested: that each saves just what was recorded, on top of the newest save, and leaves the other saves alone.
+- This stops at the browser's storage. If any part of a save can't be read, the player is told, and starts that one afresh. The browser keeps a copy of it, under a key that starts with "progress.unread", "friends.unread" or "draft.unread". A browser that's killed can lose the last minute's moves. If two tabs save within a few milliseconds, one change may be lost.
 
 ## What's only tested
 
@@ -103,6 +125,9 @@ rules/plain.tests has the rules a second time, sharing none of the page's reason
 - Which faults a table gets, and their words. Forty tables at each door, most of them spoiled, and every decoy are compared with the plain rules, and each fault has to mark a chime. Just which chimes it marks is tested by examples.
 - That work is saved under the right door, and a house lights only when it's solved. Two tabs play, undo, reload and move between two doors beside a model, and one saves after missing another's save, at the same door and at another.
 - That Start over's notice never promises an Undo that's gone. It's checked after generated runs of playing, undoing, waiting, leaving and another tab's saves, and after missed saves. A tab can't know of a save that it has missed until it hears of it or moves.
+- That a player's door always has a next hint. Generated doors are made ready by "Show enough", and then finished by hints, and with the chimes placed in random orders. Verdicts, decoys and true clues on generated tables of up to 8 rows are also compared with the plain search.
+- Links. Generated doors and names read back as they were written, and a link that's cut anywhere, or has a character changed, is refused. One link is pinned, so that those which have been sent go on opening.
+- The two seconds. site/test/speed.mjs times the built page on the slowest tables that a long hunt found, and none took more than about a tenth of a second on a desktop. No bound is proved.
 - All that the page draws and does: the table, the braid, notes, keys, dragging, Undo, links and small screens, including that a hint and its row are in sight together on a phone held either way.
 - The sound. Page tests check which chimes are struck, and when. site/test/sound.mjs then records the built page in Chromium, and measures each chime's pitch, side and fading, the knock, and that fast strikes don't clip. It also checks that sound starts at the first press, and again after the browser has paused it. Nothing checks that it sounds like a bell.
 
@@ -113,14 +138,18 @@ rules/plain.tests has the rules a second time, sharing none of the page's reason
 | rules/tune, peal, clue, grid, judge | The rules, and judging a table by them |
 | rules/reach, shortlist, deduce, hint | Solving in steps that a person could follow |
 | rules/puzzle, compose, door | Making each door's puzzle from its number |
-| game, hints, ringing, weaving, address, keys | The page's state, and what the player does to it |
+| rules/search | Finding a table by trial, for decoys, verdicts and "Bring it home" |
+| rules/draft, plan | The setter's table, and the verdict on what they show |
+| rules/design, invitation, friends, scene | A player's door, its link, the work done there, and what an address opens |
+| game, setting, hints, ringing, weaving, address, keys | The page's state, and what the player does to it |
 | saving, choices | All that's kept in the browser |
 | speaker | The synthesizer |
 | views | What's drawn, with a style sheet beside each file |
 
-Saves and links name only a door. So a change to the composer or the solver can change the puzzle under someone's saved work, and compose.tests pins all 120 doors to catch that.
+On the streets, saves and links name only a door. So a change to the composer or the solver can change the puzzle under someone's saved work, and compose.tests pins all 120 doors to catch that. A friend's link holds its whole puzzle, but opens only if hints finish it, so hints must never be made weaker.
 
-The page uses Stet's look, icons, dialog, tabs, toasts, tooltips, shortcuts and extra/undo. It leaves out these parts:
+The page uses Stet's look, icons, dialog, menus, tabs, toasts, tooltips, shortcuts and extra/undo. It leaves out these parts:
 
 - extra/data_table and its grid are for records that are sorted, filtered and edited as text. This table is a game board, whose rows are fixed, and have to line up with a braid that's drawn behind them.
+- widgets/combobox picks by typing. A setter doesn't know which clues are true until they see them, and a phone's keyboard would cover the verdict, so clues come from menus.
 - extra/sortable reorders a full list. A row here has gaps and chimes that can't move, and a drag goes down through the rows.
