@@ -127,7 +127,7 @@ rules/plain.tests has the rules a second time, sharing none of the page's reason
 - That Start over's notice never promises an Undo that's gone. It's checked after generated runs of playing, undoing, waiting, leaving and another tab's saves, and after missed saves. A tab can't know of a save that it has missed until it hears of it or moves.
 - That a player's door always has a next hint. Generated doors are made ready by "Show enough", and then finished by hints, and with the chimes placed in random orders. Verdicts, decoys and true clues on generated tables of up to 8 rows are also compared with the plain search.
 - Links. Generated doors and names read back as they were written, and a link that's cut anywhere, or has a character changed, is refused. One link is pinned, so that those which have been sent go on opening.
-- The two seconds. site/test/speed.mjs times the built page on the slowest tables that a long hunt found, and none took more than about a tenth of a second on a desktop. No bound is proved.
+- The two seconds. site/test/speed.mjs times the built page on the slowest tables that an automated hunt found, and none took more than about a tenth of a second on a desktop. No bound is proved.
 - All that the page draws and does: the table, the braid, notes, keys, dragging, Undo, links and small screens, including that a hint and its row are in sight together on a phone held either way.
 - The sound. Page tests check which chimes are struck, and when. site/test/sound.mjs then records the built page in Chromium, and measures each chime's pitch, side and fading, the knock, and that fast strikes don't clip. It also checks that sound starts at the first press, and again after the browser has paused it. Nothing checks that it sounds like a bell.
 

@@ -16,7 +16,7 @@ test "a dead end is found below any number of empty rows" {
   expect find_table(Wanted { grid: lines("12345{gaps} 21345 12... 12354 12345") }) is none
 }
 
-// These were the slowest that a long hunt found. Each can be filled only by repeating a tune.
+// These were the slowest that an automated hunt found. Each can be filled only by repeating a tune.
 test "there's no table where the placed chimes leave too few tunes to go round" {
   grid = lines(
     each(
