@@ -30,6 +30,21 @@ There are 120 doors, all open to try, with 30 on each street.
 | Echo Hill | 11 | Also ruling out a tune because it has already rung |
 | Belfry Close | 13 | Also looking one row ahead or back |
 
+## A head start
+
+Each door on the streets offers "Head start" while you have no chime and no note there, and haven't taken it. Friends' doors and the draft never do.
+
+- It gives one more whole row of the answer, from those that had at least three gaps, and always the same one at the same door. Its chimes are given ones, like the others. The page says "Head start: row 4 is given." for as long as it lasts.
+- The row is brought into sight, with a gap picked. The clues stay as they are, any hint that's up goes away, and hints go on from the new table.
+- Taking it is one step of Undo. It's kept with your work at that door, and marks the house as begun. Start over takes it away, and Undo brings it back. It isn't part of the address.
+- Solving the door lights its house, and counts for its street, as usual.
+
+The ticket left some things open, and these are the choices made here.
+
+- The row is the one nearest the middle of the table, then the one with more gaps, and then the higher. On Echo Hill and Belfry Close, a row is passed over if no step would then depend on avoiding an earlier tune. So rule 5, and the line about it among the clues, stay true.
+- The gap that's picked is the first in the nearest row that has one, which is the row above if there's a tie.
+- A hint also goes away when the head start comes by Redo, or from another tab.
+
 ## Setting a door
 
 "Set a door", at the top of every door, opens your one draft. It's kept in the browser as work at a door is.
@@ -62,8 +77,8 @@ The ticket left some things open, and these are the choices made here.
 1. Every row has each chime once.
 2. Each row comes from the last by swapping one or more neighboring pairs, so no chime moves more than one place.
 3. Only the first and last rows match.
-4. Each puzzle has exactly one answer, and hints alone finish it. That includes any door that can be sent, or that opens from a link.
-5. On Echo Hill and Belfry Close, at least one step depends on avoiding an earlier tune. That means there's a second table, the *decoy*, which fits the given chimes, the clues and every other rule, and is wrong only because a tune comes twice.
+4. Each puzzle has exactly one answer, and hints alone finish it. That includes any door that can be sent, or that opens from a link, and any with its head start, which never changes the answer.
+5. On Echo Hill and Belfry Close, at least one step depends on avoiding an earlier tune, with or without a head start. That means there's a second table, the *decoy*, which fits the given chimes, the clues and every other rule, and is wrong only because a tune comes twice.
 6. Work on the draft or at one door never changes another's.
 
 The brief leaves some things open, and these are the choices made here. Every table starts and ends on 1 2 3 4 5. "Never sounding together in succession" means never side by side within a row, in either order, and doesn't count the step from the end of one row to the start of the next. So that clue reads "Chimes 2 and 5 are never side by side in a tune."
