@@ -3,6 +3,7 @@ import ./compose { puzzle_at }
 import ./deduce { merged, work_out }
 import ./door { Door, Street, all_doors }
 import ./grid { tune_in }
+import ./head_start { head_start_for }
 import ./clue { Clue }
 import ./samples { lines }
 import ./shortlist { Option }
@@ -79,6 +80,14 @@ test "they do the same whichever rows the player has filled" (door: Door, seed: 
   }
 
   follow_hints(puzzle, grid)
+}
+
+test "they finish every door from its head start too" {
+  set_time_limit(120s)
+  for door in all_doors {
+    head_start = head_start_for(puzzle_at(door)) else panic("no head start")
+    follow_hints(head_start.puzzle, head_start.puzzle.givens)
+  }
 }
 
 test "a door that needs a later row's tune crossed out has a hint wherever the solver stops" {
