@@ -72,6 +72,8 @@
   container-type: inline-size;
 }
 
+.footing { display: grid; }
+
 [role="menu"], [role="listbox"] { max-width: calc(100vw - 1rem); background: #1c2245; }
 [role="menuitem"], [role="option"] { height: auto; min-height: 2.25rem; white-space: normal; }
 
@@ -115,6 +117,7 @@
 
   .aids, .tray { display: contents; }
   .board { align-self: center; }
+  .footing { order: -1; }
 
   .dock {
     position: sticky;

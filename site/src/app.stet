@@ -12,6 +12,7 @@ import ./views/chimes { Chimes }
 import ./views/chooser { CluePicker, VerdictCard }
 import ./views/clues { Clues, Guide, Rules }
 import ./views/composer { Composer }
+import ./views/head_start { HeadStart }
 import ./views/hint_card { HintCard }
 import ./views/masthead { Masthead }
 import ./views/porch { Porch }
@@ -59,7 +60,7 @@ view Play() {
           } else {
             <Chimes/>
             <Tools/>
-            <Status/>
+            <div class="footing"><Status/><HeadStart/></div>
             if setting.is_composing { <Composer/> }
           }
         </div>

@@ -5,10 +5,11 @@ import ./address
 import ./ringing
 import ./rules/clue { Clue }
 import ./rules/compose { puzzle_at }
-import ./rules/cursor { Direction, first_gap, gap_after, moved }
+import ./rules/cursor { Direction, first_gap, gap_after, gap_nearest, moved }
 import ./rules/design { RowCount }
 import ./rules/draft { Draft }
 import ./rules/grid { Cell, Line, chime_at }
+import ./rules/head_start { HeadStart, head_start_for }
 import ./rules/hint { Hint }
 import ./rules/judge { faults_in, solved_rows }
 import ./rules/plan { Plan }
@@ -20,10 +21,25 @@ import ./saving
 
 pub var scene = address.wanted_scene()
 
-pub live puzzle: Puzzle? = match @scene {
+live posed: Puzzle? = match @scene {
   :street(door) => puzzle_at(door)
   :friend(invitation) => invitation.design.puzzle()
   :draft | :bad_link => none
+}
+
+// The door's head start, whether or not it has been taken.
+live head_start: HeadStart? = if @scene is :street(_) and @posed is some(it) {
+  head_start_for(it)
+} else {
+  none
+}
+
+pub live offers_head_start = @head_start is not none and @sheet.is_blank()
+pub live head_start_row: Size? = if @sheet.has_head_start { @head_start?.row } else { none }
+pub live puzzle = puzzle_under(@sheet)
+
+fn puzzle_under(written: Sheet) -> Puzzle? {
+  if written.has_head_start and @head_start is some(it) { it.puzzle } else { @posed }
 }
 
 // The draft, while its clues are being chosen. Its table is full then, and can't be changed.
@@ -140,6 +156,12 @@ pub fn follow(hint: Hint) {
   })
 }
 
+pub fn take_head_start() {
+  if not @offers_head_start { return }
+  change(it => it.has_head_start = true)
+  if @head_start_row is some(row) { select(gap_nearest(row, @grid) else @selected) }
+}
+
 pub fn erase() {
   cell = @selected
   if can_change(cell) { change(it => it.erase(cell)) }
@@ -210,7 +232,8 @@ action celebrate() {
 
 fn save(changed: Work) {
   @has_just_started_over = false
-  solves = solved_rows(changed.sheet.over(@givens), @clues) is not none
+  solves = puzzle_under(changed.sheet) is some(it)
+    and solved_rows(changed.sheet.over(it.givens), it.clues) is not none
   match @scene {
     :street(door) => saving.record(door, changed.sheet, solves)
     :friend(invitation) => saving.record_friend(invitation, changed.sheet, solves)

@@ -4,13 +4,15 @@ import ./rules/grid { Line }
 import ./rules/hint { Hint, hint_for, is_right }
 import ./rules/scene { Scene }
 
-data Asked { scene: Scene, grid: List<Line>, hint: Hint }
+// Taking a head start changes the givens, and so ends a hint.
+data Asked { scene: Scene, givens: List<Line>, grid: List<Line>, hint: Hint }
 
 var asked: Asked? = none
 pub var is_explained = false
 
 pub live current: Hint? = if @asked is some(it)
     and it.scene == game.scene
+    and it.givens == game.givens
     and it.hint.still_helps(it.grid, game.grid) {
   it.hint
 } else {
@@ -35,7 +37,7 @@ pub fn ask() {
   hint = hint_for(puzzle, game.grid) else return
   is_overtaken = @current is some(:step(_)) and hint is :mistake(_, _)
   if @current is not none and not is_overtaken { return explain() }
-  @asked = Asked { scene: game.scene, grid: game.grid, hint }
+  @asked = Asked { scene: game.scene, givens: game.givens, grid: game.grid, hint }
   @is_explained = false
   bring_into_view()
 }

@@ -1,5 +1,5 @@
 // Finds cells for the selection and for a drag.
-import ./grid { Cell, Line }
+import ./grid { Cell, Line, gap_cells }
 import ./tune { Place, chime_count }
 
 pub table Direction | down_by: Int | right_by: Int {
@@ -23,6 +23,11 @@ pub fn moved(cell: Cell, direction: Direction, row_count: Size) -> Cell {
 pub fn first_gap(grid: [Line]) -> Cell? {
   row = try grid.find_where(line => line.has(none))
   Cell { row, place: try grid[row].find(none) }
+}
+
+// Of two rows that are as near, it's the upper one's first gap.
+pub fn gap_nearest(row: Size, grid: [Line]) -> Cell? {
+  gap_cells(grid).min_by(cell => (cell.row - row).abs())
 }
 
 pub fn gap_after(cell: Cell, grid: [Line]) -> Cell? {

@@ -7,7 +7,12 @@ import ./tune { Chime, all_chimes, chime_count }
 // A chime that's penciled in as a maybe. The rules take no notice of it.
 pub data Note is Json { cell: Cell, chime: Chime }
 
-pub data Sheet is Json { chimes: Map<Cell, Chime> = Map(), notes: Set<Note> = Set() }
+// Only a door on the streets has a head start. Its row is among the puzzle's chimes, and not these.
+pub data Sheet is Json {
+  chimes: Map<Cell, Chime> = Map(),
+  notes: Set<Note> = Set(),
+  has_head_start: Bool = false,
+}
 
 pub fn Sheet.is_blank(self) -> Bool { self == Sheet {} }
 

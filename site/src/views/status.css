@@ -11,7 +11,6 @@
 
 @media (max-width: 47rem), (35rem <= width <= 62rem) and (height <= 30rem) {
   .standing {
-    order: -1;
     align-content: center;
     min-height: 2.7em;
     font-size: 0.8rem;
