@@ -74,6 +74,9 @@
 
 .footing { display: grid; }
 
+/* The page scrolls by whole pixels, which could leave a sliver of a row out of sight. */
+.tune { scroll-margin-block: 0.25rem; }
+
 [role="menu"], [role="listbox"] { max-width: calc(100vw - 1rem); background: #1c2245; }
 [role="menuitem"], [role="option"] { height: auto; min-height: 2.25rem; white-space: normal; }
 
@@ -101,7 +104,14 @@
 
 /* A phone has one column, and the chimes stay at the bottom of the screen. */
 @media (max-width: 47rem), (35rem <= width <= 62rem) and (height <= 30rem) {
-  :root { --dock-height: 12rem; scroll-padding-bottom: var(--dock-height); }
+  :root {
+    --head-start-line: 0rem;
+    --dock-height: calc(12rem + var(--head-start-line));
+
+    scroll-padding-bottom: var(--dock-height);
+  }
+
+  :root:has(.head-start) { --head-start-line: 1.1rem; }
   :root:has(.composer) { --dock-height: 14.5rem; }
   :root:has(.judgment) { --dock-height: 7.5rem; }
   .page .toasts { --toasts-inset: auto 1rem var(--dock-height) auto; }
@@ -117,7 +127,7 @@
 
   .aids, .tray { display: contents; }
   .board { align-self: center; }
-  .footing { order: -1; }
+  .footing { order: -1; grid-template-columns: 1fr auto; align-items: center; }
 
   .dock {
     position: sticky;
@@ -137,7 +147,7 @@
    fit in 37rem, and the rest of the screen shows the rows around it. */
 @media (max-width: 47rem) and (orientation: portrait) {
   .play {
-    --hinted-top: clamp(0.25rem, 100dvh - 37rem, 25dvh);
+    --hinted-top: clamp(0.25rem, 100dvh - 37rem - var(--head-start-line), 25dvh);
     --tray-room: calc(100dvh - var(--hinted-top) - 3.25rem);
   }
 
@@ -179,11 +189,11 @@
    hints.stet and several views have the same query. */
 @media (35rem <= width <= 62rem) and (height <= 30rem) {
   :root { scroll-padding: 0; }
-  .page { --aids-height: 10.75rem; padding-right: 50%; }
+  .page { --aids-height: calc(10.75rem + var(--head-start-line)); padding-right: 50%; }
   .page:has(.bad-link) { padding-right: 0; }
   .page:has(.composer) { --aids-height: 13.25rem; }
   .page:has(.judgment) { --aids-height: 7rem; }
-  .page:has(.hint, .welcome) { --aids-height: 16.5rem; }
+  .page:has(.hint, .welcome) { --aids-height: calc(16.5rem + var(--head-start-line)); }
   .play { max-width: none; padding-inline: 0.35rem; }
   .hinted { scroll-margin-top: 40dvh; }
 

@@ -1,7 +1,7 @@
 .offer {
   justify-self: center;
-  margin-block: 0.5rem 0;
-  border-color: #e9c46f66;
+  margin-top: 0.5rem;
+  border: 1px solid #e9c46f66;
   background: none;
   color: var(--brass);
   touch-action: manipulation;
@@ -14,4 +14,11 @@
   color: var(--brass);
   font-size: 0.925rem;
   text-align: center;
+}
+
+/* A phone has the button beside the status line, and the row's name above it. */
+@media (max-width: 47rem), (35rem <= width <= 62rem) and (height <= 30rem) {
+  .offer { height: 2.15rem; margin: 0 0 0 0.35rem; padding-inline: 0.35rem; font-size: 0.775rem; }
+  .named { order: -1; grid-column: 1 / -1; }
+  .head-start { font-size: 0.8rem; line-height: var(--head-start-line); }
 }

@@ -4,7 +4,7 @@ import ./board { focus_selection }
 
 pub view HeadStart() {
   if game.offers_head_start {
-    <button class="small offer" on.click={take_it()}>"Head start"</button>
+    <button class="offer" on.click={take_it()}>"Head start"</button>
   }
 
   // This is there even when it's empty, so that a screen reader says what comes into it.
@@ -15,7 +15,10 @@ pub view HeadStart() {
   </div>
 }
 
+// Showing the rows on each side shows this one too, and the gap that's picked.
 fn take_it() {
   game.take_head_start()
   focus_selection()
+  row = game.head_start_row else return
+  for beside in [row + 1, row - 1] { Window.scroll_into_view("row-{beside}") }
 }
