@@ -31,7 +31,7 @@ test "the help opens and closes, and keys don't reach the table behind it" {
   tab = open_tab("/")
   tab.click("How to play")
   expect tab.count(css(".example .strand")) == 10 and tab.count(css(".example .leap")) == 1
-  expect tab.is_visible("Set a door of your own")
+  expect tab.is_visible("Set a door of your own") and tab.has_text(role(:dialog), "“Head start”")
   tab.press("2")
   tab.click("Got it")
   expect tab.count(role(:dialog)) == 0 and shown(tab) == first_givens

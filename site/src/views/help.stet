@@ -27,6 +27,10 @@ pub view Help(on.close) {
       </li>
       <li>"Press the bell beside any row to hear it."</li>
       <li>"Each door has one answer, and you never have to guess. A hint shows the next step."</li>
+      <li>
+        "For a gentler puzzle at any door on the streets, press “Head start” before you put in a "
+        "chime or a note. It gives you one more whole row."
+      </li>
     </ul>
     <h3>"Set a door of your own"</h3>
     <ol>
