@@ -81,6 +81,8 @@ pub fn Hint.followed_on(self, sheet: Sheet) -> Sheet {
     }
   }
 
+  claim result.has_head_start == sheet.has_head_start
+
   var changed = copy sheet
   match self {
     :mistake(cell, chime) => if sheet.chimes.get(cell) == chime { changed.erase(cell) }

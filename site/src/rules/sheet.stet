@@ -45,6 +45,7 @@ fn Sheet.line_over(self, given: Line, row: Size) -> Line {
 // If the player has this chime elsewhere in the row, it moves. Notes that it settles are rubbed
 // out.
 pub fn Sheet.place(edit self, cell: Cell, chime: Chime) {
+  claim @has_head_start == old @has_head_start
   claim @chimes.get(cell) == chime
   claim every other, had in old @chimes {
     if other != cell {
@@ -65,6 +66,7 @@ pub fn Sheet.place(edit self, cell: Cell, chime: Chime) {
 
 // Places each chime that the line has, and leaves its gaps alone.
 pub fn Sheet.place_all(edit self, row: Size, line: Line) {
+  claim @has_head_start == old @has_head_start
   claim every cell: Cell {
     if has_no_chime_twice(line) {
       had = (old @chimes).get(cell)
@@ -108,6 +110,7 @@ pub fn Sheet.notes_at(self, cell: Cell) -> List<Chime> {
 }
 
 pub fn Sheet.toggle_note(edit self, cell: Cell, chime: Chime) {
+  claim @has_head_start == old @has_head_start
   claim @chimes == old @chimes
   claim every any_note: Note {
     (@notes.has(any_note) != old @notes.has(any_note)) == (any_note == Note { cell, chime })
@@ -118,6 +121,7 @@ pub fn Sheet.toggle_note(edit self, cell: Cell, chime: Chime) {
 }
 
 pub fn Sheet.erase(edit self, cell: Cell) {
+  claim @has_head_start == old @has_head_start
   claim every other: Cell {
     @chimes.get(other) == if other == cell { none } else { (old @chimes).get(other) }
   }
