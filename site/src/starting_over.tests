@@ -1,5 +1,5 @@
 import sim { always }
-import test_tabs { BrowserTab, css, open_tab, wait }
+import test_tabs { BrowserTab, css, open_tab, role, wait }
 import ./player { SilentSpeaker, fill, put, shown }
 import ./speaker { Speaker }
 
@@ -69,7 +69,19 @@ test "there's no notice when Start over is dropped for being out of date" {
   expect shown(tab) == newer and notices(tab).is_empty()
 }
 
-type Step = place | note | undo | redo | start_over | hint | pause | leave | reload | other_tab
+type Step =
+  | place
+  | note
+  | undo
+  | redo
+  | start_over
+  | head_start
+  | hint
+  | pause
+  | leave
+  | reload
+  | other_tab
+
 type Steps = List<Step> where it.size <= 6
 
 fn take_step(tab: BrowserTab, step: Step) {
@@ -79,6 +91,7 @@ fn take_step(tab: BrowserTab, step: Step) {
     :undo => tab.press("ctrl+z")
     :redo => tab.press("ctrl+shift+z")
     :start_over => if tab.is_enabled("Start over") { tab.click("Start over") }
+    :head_start => if tab.is_visible(role(:button, "Head start")) { tab.click("Head start") }
     :hint => tab.press("h")
     :pause => wait(2501ms)
     :leave => {
