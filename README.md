@@ -44,6 +44,7 @@ The ticket left some things open, and these are the choices made here.
 - The row is the one nearest the middle of the table, then the one with more gaps, and then the higher. On Echo Hill and Belfry Close, a row is passed over if no step would then depend on avoiding an earlier tune. So rule 5, and the line about it among the clues, stay true.
 - The gap that's picked is the first in the nearest row that has one, which is the row above if there's a tie.
 - A hint also goes away when the head start comes by Redo, or from another tab.
+- The button is beside the status line, and is hidden when it isn't offered. The row's name goes there too, so a phone always has it in sight.
 
 ## Setting a door
 
@@ -94,6 +95,12 @@ These are about the code in site/src/rules, for every puzzle and table. They sto
 - Any puzzle that's set starts and ends on 1 2 3 4 5. It has an answer that keeps rules 1 to 3 and every clue, and fits its given chimes, and no other table does. That any door gets a puzzle is only tested.
 - A puzzle has a decoy exactly when a second table would fit if tunes could repeat. Any that's set on the two hard streets has one.
 
+**A head start**
+
+- It turns one row that had at least three gaps into that row of the answer, and changes no other row and no clue. The puzzle still has the same one answer, and the loop of hints that's described below finishes it.
+- The puzzle has a decoy with it exactly when it had one without. The code checks this, and that hints finish it, for each row that it tries, and passes over any that fails. So that every door has a head start is only tested.
+- Placing, penciling, erasing and following a hint neither give a head start nor take one away. It's saved as part of the door's work, so all that's said under "Saving" covers it. When and where it's offered is only tested.
+
 **Setting a door**
 
 These hold whenever a search ends. That it does, and in time, is only tested.
@@ -134,16 +141,17 @@ These hold whenever a search ends. That it does, and in time, is only tested.
 rules/plain.tests has the rules a second time, sharing none of the page's reasoning.
 
 - That every door gets a puzzle at all. All 120 are made, and checked against a plain search.
+- That every door has a head start, and that it's always the same row. All 120 are checked against the plain search, for one answer and for rule 5, and are finished by hints.
 - That each clue's sentence says what its rule does. A plain reader goes by the words alone, on all 120 answers and on tables that stray from them.
 - That nobody has to guess. Hints alone finish all 120, and on the hard streets they cross out an earlier tune on the way. They're also tried from tables with random rows filled in, and on four doors with the chimes placed in random orders.
 - The words of hints, that a list has no extra tunes, and that a hint offers every chime that the remaining tunes agree on. The lists and reasons on the way through all 120 doors are checked by the plain rules, as are those from random right chimes.
 - Which faults a table gets, and their words. Forty tables at each door, most of them spoiled, and every decoy are compared with the plain rules, and each fault has to mark a chime. Just which chimes it marks is tested by examples.
 - That work is saved under the right door, and a house lights only when it's solved. Two tabs play, undo, reload and move between two doors beside a model, and one saves after missing another's save, at the same door and at another.
-- That Start over's notice never promises an Undo that's gone. It's checked after generated runs of playing, undoing, waiting, leaving and another tab's saves, and after missed saves. A tab can't know of a save that it has missed until it hears of it or moves.
+- That Start over's notice never promises an Undo that's gone. It's checked after generated runs of playing, taking a head start, undoing, waiting, leaving and another tab's saves, and after missed saves. A tab can't know of a save that it has missed until it hears of it or moves.
 - That a player's door always has a next hint. Generated doors are made ready by "Show enough", and then finished by hints, and with the chimes placed in random orders. Verdicts, decoys and true clues on generated tables of up to 8 rows are also compared with the plain search.
 - Links. Generated doors and names read back as they were written, and a link that's cut anywhere, or has a character changed, is refused. One link is pinned, so that those which have been sent go on opening.
 - The two seconds. site/test/speed.mjs times the built page on the slowest tables that an automated hunt found, and none took more than about a tenth of a second on a desktop. No bound is proved.
-- All that the page draws and does: the table, the braid, notes, keys, dragging, Undo, links and small screens, including that a hint and its row are in sight together on a phone held either way.
+- All that the page draws and does: the table, the braid, notes, keys, dragging, Undo, the head start's button, links and small screens, including that a hint and its row are in sight together on a phone held either way.
 - The sound. Page tests check which chimes are struck, and when. site/test/sound.mjs then records the built page in Chromium, and measures each chime's pitch, side and fading, the knock, and that fast strikes don't clip. It also checks that sound starts at the first press, and again after the browser has paused it. Nothing checks that it sounds like a bell.
 
 ## The code
@@ -153,6 +161,7 @@ rules/plain.tests has the rules a second time, sharing none of the page's reason
 | rules/tune, peal, clue, grid, judge | The rules, and judging a table by them |
 | rules/reach, shortlist, deduce, hint | Solving in steps that a person could follow |
 | rules/puzzle, compose, door | Making each door's puzzle from its number |
+| rules/head_start | Choosing the row that a head start gives |
 | rules/search | Finding a table by trial, for decoys, verdicts and "Bring it home" |
 | rules/draft, plan | The setter's table, and the verdict on what they show |
 | rules/design, invitation, friends, scene | A player's door, its link, the work done there, and what an address opens |
@@ -161,7 +170,7 @@ rules/plain.tests has the rules a second time, sharing none of the page's reason
 | speaker | The synthesizer |
 | views | What's drawn, with a style sheet beside each file |
 
-On the streets, saves and links name only a door. So a change to the composer or the solver can change the puzzle under someone's saved work, and compose.tests pins all 120 doors to catch that. A friend's link holds its whole puzzle, but opens only if hints finish it, so hints must never be made weaker.
+On the streets, saves and links name only a door. So a change to the composer or the solver can change the puzzle under someone's saved work, and compose.tests pins all 120 doors to catch that. A save says only that a head start was taken, so rules/head_start.tests pins their rows too. A friend's link holds its whole puzzle, but opens only if hints finish it, so hints must never be made weaker.
 
 The page uses Stet's look, icons, dialog, menus, tabs, toasts, tooltips, shortcuts and extra/undo. It leaves out these parts:
 
