@@ -86,18 +86,20 @@ The brief leaves some things open, and these are the choices made here. Every ta
 
 ## What's proved
 
-These are about the code in site/src/rules, for every puzzle and table. They stop at values: that the page passes them the right ones, and words and draws their answers rightly, is only tested.
+These are about the code in site/src/rules, for every puzzle and table. That the page gives that code the right table, and words and draws its answers rightly, is only tested.
+
+Where "hints finish" a door below, the proof is about a *solver* that's made of the same steps as hints. That the Hint button finishes whatever the solver does is only tested. The button can also finish some tables that the solver can't. So "hints can't finish it" can be the wrong verdict, and "Show enough" can add a chime that the button doesn't need. REVIEWS.md has an example.
 
 **Puzzles**
 
 - Swapping neighboring pairs is the same thing as changing the order while no chime moves more than one place.
 - Each kind of clue allows just what it's described as allowing. The sentence that the player reads is only tested.
 - Any puzzle that's set starts and ends on 1 2 3 4 5. It has an answer that keeps rules 1 to 3 and every clue, and fits its given chimes, and no other table does. That any door gets a puzzle is only tested.
-- A puzzle has a decoy exactly when a second table would fit if tunes could repeat. Any that's set on the two hard streets has one.
+- A puzzle has a decoy exactly when a second table would fit if tunes could repeat. Any that's set on the two hard streets has one, since the code checks each that it makes, and tries again if it hasn't.
 
 **A head start**
 
-- It turns one row that had at least three gaps into that row of the answer, and changes no other row and no clue. The puzzle still has the same one answer, and the loop of hints that's described below finishes it.
+- It turns one row that had at least three gaps into that row of the answer, and changes no other row and no clue. The puzzle still has the same one answer, and hints finish it.
 - The puzzle has a decoy with it exactly when it had one without. The code checks this, and that hints finish it, for each row that it tries, and passes over any that fails. So that every door has a head start is only tested.
 - Placing, penciling, erasing and following a hint neither give a head start nor take one away. It's saved as part of the door's work, so all that's said under "Saving" covers it. When and where it's offered is only tested.
 
@@ -108,9 +110,9 @@ These hold whenever a search ends. That it does, and in time, is only tested.
 - "Bring it home" gives a full table that keeps the rules and every placed chime, and gives up only if there's no such table.
 - A change in the number of rows keeps the chimes in the rows that stay, and any new row has none.
 - A door shows just the spots that were chosen, and has just those of the chosen clues that are true. No false clue is offered. That every true one is offered is only tested.
-- The verdict is the first that applies. The spot that it marks is hidden, and another table that fits has a different chime there.
-- Hints finish the door with the chimes that "Show enough" adds, and don't if any one of them is left out. That it leaves something to solve, and changes nothing else, is only tested.
-- A door that's called ready, or that opens from any link, has something to solve and exactly one answer, and hints finish it. Here "hints" is a loop over the functions that hints are made from. That the Hint button gives the same steps is only tested.
+- The verdict is the first that applies, with the solver standing in for hints. The spot that it marks is hidden, and another table that fits has a different chime there.
+- Hints finish the door with the chimes that "Show enough" adds, and the solver doesn't if any one of them is left out. That it leaves something to solve, and changes nothing else, is only tested.
+- A door that's called ready, or that opens from any link, has something to solve and exactly one answer, and hints finish it.
 - Two doors count as the same just when they have the same rows, shown chimes and clues, in any order. Writing a door in a link, and reading it back, is only tested.
 
 **The table**
@@ -124,17 +126,18 @@ These hold whenever a search ends. That it does, and in time, is only tested.
 **Hints**
 
 - A hint points out a mistake exactly when some chime is wrong in the table that you asked about. It never places a chime that isn't in the answer, and never blames one that is. That there's always a next step is only tested.
-- Each reason for crossing out a tune is true of the table that you asked about. The tune does break that clue, or is in that row already, or leaves nothing that could go in that row.
+- Each reason for crossing out a tune is true of the table that you asked about. The tune does break the clue, or is already in the row that the hint names, or leaves no tune for the row that it names.
 - A list misses no tune that swaps could bring to its row, and where a chime is said to have one place to go, no tune within reach has it in another.
 - If a hint says that a tune fits, then putting it in that row of the table that you asked about marks no rule or clue as broken.
 - Whatever you've done to the table since you asked, "Fill it in" puts the hint's chimes in, and "Take it out" takes the wrong one out. Neither loses a right chime or adds a wrong one. The only other chimes that change are those in the way: one in a spot that's filled, or the same chime elsewhere in that row. That the hint which is up belongs to this door is only tested, after every event of the page tests.
 
 **Saving**
 
-- Recording the work at one door leaves the others' alone, and a door that has been solved stays so. It never replaces a table that the player hasn't seen. Any method that's added to `Progress` later has to keep every lit house, and all but one door's work.
+- Recording the work at one door leaves the others' alone, and a door that has been solved stays so. It never replaces a table that the player hasn't seen. No change to `Progress`, even one that's added later, can put a house's light out, or change the work at two doors at once.
 - The same goes for friends' doors, and opening one changes its name but no work. A change to the draft never replaces one that the setter hasn't seen.
 - The compiler checks that the page writes to storage in just six functions, and that asking for a hint uses none of them. Four save the streets' progress, the work at a friend's door, its name, and the draft, and each is proved to call the function that records that. The other two, in a file of their own, save the last door and the quiet choice. What the six write is only tested: that each saves just what was recorded, on top of the newest save, and leaves the other saves alone.
-- This stops at the browser's storage. If any part of a save can't be read, the player is told, and starts that one afresh. The browser keeps a copy of it, under a key that starts with "progress.unread", "friends.unread" or "draft.unread". A browser that's killed can lose the last minute's moves. If two tabs save within a few milliseconds, one change may be lost.
+
+Nothing is proved about the browser's storage itself. There are three saves: one for all 120 doors, one for all friends' doors, and the draft. If any part of one can't be read, the player is told, and that whole save starts afresh. The browser keeps a copy of it, under a key that starts with "progress.unread", "friends.unread" or "draft.unread". If storage is full or blocked, the player is told, and their new moves are lost at a reload. A browser that's killed can lose the last minute's moves. If two tabs save within a few milliseconds, one change may be lost.
 
 ## What's only tested
 
