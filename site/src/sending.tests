@@ -59,6 +59,28 @@ test "a door that hints can't finish has no link until Show enough is pressed" {
   expect verdict(tab) == "Ready to send." and tab.count(role(:dialog)) == 0
 }
 
+test "a door is ready when hints finish it only by crossing out a tune that rings later" {
+  (answer, givens, link) = each(
+    (
+      "12345 21345 21435 12435 12345",
+      "12345 ....5 ...3. 1...5 12345",
+      "/?friend=12345-00005-00030-10005-12345...47afb291",
+    ),
+    (
+      "12345 12354 13245 13254 12345",
+      "12345 1...4 .3.4. .3... 12345",
+      "/?friend=12345-10004-03040-03000-12345...8a1eca2c",
+    ),
+  )
+
+  setter = set_door(answer, givens)
+  expect verdict(setter) == "Ready to send." and send(setter) == link
+  friend = open_tab(link, browser: "friend")
+  expect shown(friend) == givens and friend.is_visible(echo)
+  follow_every_hint(friend)
+  expect shown(friend) == answer and friend.is_visible("The door opens")
+}
+
 test "a door opens in a fresh browser, and shares its work with the same door by another name" {
   setter = ready_door()
   friend = open_tab(send(setter, name: "Ann's <b>door</b>"), browser: "friend")
