@@ -1,9 +1,12 @@
 // Solves a grid in steps that a person could follow. Hints are these steps, and a puzzle is only
 // set if they finish it, so nobody has to guess.
 import ./clue { Clue }
+import ./following { follows_every_hint }
 import ./grid { Line, empty_line, fits, line_of }
 import ./judge { answers, suits }
+import ./puzzle { Puzzle }
 import ./reach { is_within_reach, reach_in }
+import ./sheet { Sheet }
 import ./shortlist { Option, Skill, can_come_to, is_true_of, objection_to, shortlist }
 import ./tune { Chime, Tune, all_chimes, chime_count }
 
@@ -157,6 +160,13 @@ pub fn step_by_later_rows(grid: [Line], clues: [Clue]) -> Step? {
 pub fn follow_hints(givens: [Line], clues: [Clue]) -> List<Line> {
   claim every rows: List<Tune> {
     if answers(rows, givens, clues) { answers(rows, result, clues) }
+  }
+
+  // It's the very table that the Hint button leaves them with.
+  claim every puzzle: Puzzle, sheets: List<Sheet> {
+    if puzzle.givens == givens and puzzle.clues == clues and follows_every_hint(puzzle, sheets) {
+      result == sheets[sheets.size - 1].over(givens)
+    }
   }
 
   var grid: List<Line> = givens

@@ -5,6 +5,8 @@ import ./grid { chime_at }
 import ./hint { hint_for }
 import ./plain { has_no_repeat, keeps, tables_fitting }
 import ./samples { any_round_trip, lines, rows_of, thinned, tunes }
+import ./puzzle { Puzzle }
+import ./sheet { Sheet }
 
 fn cells_shown_in(grid: [Line]) -> List<Cell> {
   List
@@ -103,5 +105,36 @@ test "Show enough makes a door ready, with no chime to spare, and never short of
   for cell in gaps {
     expect hint_for(puzzle, grid) is some(:step(_))
     grid[cell.row][cell.place] = plan.answer.rows[cell.row].chimes[cell.place]
+  }
+}
+
+// The table that a player ends with, who has these chimes and then only follows hints.
+fn after_every_hint(puzzle: Puzzle, cells: [Cell]) -> List<Line> {
+  var sheet = Sheet {}
+  for cell in cells {
+    sheet.place(cell, puzzle.answer.rows[cell.row].chimes[cell.place])
+  }
+
+  while hint_for(puzzle, sheet.over(puzzle.givens)) is some(hint) {
+    sheet = hint.followed_on(sheet)
+  }
+
+  sheet.over(puzzle.givens)
+}
+
+test "showing one more chime of a ready door leaves it ready, since hints still finish it" (
+  seed: u32,
+) {
+  set_time_limit(240s)
+  var rng = random.new(seed)
+  plan = any_plan(5 + rng.below(4), rng.below(25), edit rng)
+  ready = showing_too(plan, plan.enough())
+  puzzle = ready.design.puzzle() else panic("no puzzle")
+  gaps = gap_cells(puzzle.givens)
+  for cell in gaps {
+    expect after_every_hint(puzzle, [cell]) == plan.answer.rows.map(line_of)
+    easier = showing_too(ready, [cell])
+    expect easier.verdict() == if gaps.size > 1 { :ready } else { :nothing_left }
+    expect easier.enough() == []
   }
 }
