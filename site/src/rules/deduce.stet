@@ -1,7 +1,7 @@
 // Solves a grid in steps that a person could follow. Hints are these steps, and a puzzle is only
 // set if they finish it, so nobody has to guess.
 import ./clue { Clue }
-import ./following { follows_every_hint }
+import ./following { follows_every_hint, takes_next_step }
 import ./grid { Line, empty_line, fits, line_of }
 import ./judge { answers, suits }
 import ./puzzle { Puzzle }
@@ -91,7 +91,7 @@ fn Step.effort(self) -> Int {
 // A step only notices the repeats that it needs, and only in the rows above it. The player can see
 // them all, so a hint crosses out the rest too, which may settle more gaps. Puzzles are made
 // without this, since it would change them.
-pub fn cross_out_repeats(step: Step, grid: [Line]) -> Step {
+fn cross_out_repeats(step: Step, grid: [Line]) -> Step {
   claim result.row == step.row
   claim every rows: List<Tune>, clues: List<Clue> {
     if answers(rows, grid, clues)
@@ -138,9 +138,8 @@ fn crossed_if_repeated(option: Option, grid: [Line]) -> Option {
   Option { ..option, objection: :repeats(other) }
 }
 
-// Where no step is left, a row may still be settled by crossing out tunes that ring later. A hint
-// does that along with some other step, so a player who has taken just that step needs this one.
-pub fn step_by_later_rows(grid: [Line], clues: [Clue]) -> Step? {
+// Where no other step is left, a row may still be settled by crossing out tunes that ring later.
+fn step_by_later_rows(grid: [Line], clues: [Clue]) -> Step? {
   claim if result is some(step) {
     is_certain(step, grid, clues) and is_well_weighed(step, grid, clues)
   }
@@ -154,6 +153,22 @@ pub fn step_by_later_rows(grid: [Line], clues: [Clue]) -> Step? {
   }
 
   none
+}
+
+// The step that the Hint button offers, where no chime is wrong.
+pub fn next_step(grid: [Line], clues: [Clue]) -> Step? {
+  // It fills a gap, so hints can't go on for ever.
+  claim if result is some(step) {
+    any place in 0..chime_count {
+      grid[step.row][place] is none and step.found[place] is not none
+    }
+  }
+
+  easiest = easiest_step(grid, clues) else try step_by_later_rows(grid, clues)
+  step = cross_out_repeats(easiest, grid)
+
+  // If every tune is crossed out, the grid has no answer.
+  if step.found == empty_line { none } else { step }
 }
 
 // What a player gets by following one hint after another, and doing nothing else.
@@ -170,12 +185,38 @@ pub fn follow_hints(givens: [Line], clues: [Clue]) -> List<Line> {
   }
 
   var grid: List<Line> = givens
-  while easiest_step(grid, clues) is some(easiest) {
-    step = cross_out_repeats(easiest, grid)
+  spec var round = 0
+  while next_step(grid, clues) is some(step) {
+    invariant every rows: List<Tune> {
+      if answers(rows, givens, clues) { answers(rows, grid, clues) }
+    }
 
-    // Every tune is crossed out, so the grid has no answer.
-    if step.found == empty_line { break }
+    invariant every puzzle: Puzzle, sheets: List<Sheet> {
+      if puzzle.givens == givens and puzzle.clues == clues and follows_every_hint(puzzle, sheets) {
+        0 <= round < sheets.size and grid == sheets[round].over(givens)
+      }
+    }
+
+    prove every puzzle: Puzzle, sheets: List<Sheet> {
+      if puzzle.givens == givens and puzzle.clues == clues and follows_every_hint(puzzle, sheets) {
+        round + 1 < sheets.size
+          and sheets[round + 1].over(givens)
+            == grid.with_item_at(step.row, merged(grid[step.row], step.found))
+      }
+    } by {
+      takes_next_step(puzzle, sheets, round)
+    }
+
     grid[step.row] = merged(grid[step.row], step.found)
+    spec round += 1
+  }
+
+  prove every puzzle: Puzzle, sheets: List<Sheet> {
+    if puzzle.givens == givens and puzzle.clues == clues and follows_every_hint(puzzle, sheets) {
+      round == sheets.size - 1
+    }
+  } by {
+    takes_next_step(puzzle, sheets, round)
   }
 
   grid
@@ -207,6 +248,10 @@ pub fn work_out(givens: [Line], clues: [Clue], skill: Skill) -> List<Line> {
 pub fn merged(line: Line, found: Line) -> Line {
   claim every tune: Tune {
     if fits(tune, line) and fits(tune, found) { fits(tune, result) }
+  }
+
+  claim every place in 0..chime_count {
+    result[place] == if found[place] is none { line[place] } else { found[place] }
   }
 
   var both = line

@@ -3,7 +3,9 @@ import json { Json }
 import ./clue { Clue, possible_clues }
 import ./deduce { follow_hints }
 import ./grid { Line, is_full }
-import ./puzzle { Puzzle }
+import ./judge { answers }
+import ./puzzle { Puzzle, has_home_ends }
+import ./tune { Tune }
 
 pub const fewest_rows = 5
 pub const most_rows = 13
@@ -46,6 +48,16 @@ pub fn Design.puzzle(self) -> Puzzle? {
       and puzzle.clues == @clues
       and not is_full(@givens)
       and is_full(follow_hints(@givens, @clues))
+  }
+
+  // No door that has an answer and something to solve is refused if hints fill it.
+  claim every rows: List<Tune> {
+    if answers(rows, @givens, @clues)
+        and has_home_ends(@givens)
+        and not is_full(@givens)
+        and is_full(follow_hints(@givens, @clues)) {
+      result is not none
+    }
   }
 
   if not @givens.any(line => line.has(none)) { return none }

@@ -1,5 +1,5 @@
 // A hint points out a mistake if there is one, and otherwise gives the easiest next step.
-import ./deduce { Step, cross_out_repeats, easiest_step, is_truthful, step_by_later_rows }
+import ./deduce { Step, is_truthful, next_step }
 import ./grid { Cell, Line, chime_at, completes, fits, line_of, with_tune }
 import ./judge { adds_no_fault, faults_in, suits }
 import ./puzzle { Puzzle }
@@ -30,6 +30,11 @@ pub fn hint_for(puzzle: Puzzle, grid: [Line]) -> Hint? {
   // If any chime is wrong, that's pointed out first.
   claim (result is some(:mistake(_, _))) == not completes(puzzle.answer.rows, grid)
 
+  // Otherwise it's the table's next step.
+  claim if completes(puzzle.answer.rows, grid) {
+    result == next_step(grid, puzzle.clues).map(step => Hint.step(step))
+  }
+
   // Every reason that it gives is so.
   claim if result is some(:step(step)) { is_truthful(step, grid, puzzle.clues) }
 
@@ -51,8 +56,7 @@ pub fn hint_for(puzzle: Puzzle, grid: [Line]) -> Hint? {
   }
 
   prove completes(puzzle.answer.rows, grid)
-  easiest = easiest_step(grid, puzzle.clues) else try step_by_later_rows(grid, puzzle.clues)
-  next = cross_out_repeats(easiest, grid)
+  next = try next_step(grid, puzzle.clues)
   prove every tune: Tune {
     if suits(tune, grid, puzzle.clues, next.row) and not grid.has(line_of(tune)) {
       faults_in(with_tune(grid, next.row, tune), puzzle.clues).is_empty()
@@ -93,7 +97,7 @@ pub fn Hint.followed_on(self, sheet: Sheet) -> Sheet {
 }
 
 // What following the hint leaves in a cell that had `was` in it.
-spec fn Hint.leaves(self, cell: Cell, was: Chime?) -> Chime? {
+pub spec fn Hint.leaves(self, cell: Cell, was: Chime?) -> Chime? {
   match self {
     :mistake(at, chime) => if cell == at and was == chime { none } else { was }
     :step(step) => if cell.row != step.row {

@@ -1,6 +1,6 @@
 import random
 import ./compose { puzzle_at }
-import ./deduce { merged, work_out }
+import ./deduce { easiest_step, merged, work_out }
 import ./door { Door, Street, all_doors }
 import ./grid { tune_in }
 import ./head_start { head_start_for }

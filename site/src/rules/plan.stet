@@ -82,7 +82,9 @@ pub fn Plan.verdict(self) -> Verdict {
     }
   }
 
-  // A door is ready just when its link would open.
+  // A door is ready just when it has something to solve and hints fill it, and so just when its
+  // link would open.
+  claim (result == :ready) == (not is_full(givens) and is_full(follow_hints(givens, @design.clues)))
   claim (result == :ready) == (@design.puzzle() is not none)
 
   gaps = gap_cells(@design.givens)
@@ -110,7 +112,7 @@ pub fn Plan.enough(self) -> List<Cell> {
     added.push(gaps[gaps.size / 2])
   }
 
-  // Hints don't always gain by an extra chime, so dropping one can make an earlier one spare.
+  // A chime that was added later can make an earlier one spare.
   while added.first_where(cell => gap_cells(@hinted_with(without(added, cell))).is_empty())
       is some(spare) {
     added = without(added, spare)

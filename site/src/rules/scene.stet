@@ -8,6 +8,11 @@ pub fn Scene.from_link(code: Str) -> Scene {
   // No link opens a door that isn't ready.
   claim result == :bad_link or (result is :friend(it) and it.design.puzzle() is not none)
 
+  // One that can be read opens its door, if that's ready.
+  claim if Invitation.from_code(code) is some(it) and it.design.puzzle() is not none {
+    result == :friend(it)
+  }
+
   invitation = Invitation.from_code(code) else return :bad_link
   if invitation.design.puzzle() is none { :bad_link } else { :friend(invitation) }
 }
