@@ -16,6 +16,13 @@ pub fn shown(tab: BrowserTab) -> Text {
 // Rows and places count from 1 here, as they do on the page.
 pub fn square(row: Int, place: Int) -> Text { css("#square-{row - 1}-{place - 1}") }
 
+// The row and place of the picked spot.
+pub fn picked(tab: BrowserTab) -> (Int, Int) {
+  id = tab.attribute(css(".square[aria-selected=true]"), "id") else panic("it has no id")
+  [_, row, place] = id.split('-').list().map(part => part.to_int() else 0) else panic("isn't a spot")
+  (row + 1, place + 1)
+}
+
 pub fn status(tab: BrowserTab) -> Text { tab.texts(css(".standing")).join("") }
 
 pub fn put(tab: BrowserTab, row: Int, place: Int, chime: Int) {

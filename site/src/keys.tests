@@ -1,0 +1,39 @@
+// Which keys reach the table, wherever the focus is.
+import test_tabs { BrowserTab, css, open_blank_tab, open_tab, wait }
+import ./player { SilentSpeaker, expect_in_sight, picked, shown, square }
+import ./speaker { Speaker }
+
+with test_tabs, Speaker = SilentSpeaker {}
+
+const friends_link = "/?friend=12345-00000-00030-10005-12345...ca8c35b4"
+
+fn press_each(tab: BrowserTab, keys: [Str]) {
+  for key in keys { tab.press(key) }
+}
+
+test "the arrows move about the table once a house is chosen, even the one that's open" {
+  tab = open_blank_tab()
+  tab.resize(1366, 650)
+  tab.visit(each("/", "/?door=larkspur-2"))
+  house = css(".house:nth-child(2)")
+  if each(true, false) { tab.click(house) } else { tab.press_in(house, "enter") }
+  press_each(tab, ["down", "right", "4"])
+  expect shown(tab) == "12345 2.... .24.. .15.. .2.5. ...35 12345"
+  wait(1s)
+  expect_in_sight(tab, 1366, 650, [square(3, 3)])
+
+  before = picked(tab)
+  tab.click(css("[role=tab]:nth-child(1)"))
+  tab.press("right")
+  expect tab.is_visible("30 Market Row") and picked(tab) == before
+}
+
+test "they do after a friend's house too" {
+  tab = open_tab(friends_link)
+  tab.visit("/?door=larkspur-1")
+  tab.click("Friends' doors")
+  house = css(".house")
+  if each(true, false) { tab.click(house) } else { tab.press_in(house, "enter") }
+  press_each(tab, ["down", "right", "1"])
+  expect shown(tab) == "12345 ..... .1.3. 1...5 12345"
+}
