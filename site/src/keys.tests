@@ -37,3 +37,26 @@ test "they do after a friend's house too" {
   press_each(tab, ["down", "right", "1"])
   expect shown(tab) == "12345 ..... .1.3. 1...5 12345"
 }
+
+// A digit reaches the table from anywhere, so an arrow that didn't would send it to the wrong spot.
+test "the arrows move the picked spot from every stop of Tab that has no use for them" {
+  set_time_limit(120s)
+  tab = open_tab(each("/?door=market-1", "/?door=draft", friends_link))
+  var stops = 0, is_at_houses = false
+  while not is_at_houses {
+    for (key, moved) in [("down", (4, 3)), ("left", (3, 2))] {
+      tab.click(square(3, 3))
+      tab.focus("Set a door")
+      for _ in 0..stops { tab.press("tab") }
+      is_at_houses = tab.count(css(".house:focus")) > 0
+      is_street = tab.count(css("[role=tab]:focus")) > 0
+      opens_list = tab.count(css("[aria-haspopup]:focus")) > 0 and key == "down"
+      tab.press(key)
+      expect picked(tab) == if is_street or opens_list { (3, 3) } else { moved }
+      if opens_list { tab.press("escape") }
+      if is_street and key == "left" { tab.press("right") }
+    }
+
+    stops += 1
+  }
+}
