@@ -24,19 +24,15 @@ pub view Streets() {
     }
   }
 
-  // The arrow keys belong to the tabs here, and mustn't also move about the table.
-  <nav
-    id="streets"
-    class="streets"
-    aria-label="Doors"
-    on.keydown={if event.key.starts_with("Arrow") { event.stop_propagation() }}
-  >
+  <nav id="streets" class="streets" aria-label="Doors">
+    // On the streets' names, the arrows go from street to street, and not about the table.
     <tabs.Tabs
       id="street"
       aria-label="Streets"
       items={quarters}
       selected={@quarter}
       on.select={@quarter = value}
+      on.keydown={if event.key.starts_with("Arrow") { event.stop_propagation() }}
     >
       view label(each_quarter) { <Sign quarter={each_quarter}/> }
     </tabs.Tabs>
