@@ -1,6 +1,6 @@
 // Which keys reach the table, wherever the focus is.
 import test_tabs { BrowserTab, css, open_blank_tab, open_tab, wait }
-import ./player { SilentSpeaker, expect_in_sight, picked, shown, square }
+import ./player { SilentSpeaker, chosen, expect_in_sight, picked, shown, square }
 import ./speaker { Speaker }
 
 with test_tabs, Speaker = SilentSpeaker {}
@@ -59,4 +59,36 @@ test "the arrows move the picked spot from every stop of Tab that has no use for
 
     stops += 1
   }
+}
+
+const home = "12345 21435 24153 24135 21453 12435 12345"
+
+fn full_draft() -> BrowserTab {
+  tab = open_tab("/")
+  for label in ["Set a door", "Bring it home"] { tab.click(label) }
+  tab
+}
+
+fn is_list_open(tab: BrowserTab) -> Bool { tab.count(css("[role=listbox], [role=menu]")) > 0 }
+
+test "Backspace and Delete in the list of rows erase nothing, and Escape then closes it" {
+  tab = full_draft()
+  tab.click("Rows")
+  press_each(tab, ["1", "backspace", "delete"])
+  expect is_list_open(tab)
+  tab.press("escape")
+  expect not is_list_open(tab) and shown(tab) == home
+  tab.click("Rows")
+  press_each(tab, ["1", "1", "enter"])
+  expect shown(tab) == "12345 21435 24153 24135 21453 12435 ..... ..... ..... ..... 12345"
+}
+
+test "Escape closes a menu of clues after Backspace or Delete" {
+  tab = full_draft()
+  for label in ["Choose the clues", "Kept apart"] { tab.click(label) }
+  tab.press(each("backspace", "delete"))
+  expect is_list_open(tab)
+  tab.press("escape")
+  expect not is_list_open(tab) and tab.count(css(".chosen")) == 0
+  expect chosen(tab) == "12345 ..... ..... ..... ..... ..... 12345"
 }
