@@ -1,6 +1,8 @@
 // Which keys reach the table, wherever the focus is.
 import test_tabs { BrowserTab, css, open_blank_tab, open_tab, wait }
-import ./player { SilentSpeaker, chosen, expect_in_sight, picked, shown, square }
+import ./player {
+  SilentSpeaker, choose_rows, chosen, expect_in_sight, picked, saves, shown, square,
+}
 import ./speaker { Speaker }
 
 with test_tabs, Speaker = SilentSpeaker {}
@@ -91,4 +93,29 @@ test "Escape closes a menu of clues after Backspace or Delete" {
   tab.press("escape")
   expect not is_list_open(tab) and tab.count(css(".chosen")) == 0
   expect chosen(tab) == "12345 ..... ..... ..... ..... ..... 12345"
+}
+
+test "while any list is open, no key but its own choice reaches the table, and Escape closes it" {
+  set_time_limit(120s)
+  tab = full_draft()
+
+  // Undo and Redo both have something to do.
+  choose_rows(tab, 8)
+  tab.click("Undo")
+  tab.click(square(3, 3))
+  list = each("Rows", "Kept apart", "In order", "Never there", "On the move", "Swap marks")
+  if list != "Rows" { tab.click("Choose the clues") }
+  before = (saves(tab), picked(tab))
+  every_shortcut = (typing + others).map(command => command.keys.replace("mod", "ctrl"))
+  for key in every_shortcut + ["home", "end", "pageup", "pagedown", "f8", "shift+backspace"] {
+    tab.click(list)
+    tab.press(key)
+    expect is_list_open(tab) and shown(tab) == home and (saves(tab), picked(tab)) == before
+    tab.press("escape")
+    expect not is_list_open(tab) and (saves(tab), picked(tab)) == before
+  }
+
+  // The table has its keys back at once.
+  tab.press("right")
+  expect picked(tab) == (before.1.0, before.1.1 + 1)
 }
