@@ -45,8 +45,14 @@ pub const others: List<Command<Shortcut>> = [
 
 var listener = shortcuts.Listener()
 
+// A list lets through the keys that it has no use for. A shortcut would then change the table
+// behind it, and take away the focus that it needs to hear Escape.
+fn is_list_open() -> Bool {
+  not Window.find("[role=listbox], [role=menu]", "id").is_empty()
+}
+
 pub fn press(event: KeyEvent) {
-  if game.scene == :bad_link { return }
+  if game.scene == :bad_link or is_list_open() { return }
   shortcut = @listener.press(event, typing + others) else return
   if event.repeat and shortcut is not :move(_) | :undo | :redo { return }
   match shortcut {

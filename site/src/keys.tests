@@ -71,15 +71,15 @@ fn full_draft() -> BrowserTab {
   tab
 }
 
-fn is_list_open(tab: BrowserTab) -> Bool { tab.count(css("[role=listbox], [role=menu]")) > 0 }
+fn shows_list(tab: BrowserTab) -> Bool { tab.count(css("[role=listbox], [role=menu]")) > 0 }
 
 test "Backspace and Delete in the list of rows erase nothing, and Escape then closes it" {
   tab = full_draft()
   tab.click("Rows")
   press_each(tab, ["1", "backspace", "delete"])
-  expect is_list_open(tab)
+  expect shows_list(tab)
   tab.press("escape")
-  expect not is_list_open(tab) and shown(tab) == home
+  expect not shows_list(tab) and shown(tab) == home
   tab.click("Rows")
   press_each(tab, ["1", "1", "enter"])
   expect shown(tab) == "12345 21435 24153 24135 21453 12435 ..... ..... ..... ..... 12345"
@@ -89,9 +89,9 @@ test "Escape closes a menu of clues after Backspace or Delete" {
   tab = full_draft()
   for label in ["Choose the clues", "Kept apart"] { tab.click(label) }
   tab.press(each("backspace", "delete"))
-  expect is_list_open(tab)
+  expect shows_list(tab)
   tab.press("escape")
-  expect not is_list_open(tab) and tab.count(css(".chosen")) == 0
+  expect not shows_list(tab) and tab.count(css(".chosen")) == 0
   expect chosen(tab) == "12345 ..... ..... ..... ..... ..... 12345"
 }
 
@@ -110,9 +110,9 @@ test "while any list is open, no key but its own choice reaches the table, and E
   for key in every_shortcut + ["home", "end", "pageup", "pagedown", "f8", "shift+backspace"] {
     tab.click(list)
     tab.press(key)
-    expect is_list_open(tab) and shown(tab) == home and (saves(tab), picked(tab)) == before
+    expect shows_list(tab) and shown(tab) == home and (saves(tab), picked(tab)) == before
     tab.press("escape")
-    expect not is_list_open(tab) and (saves(tab), picked(tab)) == before
+    expect not shows_list(tab) and (saves(tab), picked(tab)) == before
   }
 
   // The table has its keys back at once.
