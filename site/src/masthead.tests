@@ -27,3 +27,18 @@ test "on a small phone, every button is whole, and a tap opens How to play" {
   tab.finger_up()
   expect tab.is_visible(role(:dialog, "How to play"))
 }
+
+test "they're whole at every width of that layout, with a finger or a mouse" {
+  set_time_limit(120s)
+  tab = open_blank_tab()
+  if each(true, false) { tab.add_touch_screen() }
+  tab.visit("/")
+  for width in 560..=992 by 8 {
+    height = if width % 16 == 0 { 320 } else { 480 }
+    tab.resize(width, height)
+    expect_whole_buttons(tab, width, height)
+
+    // The link is the one button with words, which mustn't spill out of it.
+    expect not tab.overflows_horizontally("Set a door")
+  }
+}
