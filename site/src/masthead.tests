@@ -1,4 +1,4 @@
-// The buttons at the top, in a window that has the sideways layout.
+// The buttons at the top, where there's little room for them.
 import test_tabs { BrowserTab, css, open_blank_tab, role }
 import ./player { SilentSpeaker, expect_in_sight }
 import ./speaker { Speaker }
@@ -28,7 +28,7 @@ test "on a small phone, every button is whole, and a tap opens How to play" {
   expect tab.is_visible(role(:dialog, "How to play"))
 }
 
-test "they're whole at every width of that layout, with a finger or a mouse" {
+test "they're whole at every width of the sideways layout, with a finger or a mouse" {
   set_time_limit(120s)
   tab = open_blank_tab()
   if each(true, false) { tab.add_touch_screen() }
@@ -41,4 +41,13 @@ test "they're whole at every width of that layout, with a finger or a mouse" {
     // The link is the one button with words, which mustn't spill out of it.
     expect not tab.overflows_horizontally("Set a door")
   }
+}
+
+test "they fit the narrowest upright phone too" {
+  tab = open_blank_tab()
+  tab.add_touch_screen()
+  tab.resize(320, 568)
+  tab.visit("/")
+  expect_in_sight(tab, 320, 568, [css("h1"), css(".masthead :is(a, button)")])
+  expect not tab.overflows_horizontally(css("html"))
 }

@@ -14,6 +14,7 @@ h1 {
 
 em { color: var(--brass); white-space: nowrap; }
 
+.buttons { display: contents; }
 button { color: var(--soft); font-size: 1.15rem; }
 
 .set { border: 1px solid #e9c46f66; color: var(--brass); }
@@ -41,6 +42,13 @@ button { color: var(--soft); font-size: 1.15rem; }
     text-align: center;
     white-space: normal;
   }
+}
+
+/* The buttons go under the title if there's no room for both. */
+@media (max-width: 22rem), (35rem <= width <= 62rem) and (height <= 30rem) {
+  .masthead { flex-wrap: wrap; row-gap: 0.15rem; }
+  h1, .buttons { flex: 1 1 min-content; }
+  .buttons { display: flex; align-items: center; justify-content: end; }
 }
 
 @media (35rem <= width <= 62rem) and (height <= 30rem) {
