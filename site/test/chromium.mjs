@@ -103,6 +103,18 @@ class Tab {
     await this.until(`document.querySelector(".square")`)
   }
 
+  async visit(query, condition) {
+    const url = await this.evaluate(`document.body.replaceChildren(), location.origin + "/${query}"`)
+    await this.send("Page.navigate", { url })
+    await this.until(condition)
+  }
+
+  async press(...keys) {
+    for (const key of keys) {
+      for (const type of ["keyDown", "keyUp"]) await this.send("Input.dispatchKeyEvent", { type, key })
+    }
+  }
+
   async evaluate(expression, userGesture = false) {
     const { result, exceptionDetails } = await this.send("Runtime.evaluate", {
       expression, userGesture, awaitPromise: true, returnByValue: true,

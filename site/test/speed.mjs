@@ -15,13 +15,7 @@ async function openDraft(tab, table) {
 
   const draft = JSON.stringify({ rows: rows.length, sheet: { chimes } })
   await tab.evaluate(`localStorage.setItem("draft", '${draft}')`)
-  await go(tab, "?door=draft", `document.querySelector(".composer")`)
-}
-
-async function go(tab, query, condition) {
-  const url = await tab.evaluate(`document.body.replaceChildren(), location.origin + "/${query}"`)
-  await tab.send("Page.navigate", { url })
-  await tab.until(condition)
+  await tab.visit("?door=draft", `document.querySelector(".composer")`)
 }
 
 async function inTime(context, what, work) {
@@ -64,7 +58,7 @@ test("thirteen rows are filled, judged and made ready in time", context => withP
     await press(context, tab, "Show enough", `${textOf(".verdict")} === "Ready to send."`)
     await press(context, tab, "Send it", textOf("dialog a"))
     const query = await tab.evaluate(`document.querySelector("dialog a").search`)
-    await inTime(context, "Opening it", () => go(tab, query, textOf(".gap") + ` === ""`))
+    await inTime(context, "Opening it", () => tab.visit(query, textOf(".gap") + ` === ""`))
   }
 }))
 
@@ -73,6 +67,6 @@ test("a link with nothing to go on is refused in time", context => withPage("", 
   for (const clues of ["", ones, "r1-r2-r3-r4-r5", Array(1000).fill("xx12").join("-")]) {
     const body = `12345${"-00000".repeat(11)}-12345.${clues}.`
     const query = `?friend=${body}.${crc32(body).toString(16).padStart(8, "0")}`
-    await inTime(context, "Refusing it", () => go(tab, query, textOf(".bad-link")))
+    await inTime(context, "Refusing it", () => tab.visit(query, textOf(".bad-link")))
   }
 }))
