@@ -11,7 +11,7 @@ const readable = 4.5, plain = 3
 // The page is drawn at twice its size, so that a thin stroke has pixels of its full color.
 const scale = 2
 
-// A mark has to cover this many of the page's pixels, which is about a thin ring round a chime.
+// A mark has to cover this many of the page's pixels, which even a thin ring round a chime does.
 const smallestMark = 60
 
 // This runs in the page, and reads the pictures that are taken of it.
@@ -131,4 +131,106 @@ inBothThemes("the draft's link and street can be read, and its picked spot shows
   await push(tab, "Bring it home", "#choose-clues:enabled")
   await push(tab, "Choose the clues", ".verdict")
   await expectChange(tab, square(2, 2), () => tab.press("ArrowRight"), "The picked chime")
+})
+
+// Each class or attribute that tells the player something, and what it's put on.
+const marks = [
+  [".square[aria-selected=true]", "aria-selected"],
+  [".square[aria-invalid=true].given", "aria-invalid"],
+  [".square[aria-invalid=true]:not(.given)", "aria-invalid"],
+  [".board:not(.solved) .given", "given"],
+  [".in-doubt", "in-doubt"],
+  [".hinted", "hinted"],
+  [".clue.broken", "broken"],
+  [".swap-mark.broken", "broken"],
+  [".ringing", "ringing"],
+  [".tools [aria-pressed=true]", "aria-pressed"],
+  [".masthead [aria-pressed=true]", "aria-pressed"],
+  [".set[aria-current]", "aria-current"],
+  ["[role=tab][aria-selected=true]", "aria-selected"],
+  [".house[aria-current]", "aria-current"],
+  [".house.opened", "opened"],
+]
+
+// Takes the mark off the element, or puts it back.
+function toggleMark(element, name) {
+  if (!name.startsWith("aria-")) return element.classList.toggle(name)
+  const removed = element.getAttributeNode(name)
+  if (removed) element.removed = element.removeAttributeNode(removed)
+  else element.setAttributeNode(element.removed)
+}
+
+const friend = "?friend=12345-00000-00030-10005-12345...ca8c35b4"
+
+// Goes through the page's screens. `stop` is given the part that's on top.
+async function tour(tab, stop) {
+  await tab.visit("?door=market-1", find(".square"))
+  await stop(".page")
+
+  // These break the clue, the mark and the rule about moving, beside a given chime.
+  const put = async (row, place, ...chimes) => {
+    await tab.evaluate(`${find(square(row, place))}.click()`)
+    await tab.press(...chimes)
+  }
+
+  await put(6, 1, "2", "1", "4", "5", "3")
+  await put(7, 1, "1", "4", "5")
+  await put(2, 5, "1")
+  await put(3, 1, "3", "h", "p")
+  await push(tab, "Place chimes silently", ".masthead [aria-pressed=true]")
+
+  // A row rings too briefly for its picture to be taken.
+  await tab.evaluate(`${find("#row-8")}.classList.add("ringing")`)
+  await stop(".page")
+  await push(tab, "How to play", "dialog")
+  await stop("dialog")
+
+  await tab.visit(friend, find(".square"))
+  await put(2, 1, "2", "1", "3", "4", "5")
+  await put(3, 1, "2", "1", "4", "5")
+  await put(4, 2, "2", "4", "3")
+  await tab.until(find(".welcome"))
+  await tab.visit(friend, find(".welcome"))
+  await stop(".page")
+
+  await tab.visit("?door=draft", find(".composer"))
+  await stop(".page")
+  await push(tab, "Rows", "[role=listbox]")
+  await stop("[role=listbox]")
+  await tab.press("Escape")
+  await push(tab, "Bring it home", "#choose-clues:enabled")
+  await push(tab, "Choose the clues", ".verdict")
+  await stop(".page")
+  await push(tab, "In order", "[role=menu]")
+  await tab.press("ArrowDown")
+  await stop("[role=menu]")
+  await tab.press("Enter")
+  await push(tab, "Show enough", "#send")
+  await stop(".page")
+  await push(tab, "Send it", "dialog")
+  await stop("dialog")
+
+  await tab.visit("?friend=", find(".bad-link"))
+  await stop(".page")
+}
+
+inBothThemes("every button, link and chime can be read on every screen", tab => {
+  return tour(tab, top => expectReadable(tab, `${top} :is(button, a:not(.house), .house span, .disc)`))
+})
+
+inBothThemes("every mark can be seen, where it first comes", async tab => {
+  const unseen = new Set(marks)
+  await tour(tab, async top => {
+    for (const mark of unseen) {
+      const [selector, name] = mark
+      if (!await tab.evaluate(`Boolean(window.marked = ${find(`${top} ${selector}`)})`)) continue
+      const toggle = () => tab.evaluate(`(${toggleMark})(marked, "${name}"), null`)
+      await tab.evaluate(`marked.dataset.marked = "${marks.indexOf(mark)}"`)
+      await expectChange(tab, `[data-marked="${marks.indexOf(mark)}"]`, toggle, selector)
+      await toggle()
+      unseen.delete(mark)
+    }
+  })
+
+  assert.deepEqual([...unseen], [], "the tour never came to these")
 })
