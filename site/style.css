@@ -233,3 +233,13 @@
 
   .page:has(.hint) .toasts { display: none; }
 }
+
+/* A high-contrast theme drops shadows and backgrounds, so the views draw their marks again with
+   lines and the theme's own colors. The look exempts whatever is pressed, selected or current from
+   the theme, so a view that colors such a thing has to give it the theme's colors too. */
+@media (forced-colors: active) {
+  :focus-visible { outline-color: CanvasText; }
+
+  /* The theme has a color for a disabled button, which can't be read if it's faded as well. */
+  button:disabled { opacity: 1; }
+}

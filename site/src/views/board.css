@@ -196,3 +196,19 @@
 @media (35rem <= width <= 62rem) and (height <= 30rem) {
   .board { --square-width: min(7vw, 4.1rem); --gutter: min(5.75vw, 3.4rem); --row-height: 2.9rem; }
 }
+
+@media (forced-colors: active) {
+  .hinted { outline: 2px solid CanvasText; outline-offset: -2px; }
+  .ringing .bell { outline: 3px solid Highlight; }
+  .board:not(.solved) .square[aria-selected="true"]::before { border: 3px solid Highlight; }
+  .board .tune .square:focus-visible::before { border: 4px solid Highlight; }
+  .square :global(.disc) { border: 2px solid CanvasText; }
+
+  .given :global(.disc), .solved :global(.disc), .swap-mark.broken {
+    background: CanvasText;
+    color: Canvas;
+    forced-color-adjust: none;
+  }
+
+  .square[aria-invalid="true"] :global(.disc) { outline-color: CanvasText; }
+}

@@ -16,3 +16,7 @@
 .thread { stroke: var(--chime); stroke-width: 6px; }
 .leap .casing { display: none; }
 .leap .thread { stroke: var(--wrong); stroke-width: 2px; stroke-dasharray: 5 5; }
+
+@media (forced-colors: active) {
+  .casing { stroke: Canvas; }
+}

@@ -45,3 +45,7 @@ li, p { margin: 0; }
   .clue { padding: 0.2rem 0.5rem; font-size: 0.85rem; }
   .key { font-size: 0.8rem; line-height: 1.3; }
 }
+
+@media (forced-colors: active) {
+  .clue.broken { outline: 3px solid CanvasText; outline-offset: -3px; }
+}

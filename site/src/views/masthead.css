@@ -54,3 +54,7 @@ button { color: var(--soft); font-size: 1.15rem; }
 @media (35rem <= width <= 62rem) and (height <= 30rem) {
   h1 { font-size: 2.5vw; }
 }
+
+@media (forced-colors: active) {
+  .set[aria-current], button[aria-pressed="true"] { background: Highlight; color: HighlightText; }
+}

@@ -98,3 +98,8 @@ h2 {
   /* The bell is too small to press here, so the picture around it counts too. */
   .push::after { content: ""; position: absolute; inset: -1.5rem -1.3rem -1.6rem -4rem; }
 }
+
+/* The picture keeps its colors, so the bell in it has to as well. */
+@media (forced-colors: active) {
+  .push { forced-color-adjust: none; }
+}

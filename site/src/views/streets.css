@@ -111,3 +111,10 @@ small { color: inherit; font-size: clamp(0.65rem, 2.8vw, 0.75rem); font-weight: 
   .name { font-size: 0.8rem; }
   small { font-size: 0.65rem; }
 }
+
+@media (forced-colors: active) {
+  .streets :global([role="tab"][aria-selected="true"]), .house[aria-current] span {
+    background: Highlight;
+    color: HighlightText;
+  }
+}

@@ -32,3 +32,7 @@ button:hover:enabled { background: #ffffff24; }
   .tools { grid-template-columns: none; grid-auto-flow: column; gap: 0.25rem; }
   button { gap: 0; padding-block: 0.3rem; }
 }
+
+@media (forced-colors: active) {
+  .tools button[aria-pressed="true"] { background: Highlight; color: HighlightText; }
+}
