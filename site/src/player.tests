@@ -19,7 +19,7 @@ pub fn square(row: Int, place: Int) -> Text { css("#square-{row - 1}-{place - 1}
 // The row and place of the picked spot.
 pub fn picked(tab: BrowserTab) -> (Int, Int) {
   id = tab.attribute(css(".square[aria-selected=true]"), "id") else panic("it has no id")
-  [_, row, place] = id.split('-').list().map(part => part.to_int() else 0) else panic("isn't a spot")
+  [row, place] = id.split('-').list().filter_map(part => part.to_int()) else panic("isn't a spot")
   (row + 1, place + 1)
 }
 

@@ -51,6 +51,7 @@ test("thirteen rows are filled, judged and made ready in time", context => withP
   for (const table of [
     "12345 ..... ..... ..... ..... ..... ..... ..... ..... ..... ..... ..... 12345",
     "12345 21354 12354 21345 21435 24153 42153 41235 41253 14235 14253 ..... 12345",
+    "12345 21345 12435 14253 41235 14325 13452 13425 31245 13254 12354 ..... 12345",
   ]) {
     await openDraft(tab, table)
     await press(context, tab, "Bring it home", `!document.querySelector(".gap")`)
