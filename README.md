@@ -6,18 +6,20 @@ It's written in Stet, whose pages are experimental. It has only been tried in Ch
 
     stet run --watch       # serves it at http://127.0.0.1:8080, and needs Node 22.15 or later
     stet prove             # proves the claims
-    stet test --scripts    # runs the tests, some of them in Chromium, and listens to and times the page
+    stet test --scripts    # runs the tests, some of them in Chromium, and listens to, looks at and times the page
     stet release           # writes the site to site/dist
 
 ## How to play
 
 - Pick a spot, and then strike a chime or type its number. Or drag a chime up or down to lay its thread. A chime that you've already put in that row moves. The pencil makes notes. Backspace empties the spot that you typed in last, and then the one before. A finger beside a chime scrolls the page, and places nothing.
+- The arrows move about the table from anywhere on the page, including a house that has just been chosen. Only the streets' names, a list's button and a dialog use them for something else. While a list or menu is open, no key changes the table or the picked spot, except by choosing from it, and Escape closes it.
 - Press the bell beside a row to hear it, with a knock for each gap. The doorbell by the door rings the next row at each press.
 - A broken rule is marked at once. A hint says where to look, then shows its reasoning, and changes the table only if you tell it to. If one of your chimes is wrong when you press Hint, it points that out first, even if an earlier hint is still up.
 - When a hint lists tunes, on any street, it crosses out each one that another full row already has, above or below, and names that row, unless it has crossed the tune out for another reason. Notes and rows with a gap don't count. It then offers every chime that the remaining tunes agree on. The list is judged by the table as it stood when you asked, and doesn't change as you play on.
 - On an upright phone, from 360 by 640 up, a hint sits on top of the chimes, and the table scrolls so that the hint's row is in sight above it. On a smaller screen, a long hint scrolls in its own box.
-- On a phone on its side, from 640 by 360 to 932 by 430, the table and the streets scroll in the left half of the screen. The right half stays put, with the chimes, the tools and the status line, and above them any hint, or the way to the next door. A long list of tunes scrolls in its own box. The clues have the room that's left, and scroll there too, but they wait under the table while a hint lists tunes. Any window from 560 to 992 wide and at most 480 high has this layout.
+- On a phone on its side, from 640 by 360 to 932 by 430, the table and the streets scroll in the left half of the screen. The right half stays put, with the chimes, the tools and the status line, and above them any hint, or the way to the next door. A long list of tunes scrolls in its own box. The clues have the room that's left, and scroll there too, but they wait under the table while a hint lists tunes. Any window from 560 to 992 wide and at most 480 high has this layout. The buttons at the top go under the title if there's no room for both.
 - On a phone held either way, turning it brings a hint's row back into sight. Notices about starting over, or a save that can't be read, aren't shown while a hint is there.
+- With a high-contrast theme (the browser's forced colors), given chimes are solid and yours are rings. A chime that breaks a rule has another ring around it, and a broken clue a thick border. The picked spot has a frame in the theme's highlight color, which also fills the pencil while it's on, and the street that's chosen. A hint's row is outlined. The threads and pictures keep their colors.
 - Start over doesn't ask first. Its notice says that Undo brings your chimes back, and shows only while the table is clear and one Undo would. It goes after five seconds, unless the pointer is resting on it.
 - Your work is kept in the browser, and the address names the door, so a friend gets the same puzzle from your link. Undo lasts until you leave the door, reload, or play in another tab. The streets, friends' doors and the draft are saved apart, so it's only another tab's change to the same one of those that ends it. If a tab has missed another's save at the same door, its next move is dropped, and it shows the newer table. A house stays lit once it's solved, even if you start over.
 
@@ -66,7 +68,7 @@ Every verdict, button and link answers within two seconds, on any table. It all 
 
 The ticket left some things open, and these are the choices made here.
 
-- "Hints finish it" means that following one hint after another, from the start, fills the table. A player who goes their own way can reach a table where the only step is to cross out a tune that rings later, and a hint then offers that.
+- "Hints finish it" means that following the Hint button, one hint after another from the start, fills the table. The verdict, "Show enough" and the opening of links all go by that. Where the only step is to cross out a tune that rings later, a hint offers that, so it counts too.
 - Undo and Start over are about the draft's table. Start over goes back to composing, and keeps the number of rows, the shown spots, the clues and the name. There's no Undo while clues are being chosen.
 - If rows have been removed, their shown spots and marks are dropped when you return to the clues.
 - "Bring it home" always fills the same chimes in the same way.
@@ -81,6 +83,7 @@ The ticket left some things open, and these are the choices made here.
 4. Each puzzle has exactly one answer, and hints alone finish it. That includes any door that can be sent, or that opens from a link, and any with its head start, which never changes the answer.
 5. On Echo Hill and Belfry Close, at least one step depends on avoiding an earlier tune, with or without a head start. That means there's a second table, the *decoy*, which fits the given chimes, the clues and every other rule, and is wrong only because a tune comes twice.
 6. Work on the draft or at one door never changes another's.
+7. A door can be sent, and its link opens, just when it has something to solve and hints finish it.
 
 The brief leaves some things open, and these are the choices made here. Every table starts and ends on 1 2 3 4 5. "Never sounding together in succession" means never side by side within a row, in either order, and doesn't count the step from the end of one row to the start of the next. So that clue reads "Chimes 2 and 5 are never side by side in a tune."
 
@@ -88,7 +91,7 @@ The brief leaves some things open, and these are the choices made here. Every ta
 
 These are about the code in site/src/rules, for every puzzle and table. That the page gives that code the right table, and words and draws its answers rightly, is only tested.
 
-Where "hints finish" a door below, the proof is about a *solver* that's made of the same steps as hints. That the Hint button finishes whatever the solver does is only tested. The button can also finish some tables that the solver can't. So "hints can't finish it" can be the wrong verdict, and "Show enough" can add a chime that the button doesn't need. REVIEWS.md has an example.
+Whether "hints finish" a door is worked out by a *solver*. It's proved that a player who starts with a blank sheet, and does what each hint says until there are no more, ends with just the table that the solver does, full or not. Each such hint fills a gap, so they can't go on for ever. That the page's Hint and "Fill it in" buttons run that code is only tested.
 
 **Puzzles**
 
@@ -110,9 +113,9 @@ These hold whenever a search ends. That it does, and in time, is only tested.
 - "Bring it home" gives a full table that keeps the rules and every placed chime, and gives up only if there's no such table.
 - A change in the number of rows keeps the chimes in the rows that stay, and any new row has none.
 - A door shows just the spots that were chosen, and has just those of the chosen clues that are true. No false clue is offered. That every true one is offered is only tested.
-- The verdict is the first that applies, with the solver standing in for hints. The spot that it marks is hidden, and another table that fits has a different chime there.
-- Hints finish the door with the chimes that "Show enough" adds, and the solver doesn't if any one of them is left out. That it leaves something to solve, and changes nothing else, is only tested.
-- A door that's called ready, or that opens from any link, has something to solve and exactly one answer, and hints finish it.
+- The verdict is the first that applies, and is "Ready to send." exactly when there's something to solve and hints finish it. The spot that it marks is hidden, and another table that fits has a different chime there.
+- Hints finish the door with the chimes that "Show enough" adds, and they don't if any one of them is left out. That it leaves something to solve, and changes nothing else, is only tested.
+- A door that's called ready, or that opens from any link, has something to solve and exactly one answer, and hints finish it. A link that can be read is never refused if its door is ready.
 - Two doors count as the same just when they have the same rows, shown chimes and clues, in any order. Writing a door in a link, and reading it back, is only tested.
 
 **The table**
@@ -151,10 +154,13 @@ rules/plain.tests has the rules a second time, sharing none of the page's reason
 - Which faults a table gets, and their words. Forty tables at each door, most of them spoiled, and every decoy are compared with the plain rules, and each fault has to mark a chime. Just which chimes it marks is tested by examples.
 - That work is saved under the right door, and a house lights only when it's solved. Two tabs play, undo, reload and move between two doors beside a model, and one saves after missing another's save, at the same door and at another.
 - That Start over's notice never promises an Undo that's gone. It's checked after generated runs of playing, taking a head start, undoing, waiting, leaving and another tab's saves, and after missed saves. A tab can't know of a save that it has missed until it hears of it or moves.
-- That a player's door always has a next hint. Generated doors are made ready by "Show enough", and then finished by hints, and with the chimes placed in random orders. Verdicts, decoys and true clues on generated tables of up to 8 rows are also compared with the plain search.
+- That a player's door always has a next hint. Generated doors are made ready by "Show enough", and then finished by hints, and with the chimes placed in random orders. Showing any one more chime leaves such a door of up to 8 rows ready, unless it was the last. Verdicts, decoys and true clues on generated tables of up to 8 rows are also compared with the plain search.
 - Links. Generated doors and names read back as they were written, and a link that's cut anywhere, or has a character changed, is refused. One link is pinned, so that those which have been sent go on opening.
-- The two seconds. site/test/speed.mjs times the built page on the slowest tables that an automated hunt found, and none took more than about a tenth of a second on a desktop. No bound is proved.
+- The two seconds. site/test/speed.mjs times the built page on the slowest tables that automated hunts found, and none took more than about a fifth of a second on a desktop. No bound is proved.
 - All that the page draws and does: the table, the braid, notes, keys, dragging, Undo, the head start's button, links and small screens, including that a hint and its row are in sight together on a phone held either way.
+- Where keys go. The arrows are tried from each stop of Tab as far as the first house, and every shortcut in every list and menu, followed by Escape.
+- That the buttons at the top are whole, at every eighth pixel of the sideways layout's widths, with and without a touch screen.
+- High-contrast themes. site/test/contrast.mjs takes pictures of the built page with Chromium's own dark and light forced colors, at a desktop's size. It measures the contrast of the buttons, links and chimes on each screen, and that each mark in its list makes a plain difference.
 - The sound. Page tests check which chimes are struck, and when. site/test/sound.mjs then records the built page in Chromium, and measures each chime's pitch, side and fading, the knock, and that fast strikes don't clip. It also checks that sound starts at the first press, and again after the browser has paused it. Nothing checks that it sounds like a bell.
 
 ## The code
@@ -163,6 +169,7 @@ rules/plain.tests has the rules a second time, sharing none of the page's reason
 |-|-|
 | rules/tune, peal, clue, grid, judge | The rules, and judging a table by them |
 | rules/reach, shortlist, deduce, hint | Solving in steps that a person could follow |
+| rules/following | The proof that the solver does what following the Hint button does |
 | rules/puzzle, compose, door | Making each door's puzzle from its number |
 | rules/head_start | Choosing the row that a head start gives |
 | rules/search | Finding a table by trial, for decoys, verdicts and "Bring it home" |

@@ -76,3 +76,7 @@ All of these were in the built page, in Chromium.
 - A save with 1,000 friends' doors. It opened in 0.6 seconds, and a move took 0.3.
 
 The sound still wasn't listened to, and no other browser, screen reader or real phone was tried.
+
+## 2027-01-09, afterward
+
+The three bugs above are fixed, as are the high-contrast theme and the covered "How to play". The first review's two points for the owner still stand, since the owner's ticket left saving and Start over as they are.
