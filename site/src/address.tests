@@ -39,6 +39,17 @@ test "the page opens at the door that was visited last" {
   expect shown(open_tab("/")) == market_givens
 }
 
+test "the draft and a friend's door never count as the last door" {
+  tab = open_tab("/?door=market-3")
+  tab.click("Set a door")
+  tab.visit("/?friend=12345-00000-00030-10005-12345...ca8c35b4")
+  expect shown(tab) == "12345 ..... ...3. 1...5 12345"
+  tab.visit("/")
+  expect tab.address() == "/?door=market-3"
+  tab.visit("/?friend=x")
+  expect tab.is_visible("Go to 3 Market Row")
+}
+
 test "leaving for a shorter table stops the ringing, and brings the selection along" {
   tab = open_tab("/?door=market-1")
   tab.click(square(9, 5))

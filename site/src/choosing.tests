@@ -55,6 +55,11 @@ test "a mark that's chosen is drawn between its rows" {
   expect tab.texts(css(".tune .swap-mark")) == ["××"] and tab.count(css("#row-2 .swap-mark")) == 1
 }
 
+test "a menu that has no true clue says so" {
+  tab = set_door("12345 21345 21435 12435 12345", "12345 21345 ..... 12435 12345")
+  expect offers(tab, "On the move") == ["There's no true clue of this kind to add."]
+}
+
 test "after a change to the table the same spots are shown, and clues that are false are dropped" {
   tab = set_door(first_answer, first_givens)
   add_clue(tab, "Kept apart", apart)

@@ -136,3 +136,24 @@ test "friends' doors lists each door once, by its last name, and lights it when 
   tab.click("Ben, solved")
   expect shown(tab) == first_givens and tab.texts(css(".plate h2")) == ["Ben"]
 }
+
+// Browsers already hold saves like this one.
+const anns_save = `{"doors":[[{"givens":[[1,2,3,4,5],[2,1,3,4,5],[null,null,null,null,null],`
+  + `[1,2,4,3,5],[1,2,3,4,5]],"clues":[{"ahead":[1,5]}]},{"name":"Ann","sheet":`
+  + `{"chimes":[[{"row":2,"place":0},2]],"notes":[],"has_head_start":false},"is_solved":true}]]}`
+
+test "the save of friends' doors is written as it always was, and is read back" {
+  tab = open_tab("/?friend=12345-21345-00000-12435-12345.b15.416e6e.7e3f1b1e")
+  for key in ["2", "1", "4", "3", "5"] { tab.press(key) }
+  tab.click("Start over")
+  tab.press("2")
+  expect tab.stored(:local, "friends") == anns_save
+
+  fresh = open_tab("/", browser: "fresh")
+  fresh.store(:local, "friends", anns_save, is_heard: false)
+  fresh.reload()
+  expect listed(fresh) == ["Ann, solved"] and fresh.count(css(".toast")) == 0
+  fresh.click("Ann, solved")
+  expect shown(fresh) == "12345 21345 2.... 12435 12345"
+  expect fresh.texts(css(".clue")) == ["Chime 1 always sounds somewhere before chime 5."]
+}

@@ -70,6 +70,26 @@ test "the doorbell gives each visitor the next tune, and then comes round again"
   expect heard() == "12345" + "15" + "15" + "3" + "2" + "14" + "12345" + "15"
 }
 
+test "at the next door the doorbell starts again, but the pencil stays on until a reload" {
+  tab = open_tab("/")
+  for _ in 0..2 {
+    tab.click("Ring the doorbell")
+    wait(2s)
+  }
+
+  expect heard() == "12345" + "15"
+  for label in ["Pencil", "2 Larkspur Lane", "Ring the doorbell"] { tab.click(label) }
+  expect tab.texts(css(".ringing .row-number")) == ["1"]
+  wait(2s)
+  expect heard() == "12345" + "15" + "12345"
+  tab.press("1")
+  expect tab.name_of(square(2, 2)) == "Row 2, second: maybe 1"
+  expect tab.attribute("Pencil", "aria-pressed") == "true"
+  tab.reload()
+  expect tab.name_of(square(2, 2)) == "Row 2, second: maybe 1"
+  expect tab.attribute("Pencil", "aria-pressed") == "false"
+}
+
 test "the row that's ringing is marked, and the pane of its chime glows" {
   tab = open_tab("/")
   expect tab.count(css(".pane.lit")) == 0

@@ -153,6 +153,13 @@ test "a name stops at thirty characters, and is kept with the draft" {
   expect tab.texts(css(".plate h2")) == [letter.repeat(30)]
 }
 
+test "a name of spaces goes in the link as it is, and opens as a door with no name" {
+  tab = set_door("12345 21345 21435 12435 12345", "12345 21345 ..... 12435 12345")
+  link = send(tab, name: "   ")
+  expect link == "/?friend=12345-21345-00000-12435-12345..202020.d44dfa2c"
+  expect open_tab(link, browser: "friend").texts(css(".plate h2")) == ["A friend's door"]
+}
+
 test "the link stops being called copied when it changes, and goes if the door isn't ready" {
   tab = ready_door()
   for label in ["Send it", "Copy the link"] { tab.click(label) }

@@ -1,0 +1,38 @@
+// What the player sees when a door is solved.
+import json
+import test_tabs { BrowserTab, css, open_tab }
+import ./player { SilentSpeaker, fill, first_answer, follow_every_hint }
+import ./rules/door { all_doors, first_door }
+import ./speaker { Speaker }
+
+with test_tabs, Speaker = SilentSpeaker {}
+
+fn welcome(tab: BrowserTab) -> List<Text> { tab.texts(css(".welcome :is(p, a)")) }
+
+test "a street's last door leads to the next street, and the last street's to the first" {
+  set_time_limit(120s)
+  (door, greeting, way_on) = each(
+    ("larkspur-30", "A squirrel answers with her mouth full.", "On to 1 Market Row"),
+    ("belfry-30", "A ghost answers. Hardly anyone thinks to ring.", "On to 1 Larkspur Lane"),
+  )
+
+  tab = open_tab("/?door={door}")
+  follow_every_hint(tab)
+  expect welcome(tab) == [greeting, way_on]
+  tab.click(way_on)
+  expect "On to {tab.texts(css(".plate h2"))[0]}" == way_on
+}
+
+test "the last door in town to be solved says so, and leads nowhere" {
+  tab = open_tab("/")
+  others = json.encode(all_doors.filter(door => door != first_door))
+  tab.store(:local, "progress", "\{\"opened\":{others}}")
+  tab.reload()
+  fill(tab, first_answer)
+  expect welcome(tab) == [
+    "A cat answers. She heard you the first time.",
+    "That was the last one. Every house in town is lit.",
+  ]
+  expect tab.texts(css("[role=tab] small"))
+    == ["Gentle · 30/30", "Steady · 30/30", "Hard · 30/30", "Hardest · 30/30"]
+}
