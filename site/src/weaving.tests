@@ -82,6 +82,10 @@ test "a finger that scrolls the page from just above a chime places nothing" {
   box = tab.bounding_box(square(4, 5))
   tab.finger_down(square(4, 5), box.width / 2.0, 3.0)
   tab.finger_move(square(4, 5), box.width / 2.0, -150.0)
+
+  // A busy Chromium loses part of a slide, so this one goes on to the top of the screen.
+  dock = tab.bounding_box(css(".dock"))
+  tab.finger_move(css(".dock"), box.x + box.width / 2.0 - dock.x, 10.0 - dock.y)
   tab.finger_up()
   expect tab.bounding_box(square(4, 5)).y < box.y - 100.0
   expect shown(tab) == first_givens
