@@ -1,8 +1,7 @@
 // Which keys reach the table, wherever the focus is.
-import test_tabs { BrowserTab, css, open_blank_tab, open_tab, wait }
-import ./player {
-  SilentSpeaker, choose_rows, chosen, expect_in_sight, picked, saves, shown, square,
-}
+import test_tabs { BrowserTab, css, open_tab, wait }
+import ./device { open_device }
+import ./player { SilentSpeaker, choose_rows, chosen, picked, saves, shown, square }
 import ./speaker { Speaker }
 
 with test_tabs, Speaker = SilentSpeaker {}
@@ -14,15 +13,14 @@ fn press_each(tab: BrowserTab, keys: [Str]) {
 }
 
 test "the arrows move about the table once a house is chosen, even the one that's open" {
-  tab = open_blank_tab()
-  tab.resize(1366, 650)
-  tab.visit(each("/", "/?door=larkspur-2"))
+  laptop = open_device(each("/", "/?door=larkspur-2"), (1366, 650))
+  tab = laptop.tab
   house = css(".house:nth-child(2)")
   if each(true, false) { tab.click(house) } else { tab.press_in(house, "enter") }
   press_each(tab, ["down", "right", "4"])
   expect shown(tab) == "12345 2.... .24.. .15.. .2.5. ...35 12345"
   wait(1s)
-  expect_in_sight(tab, 1366, 650, [square(3, 3)])
+  laptop.expect_in_sight([square(3, 3)])
 
   before = picked(tab)
   tab.click(css("[role=tab]:nth-child(1)"))

@@ -1,17 +1,19 @@
-import test_tabs { BrowserTab, css, open_tab, wait }
-import ./player { SilentSpeaker, expect_in_sight, fill, put, shown, square }
+// Screens of any size, and an upright phone above all.
+import test_tabs { css, wait }
+import ./device { Device, open_device }
+import ./player { SilentSpeaker, fill, put, shown, square }
 import ./speaker { Speaker }
 
 with test_tabs, Speaker = SilentSpeaker {}
 
 test "the longest table fits the width of any screen, with the chimes in view" {
   set_time_limit(120s)
-  (width, height) = each((320, 600), (390, 800), (768, 1024), (1024, 768), (1440, 900))
-  tab = open_tab("/?door=belfry-2")
-  tab.resize(width, height)
+  size = each((320, 600), (390, 800), (768, 1024), (1024, 768), (1440, 900))
+  device = open_device("/?door=belfry-2", size)
+  tab = device.tab
   expect not tab.overflows_horizontally(css("html"))
   chimes = tab.bounding_box(css(".chimes"))
-  expect chimes.y >= 0.0 and chimes.y + chimes.height <= F64(height)
+  expect chimes.y >= 0.0 and chimes.y + chimes.height <= F64(device.height)
 
   // The braid is drawn apart from the squares, so it has to cover them exactly.
   braid = tab.bounding_box(css(".braid"))
@@ -26,8 +28,7 @@ test "the longest table fits the width of any screen, with the chimes in view" {
 }
 
 test "on a phone, a hint comes into view above the chimes" {
-  tab = open_tab("/?door=belfry-2")
-  tab.resize(390, 800)
+  tab = open_device("/?door=belfry-2", (390, 800)).tab
   tab.click("Hint")
   tab.click("Show me")
   hint = tab.bounding_box(css(".hint"))
@@ -35,69 +36,68 @@ test "on a phone, a hint comes into view above the chimes" {
 }
 
 // The hint, its row and the dock with the chimes and tools are each whole on the screen, and apart.
-fn expect_hint_in_sight(tab: BrowserTab, width: Int, height: Int) {
-  expect_in_sight(tab, width, height, [css(".hint"), css(".hinted"), css(".dock")])
+fn expect_hint_in_sight(phone: Device) {
+  phone.expect_in_sight([css(".hint"), css(".hinted"), css(".dock")])
 }
 
 test "on a phone, a hint's row is in sight, and a chime can be placed in it" {
-  tab = open_tab("/?door=belfry-7")
-  tab.resize(390, 800)
+  phone = open_device("/?door=belfry-7", (390, 800))
+  tab = phone.tab
   tab.click("Hint")
   expect tab.texts(css(".hint p")) == ["Look at row 2. Where can chime 3 get to?"]
   expect tab.texts(css(".hinted .row-number")) == ["2"]
-  expect_hint_in_sight(tab, 390, 800)
+  expect_hint_in_sight(phone)
   tab.click("Show me")
   expect tab.texts(css(".hint p"))[1] == "So chime 3 is second."
-  expect_hint_in_sight(tab, 390, 800)
+  expect_hint_in_sight(phone)
   put(tab, 2, 2, 3)
   expect shown(tab)[7] == '3' and tab.count(css(".hint")) == 0
 }
 
 test "on a small phone, a list of tunes is in sight with its row" {
   set_time_limit(120s)
-  tab = open_tab("/?door=echo-26")
-  tab.resize(360, 640)
+  phone = open_device("/?door=echo-26", (360, 640))
+  tab = phone.tab
   fill(tab, "12345 21435 24153 42153 42135 24315 42315 ..... ..... ..... 12345")
   tab.click("Hint")
   tab.click("Show me")
   expect tab.texts(css(".hinted .row-number")) == ["8"]
   expect tab.count(css(".hint li")) == 4 and tab.is_visible("Fill it in")
-  expect_hint_in_sight(tab, 360, 640)
+  expect_hint_in_sight(phone)
 
   // They stay there while the player works on the row, even once the dock has a fault to tell of.
   put(tab, 8, 1, 2)
   put(tab, 8, 2, 5)
   tab.focus("Chime 1")
   expect shown(tab).contains("42315 25...")
-  expect_hint_in_sight(tab, 360, 640)
+  expect_hint_in_sight(phone)
 }
 
 test "on a small phone, a mistake's row is in sight with the hint" {
-  tab = open_tab("/?door=belfry-7")
-  tab.resize(360, 640)
+  phone = open_device("/?door=belfry-7", (360, 640))
+  tab = phone.tab
   put(tab, 3, 5, 5)
   tab.click("Hint")
   expect tab.texts(css(".hint p")) == ["One of your chimes in row 3 isn't in the answer."]
   expect tab.texts(css(".hinted .row-number")) == ["3"]
-  expect_hint_in_sight(tab, 360, 640)
+  expect_hint_in_sight(phone)
   tab.click("Show me")
-  expect_hint_in_sight(tab, 360, 640)
+  expect_hint_in_sight(phone)
 }
 
-fn ask_in_sight(tab: BrowserTab, width: Int, height: Int) {
+fn ask_in_sight(phone: Device) {
   for label in ["Hint", "Show me"] {
-    tab.click(label)
-    expect_hint_in_sight(tab, width, height)
+    phone.tab.click(label)
+    expect_hint_in_sight(phone)
   }
 }
 
 test "on a phone, every hint of a long door is in sight with its row" {
   set_time_limit(240s)
-  (width, height) = each((360, 640), (390, 800))
-  tab = open_tab("/?door=belfry-7")
-  tab.resize(width, height)
+  phone = open_device("/?door=belfry-7", each((360, 640), (390, 800)))
+  tab = phone.tab
   while tab.is_enabled("Hint") {
-    ask_in_sight(tab, width, height)
+    ask_in_sight(phone)
     tab.click("Fill it in")
   }
 }
@@ -110,13 +110,14 @@ test "on any upright phone, the longest hints are in sight with their rows" {
     ("belfry-10", "12345 21354 12354 13245 31254 31245 3...5 ..... ..... ..... 1.... ..... 12345"),
   )
 
-  tab = open_tab("/?door={door}")
+  var phone = open_device("/?door={door}", (360, 640))
+  tab = phone.tab
   fill(tab, table)
-  for (width, height) in [(360, 640), (375, 667), (360, 800), (412, 915), (600, 640), (744, 1133)] {
-    tab.resize(width, height)
+  for size in [(360, 640), (375, 667), (360, 800), (412, 915), (600, 640), (744, 1133)] {
+    phone.resize(size)
     for scroll in [-3000.0, 3000.0] {
       tab.scroll_by(css(".page"), 0.0, scroll)
-      ask_in_sight(tab, width, height)
+      ask_in_sight(phone)
       expect tab.count(css(".hint li")) == 7 and tab.count(css(".hint p .disc")) == 5
       tab.click("Close the hint")
     }
@@ -125,33 +126,33 @@ test "on any upright phone, the longest hints are in sight with their rows" {
 
 test "on a small phone, a mistake in any row is in sight with the hint" {
   set_time_limit(120s)
-  tab = open_tab("/?door=belfry-2")
-  tab.resize(360, 640)
+  phone = open_device("/?door=belfry-2", (360, 640))
+  tab = phone.tab
 
   // Each of these is wrong, and most break a rule, which gives the dock more to say.
   for row in 2..=12 {
     put(tab, row, if row == 11 { 2 } else { 3 }, 5)
-    ask_in_sight(tab, 360, 640)
+    ask_in_sight(phone)
     expect tab.texts(css(".hinted .row-number")) == ["{row}"]
     tab.click("Take it out")
   }
 }
 
 test "on a phone, a notice doesn't cover a hint" {
-  tab = open_tab("/")
-  tab.resize(360, 640)
+  phone = open_device("/", (360, 640))
+  tab = phone.tab
   tab.press("2")
   tab.click("Start over")
   wait(1s)
   expect tab.is_visible(css(".toast"))
-  ask_in_sight(tab, 360, 640)
+  ask_in_sight(phone)
   expect not tab.is_visible(css(".toast"))
 }
 
 test "on a phone, the arrows don't take the selection behind a hint" {
-  tab = open_tab("/?door=belfry-7")
-  tab.resize(360, 640)
-  ask_in_sight(tab, 360, 640)
+  phone = open_device("/?door=belfry-7", (360, 640))
+  tab = phone.tab
+  ask_in_sight(phone)
   for row in 3..=13 {
     tab.press("down")
     selected = tab.bounding_box(square(row, 1))
@@ -161,8 +162,7 @@ test "on a phone, the arrows don't take the selection behind a hint" {
 
 test "on a phone, the way to the next door comes into view when a hint finishes the table" {
   set_time_limit(120s)
-  tab = open_tab("/")
-  tab.resize(390, 700)
+  tab = open_device("/", (390, 700)).tab
   while tab.is_enabled("Hint") {
     for label in ["Hint", "Show me", "Fill it in"] { tab.click(label) }
   }
@@ -174,8 +174,7 @@ test "on a phone, the way to the next door comes into view when a hint finishes 
 }
 
 test "on a phone, the notice that points to Undo doesn't cover it" {
-  tab = open_tab("/")
-  tab.resize(390, 800)
+  tab = open_device("/", (390, 800)).tab
   tab.press("2")
   tab.click("Start over")
   wait(1s)

@@ -16,6 +16,8 @@ pub fn shown(tab: BrowserTab) -> Text {
 // Rows and places count from 1 here, as they do on the page.
 pub fn square(row: Int, place: Int) -> Text { css("#square-{row - 1}-{place - 1}") }
 
+pub fn table_row(row: Int) -> Text { css("#row-{row - 1}") }
+
 // The row and place of the picked spot.
 pub fn picked(tab: BrowserTab) -> (Int, Int) {
   id = tab.attribute(css(".square[aria-selected=true]"), "id") else panic("it has no id")
@@ -37,16 +39,6 @@ pub fn fill(tab: BrowserTab, table: Str) {
     if digit.is_digit() and digit != before[at] {
       put(tab, at / 6 + 1, at % 6 + 1, Int(digit - '0'))
     }
-  }
-}
-
-// Each of these is whole on a screen of this size, and none overlaps another.
-pub fn expect_in_sight(tab: BrowserTab, width: Int, height: Int, targets: [Text]) {
-  boxes = targets.flat_map(target => tab.bounding_boxes(target))
-  for at, box in boxes {
-    expect box.x >= 0.0 and box.x + box.width <= F64(width)
-    expect box.y >= 0.0 and box.y + box.height <= F64(height)
-    for other in boxes[..at] { expect not box.overlaps(other) }
   }
 }
 

@@ -1,4 +1,5 @@
 import test_tabs { BrowserTab, css, open_blank_tab, open_tab }
+import ./device { open_device }
 import ./player { SilentSpeaker, first_givens, put, shown, square }
 import ./speaker { Speaker }
 
@@ -69,16 +70,8 @@ test "a finger lays a thread, and keeps what it laid if it's interrupted" {
   expect tab.attribute(square(3, 2), "aria-selected") == "true"
 }
 
-fn open_on_phone() -> BrowserTab {
-  tab = open_blank_tab()
-  tab.add_touch_screen()
-  tab.visit("/")
-  tab.resize(390, 640)
-  tab
-}
-
 test "a finger that scrolls the page from just above a chime places nothing" {
-  tab = open_on_phone()
+  tab = open_device("/", (390, 640), has_touch: true).tab
   box = tab.bounding_box(square(4, 5))
   tab.finger_down(square(4, 5), box.width / 2.0, 3.0)
   tab.finger_move(square(4, 5), box.width / 2.0, -150.0)
@@ -94,7 +87,7 @@ test "a finger that scrolls the page from just above a chime places nothing" {
 // The chime has a gap on every side. `out` is how far from its middle the swipe starts, in squares.
 test "a swipe in any direction lays a thread just when it starts on the chime" {
   set_time_limit(120s)
-  tab = open_on_phone()
+  tab = open_device("/", (390, 640), has_touch: true).tab
   put(tab, 4, 3, 4)
   before = shown(tab)
   for (across, down) in [(0.0, -1.0), (0.0, 1.0), (-1.0, 0.0), (1.0, 0.0)] {
