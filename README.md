@@ -168,7 +168,9 @@ rules/plain.tests has the rules a second time, sharing none of the page's reason
 | In site/src | What it has |
 |-|-|
 | rules/tune, peal, clue, grid, judge | The rules, and judging a table by them |
-| rules/reach, shortlist, deduce, hint | Solving in steps that a person could follow |
+| rules/reach, shortlist, step | The basic steps that a person could follow |
+| rules/street_solver | The solver that makes the doors on the streets, which mustn't change |
+| rules/hint_solver, hint | The solver behind hints, verdicts and links, which mustn't get weaker |
 | rules/following | The proof that the solver does what following the Hint button does |
 | rules/puzzle, compose, door | Making each door's puzzle from its number |
 | rules/head_start | Choosing the row that a head start gives |

@@ -1,14 +1,14 @@
 // Makes each door's puzzle. The door is the seed, so everyone gets the same one. The work here only
-// proposes, and `Puzzle.of` decides.
+// proposes, and `Puzzle.for_street` decides.
 import random { Rng }
 import ./clue { Clue, chimes_moved }
-import ./deduce { work_out }
 import ./door { Door, Street }
 import ./grid { Cell, Line, empty_line, gaps_in, line_of }
 import ./peal { Peal }
 import ./puzzle { Puzzle }
 import ./reach { reach_in }
 import ./shortlist { Skill }
+import ./street_solver { solve_for_street }
 import ./tune { Chime, Tune, all_chimes, chime_count, home_tune }
 
 pub fn puzzle_at(door: Door) -> Puzzle {
@@ -32,7 +32,7 @@ fn propose(street: Street, edit rng: Rng) -> Puzzle? {
   clues = needed_clues(givens, sentences + marks, street.skill)
   if clues.count(clue => not clue.is_mark()) < street.fewest_sentences() { return none }
   if street.skill.looks_ahead and can_finish(givens, clues, :memory) { return none }
-  Puzzle.of(givens, clues, street.skill)
+  Puzzle.for_street(givens, clues, street.skill)
 }
 
 // Makes changes at random, without going too far to get home. It's none if it gets cornered.
@@ -126,5 +126,5 @@ fn needed_clues(givens: [Line], clues: [Clue], skill: Skill) -> List<Clue> {
 }
 
 fn can_finish(grid: [Line], clues: [Clue], skill: Skill) -> Bool {
-  gaps_in(work_out(grid, clues, skill)) == 0
+  gaps_in(solve_for_street(grid, clues, skill)) == 0
 }

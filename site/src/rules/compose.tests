@@ -1,15 +1,15 @@
 import codec
 import sha256
-import ./deduce { easiest_step, merged }
 import ./door { doors_per_street }
+import ./hint_solver { easiest_basic_step }
 import ./plain { has_no_repeat, tables_fitting }
 import ./samples { digits_of, rows_of }
+import ./step { merged }
 
-// Follows the solver's steps from the start, and counts those that need to rule out an earlier
-// tune.
+// Takes basic steps from the start, and counts those that need to rule out an earlier tune.
 fn repeats_in_steps(puzzle: Puzzle) -> Int {
   var grid = copy puzzle.givens, count = 0
-  while easiest_step(grid, puzzle.clues) is some(step) {
+  while easiest_basic_step(grid, puzzle.clues) is some(step) {
     grid[step.row] = merged(grid[step.row], step.found)
     if step.reason is :shortlist(options) and options.any(it => it.objection is some(:repeats(_))) {
       count += 1

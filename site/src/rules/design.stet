@@ -1,8 +1,8 @@
 // A design is a door that a player has set: its rows, the chimes that are shown, and its clues.
 import json { Json }
 import ./clue { Clue, possible_clues }
-import ./deduce { follow_hints }
 import ./grid { Line, is_full }
+import ./hint_solver { follow_hints }
 import ./judge { answers }
 import ./puzzle { Puzzle, has_home_ends }
 import ./tune { Tune }

@@ -1,10 +1,11 @@
 // What it is to follow the Hint button from the start. Verdicts, "Show enough" and links all go by
 // `follow_hints`, which claims to end on the same table.
-import ./deduce { Step, merged, next_step }
 import ./grid { Cell, completes }
 import ./hint { Hint, hint_for, is_right }
+import ./hint_solver { next_step }
 import ./puzzle { Puzzle }
 import ./sheet { Sheet }
+import ./step { Step, merged }
 import ./tune { chime_count }
 
 // Whether these are the sheets of a player who starts with a blank one, and does what each hint

@@ -1,6 +1,6 @@
 // A head start makes a puzzle gentler, by giving one more whole row of its answer.
-import ./deduce { follow_hints }
 import ./grid { Line, gaps_in, line_of, with_tune }
+import ./hint_solver { follow_hints }
 import ./puzzle { Puzzle }
 
 const fewest_gaps = 3

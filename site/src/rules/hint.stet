@@ -1,9 +1,10 @@
 // A hint points out a mistake if there is one, and otherwise gives the easiest next step.
-import ./deduce { Step, is_truthful, next_step }
 import ./grid { Cell, Line, chime_at, completes, fits, line_of, with_tune }
+import ./hint_solver { next_step }
 import ./judge { adds_no_fault, faults_in, suits }
 import ./puzzle { Puzzle }
 import ./sheet { Sheet }
+import ./step { Step, is_truthful }
 import ./tune { Chime, Tune, chime_count }
 
 pub type Hint = mistake(Cell, Chime) | step(Step)
@@ -22,7 +23,6 @@ pub fn hint_for(puzzle: Puzzle, grid: [Line]) -> Hint? {
 
   // A hint never leads away from the answer, or blames a chime that's right.
   claim if result is some(hint) { is_right(hint, puzzle) }
-  claim if result is some(:step(step)) { fits(puzzle.answer.rows[step.row], step.found) }
   claim if result is some(:mistake(cell, chime)) {
     chime_at(grid, cell) == chime and puzzle.answer.rows[cell.row].chimes[cell.place] != chime
   }

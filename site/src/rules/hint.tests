@@ -1,12 +1,14 @@
 import random
+import ./clue { Clue }
 import ./compose { puzzle_at }
-import ./deduce { easiest_step, merged, work_out }
 import ./door { Door, Street, all_doors }
 import ./grid { tune_in }
 import ./head_start { head_start_for }
-import ./clue { Clue }
+import ./hint_solver { easiest_basic_step }
 import ./samples { lines }
 import ./shortlist { Option }
+import ./step { merged }
+import ./street_solver { solve_for_street }
 
 test "there's a next step whatever order the right chimes go in" (street: Street, seed: u32) {
   var rng = random.new(seed)
@@ -25,11 +27,12 @@ test "there's a next step whatever order the right chimes go in" (street: Street
   expect hint_for(puzzle, grid) is none
 }
 
-// A hint has the solver's row, tunes and objections, and adds the first row that has each repeat.
+// A hint has the basic step's row, tunes and objections, and adds the first row that has each
+// repeat.
 fn expect_only_repeats_added(row: Size, options: [Option], grid: [Line], puzzle: Puzzle) {
-  solvers = easiest_step(grid, puzzle.clues) else panic("no step")
-  :shortlist(weighed) = solvers.reason else panic("no shortlist")
-  expect row == solvers.row and options.map(it => it.tune) == weighed.map(it => it.tune)
+  basic = easiest_basic_step(grid, puzzle.clues) else panic("no step")
+  :shortlist(weighed) = basic.reason else panic("no shortlist")
+  expect row == basic.row and options.map(it => it.tune) == weighed.map(it => it.tune)
   for at, option in options {
     if option == weighed[at] { continue }
     some(:repeats(other)) = option.objection else panic("isn't a repeat")
@@ -39,7 +42,7 @@ fn expect_only_repeats_added(row: Size, options: [Option], grid: [Line], puzzle:
 }
 
 // Follows the hints to the answer, and checks each list against the page's own marks.
-fn follow_hints(puzzle: Puzzle, start: [Line]) {
+fn expect_hints_to_finish(puzzle: Puzzle, start: [Line]) {
   var grid: List<Line> = start
   while hint_for(puzzle, grid) is some(:step(step)) {
     if step.reason is :shortlist(options) {
@@ -66,7 +69,7 @@ test "hints alone finish every door, and no tune that they say fits would break 
   set_time_limit(120s)
   for door in all_doors {
     puzzle = puzzle_at(door)
-    follow_hints(puzzle, puzzle.givens)
+    expect_hints_to_finish(puzzle, puzzle.givens)
   }
 }
 
@@ -79,26 +82,26 @@ test "they do the same whichever rows the player has filled" (door: Door, seed: 
     if rng.below(3) == 0 { grid[row] = line_of(tune) }
   }
 
-  follow_hints(puzzle, grid)
+  expect_hints_to_finish(puzzle, grid)
 }
 
 test "they finish every door from its head start too" {
   set_time_limit(120s)
   for door in all_doors {
     head_start = head_start_for(puzzle_at(door)) else panic("no head start")
-    follow_hints(head_start.puzzle, head_start.puzzle.givens)
+    expect_hints_to_finish(head_start.puzzle, head_start.puzzle.givens)
   }
 }
 
-test "a door that needs a later row's tune crossed out has a hint wherever the solver stops" {
+test "a door that needs a later row's tune crossed out has a hint where the street solver stops" {
   givens = lines("12345 ....5 ...5. 32... ..... ..35. 12345")
   clues: List<Clue> = [:apart(1, 4)]
-  expect Puzzle.of(givens, clues, :foresight) is none
+  expect Puzzle.for_street(givens, clues, :foresight) is none
   puzzle = Puzzle.by_hints(givens, clues) else panic("no puzzle")
-  follow_hints(puzzle, givens)
+  expect_hints_to_finish(puzzle, givens)
 
-  // This player takes just the solver's part of each hint, so the rest has to be offered again.
-  var grid = work_out(givens, clues, :foresight)
+  // This player takes just the basic step of each hint, so the rest has to be offered again.
+  var grid = solve_for_street(givens, clues, :foresight)
   while hint_for(puzzle, grid) is some(:step(step)) {
     grid[step.row] = merged(grid[step.row], step.found)
   }

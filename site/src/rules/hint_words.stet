@@ -1,8 +1,8 @@
 // Puts hints into words. A nudge says where to look, and an explanation gives the step away.
 import ./clue { ordinal }
-import ./deduce { Step }
 import ./hint { Hint }
 import ./shortlist { Objection }
+import ./step { Step }
 
 pub fn nudge(hint: Hint) -> Text {
   row = hint.row() + 1

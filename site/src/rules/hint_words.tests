@@ -1,13 +1,13 @@
 import random
 import ./clue { Clue }
 import ./compose { puzzle_at }
-import ./deduce { merged }
 import ./door { Door, all_doors }
 import ./grid { Line, line_of }
 import ./hint { hint_for }
 import ./plain { can_be, dead_ends_of, objections_to, ordinal_of, places, tunes_for }
 import ./puzzle { Puzzle }
 import ./samples { digits_of, rows_of }
+import ./step { merged }
 import ./tune { chime_count }
 
 test "each objection says what's wrong with the tune" {

@@ -1,8 +1,8 @@
 // A plan is a finished table, with the chimes and clues that its setter has chosen to show.
 import ./clue { Clue, possible_clues }
-import ./deduce { follow_hints }
 import ./design { Design }
 import ./grid { Cell, Line, fits, gap_cells, is_full, line_of }
+import ./hint_solver { follow_hints }
 import ./judge { answers }
 import ./peal { Peal }
 import ./puzzle { has_home_ends }

@@ -1,12 +1,12 @@
 import random { Rng }
-import ./deduce { merged }
 import ./design { RowCount }
 import ./grid { chime_at }
 import ./hint { hint_for }
 import ./plain { has_no_repeat, keeps, tables_fitting }
-import ./samples { any_round_trip, lines, rows_of, thinned, tunes }
 import ./puzzle { Puzzle }
+import ./samples { any_round_trip, lines, rows_of, thinned, tunes }
 import ./sheet { Sheet }
+import ./step { merged }
 
 fn cells_shown_in(grid: [Line]) -> List<Cell> {
   List
@@ -32,7 +32,7 @@ test "each verdict is given where it applies" {
   expect hard.verdict() == :too_hard
 }
 
-// The solver that makes the streets' doors stops short here, but hints don't.
+// The street solver stops short here, but the hint solver doesn't.
 test "a door is ready if hints finish it" {
   answer = "12345 13245 31254 32154 23154 21354 12345"
   expect plan_of(answer, "12345 ....5 ...5. 32... ..... ..35. 12345", [:apart(1, 4)]).verdict()

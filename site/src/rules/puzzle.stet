@@ -1,12 +1,13 @@
 // A puzzle is a grid and some clues that have exactly one answer.
 import ./clue { Clue }
-import ./deduce { follow_hints, work_out }
 import ./grid { Line, completes, fits, is_full, line_of }
+import ./hint_solver { follow_hints }
 import ./judge { answers, faultless_is_solved, faults_in, solved_rows }
 import ./peal { Peal, changes_by_neighbors, only_ends_match }
 import ./search { Wanted, find_table }
 import ./sheet { Sheet }
 import ./shortlist { Skill }
+import ./street_solver { solve_for_street }
 import ./tune { Tune, home_tune }
 
 pub type Puzzle {
@@ -52,14 +53,14 @@ spec fn is_decoy(rows: [Tune], givens: [Line], clues: [Clue]) -> Bool {
     and not only_ends_match(rows)
 }
 
-// It's none unless both ends are given as the home tune, and steps at this skill fill the rest.
-pub fn Puzzle.of(givens: [Line], clues: [Clue], skill: Skill) -> Puzzle? {
+// It's none unless both ends are given as the home tune, and the street solver fills the rest.
+pub fn Puzzle.for_street(givens: [Line], clues: [Clue], skill: Skill) -> Puzzle? {
   claim if result is some(puzzle) { puzzle.givens == givens and puzzle.clues == clues }
 
-  Puzzle.from_work(givens, clues, work_out(givens, clues, skill))
+  Puzzle.from_work(givens, clues, solve_for_street(givens, clues, skill))
 }
 
-// The same, where it's hints that have to fill the rest. They see a little more than any skill.
+// The same, where it's the hint solver that has to fill the rest.
 pub fn Puzzle.by_hints(givens: [Line], clues: [Clue]) -> Puzzle? {
   claim if result is some(puzzle) { puzzle.givens == givens and puzzle.clues == clues }
   claim if result is some(puzzle) {
