@@ -64,10 +64,10 @@ test "leaving for a shorter table stops the ringing, and brings the selection al
 
 test "a solved house lights up, is counted, and stays lit after starting over" {
   tab = open_tab("/")
-  expect tab.count(css(".house")) == 30 and tab.count(css(".house.opened")) == 0
+  expect tab.count(css(".house")) == 30 and tab.count(css(".house.solved")) == 0
   fill(tab, first_answer)
   tab.click("Start over")
-  expect tab.name_of(css(".house.opened")) == "1 Larkspur Lane, solved"
+  expect tab.name_of(css(".house.solved")) == "1 Larkspur Lane, solved"
   expect tab.texts(css("[role=tab] small"))
     == ["Gentle · 1/30", "Steady · 0/30", "Hard · 0/30", "Hardest · 0/30"]
 }

@@ -128,7 +128,7 @@ test "friends' doors lists each door once, by its last name, and lights it when 
   expect shown(tab).starts_with("12345 21..5") and listed(tab) == ["Ben, begun"]
   follow_every_hint(tab)
   tab.click("Start over")
-  expect tab.texts(css(".house.opened")) == ["Ben"] and tab.is_visible("Gentle · 0/30")
+  expect tab.texts(css(".house.solved")) == ["Ben"] and tab.is_visible("Gentle · 0/30")
 
   tab.visit(link_for(first_givens.replace("....3", "2...3"), [:apart(2, 5)]))
   expect shown(tab).starts_with("12345 .1..5") and listed(tab) == ["Ben, solved", "A friend's door"]

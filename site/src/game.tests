@@ -92,7 +92,7 @@ test "a full table of 13 rows that's wrong only by its repeats shows them, and o
   expect status(tab) == "Row 8 repeats the tune of row 4. There's more to mend, too."
   expect tab.texts(css(".tune:has([aria-invalid=true]) .row-number"))
     == ["2", "3", "4", "8", "9", "10", "12"]
-  expect tab.count(css(".porch.open")) == 0 and tab.count(css(".house.opened")) == 0
+  expect tab.count(css(".porch.open")) == 0 and tab.count(css(".house.solved")) == 0
 }
 
 test "the right table is accepted, and then stays as it is" {

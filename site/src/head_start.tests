@@ -138,7 +138,7 @@ test "Start over takes it away, Undo brings it back, and solving the door counts
   expect tab.is_visible("Steady · 1/30") and tab.is_visible("The door opens")
   tab.click("Start over")
   expect_untouched(tab, market_givens)
-  expect tab.name_of(css(".house.opened")) == "1 Market Row, solved"
+  expect tab.name_of(css(".house.solved")) == "1 Market Row, solved"
 }
 
 test "on a hard street the clues stay as they are, with the line about an earlier tune" {

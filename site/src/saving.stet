@@ -54,24 +54,24 @@ fn warn_of_lost(work: Str) {
 }
 
 // This changes the newest save and not `progress`, which may be behind what another tab has done.
-pub fn record(door: Door, sheet: Sheet, is_solved: Bool) {
+pub fn record(door: Door, sheet: Sheet, solves: Bool) {
   claim Progress.record called
 
   seen = @progress.sheet_at(door)
-  @slot.change(it => it.record(door, seen, sheet, is_solved))
+  @slot.change(it => it.record(door, seen, sheet, solves))
 }
 
 pub fn list_friend(invitation: Invitation) {
-  claim Friends.open called
+  claim Friends.list called
 
-  @friends_slot.change(it => it.open(invitation))
+  @friends_slot.change(it => it.list(invitation))
 }
 
-pub fn record_friend(invitation: Invitation, sheet: Sheet, is_solved: Bool) {
+pub fn record_friend(invitation: Invitation, sheet: Sheet, solves: Bool) {
   claim Friends.record called
 
   seen = @friends.sheet_at(invitation.design)
-  @friends_slot.change(it => it.record(invitation, seen, sheet, is_solved))
+  @friends_slot.change(it => it.record(invitation, seen, sheet, solves))
 }
 
 pub fn record_draft(changed: Draft) {

@@ -117,12 +117,12 @@ test "a tab that has missed a save keeps that work and its lit house when it sav
   fill(elsewhere, first_answer)
   tab = open_tab("/?door=larkspur-2")
   tab.store(:local, "progress", elsewhere.stored(:local, "progress"), is_heard: false)
-  expect tab.count(css(".house.opened")) == 0
+  expect tab.count(css(".house.solved")) == 0
   put(tab, 2, 2, 1)
   tab.visit("/?door=larkspur-1")
   expect shown(tab) == first_answer
-  expect tab.name_of(css(".house.opened")) == "1 Larkspur Lane, solved"
-  expect tab.name_of(css(".house.begun:not(.opened)")) == "2 Larkspur Lane, begun"
+  expect tab.name_of(css(".house.solved")) == "1 Larkspur Lane, solved"
+  expect tab.name_of(css(".house.begun:not(.solved)")) == "2 Larkspur Lane, begun"
 }
 
 test "a tab that has missed a save at its own door shows that work, and doesn't save over it" {
@@ -161,7 +161,14 @@ test "a save from the first release is still read" {
   tab.reload()
   expect tab.name_of(square(2, 1)) == "Row 2, first: chime 2"
   expect tab.name_of(square(4, 1)) == "Row 4, first: maybe 4"
-  expect tab.name_of(css(".house.opened")) == "7 Larkspur Lane, solved"
+  expect tab.name_of(css(".house.solved")) == "7 Larkspur Lane, solved"
+}
+
+test "a solved door is still saved as opened, which a tab from an earlier release can read" {
+  tab = open_tab("/")
+  fill(tab, first_answer)
+  saved = tab.stored(:local, "progress") else panic("nothing was saved")
+  expect saved.ends_with(`,"opened":[{"street":"larkspur","number":1}]}`)
 }
 
 // The model has the first two doors on Larkspur Lane, and two tabs that are each at one of them.
@@ -232,7 +239,7 @@ test "two tabs that play, undo and move between doors keep each table, and every
     for at, tab in tabs {
       expect shown(tab) == town.tables[town.visits[at].door]
       expect tab.is_enabled("Undo") == not town.visits[at].earlier.is_empty()
-      expect tab.texts(css(".house.opened")) == [1, 2].filter(n => town.lit[n - 1]).map(n => "{n}")
+      expect tab.texts(css(".house.solved")) == [1, 2].filter(n => town.lit[n - 1]).map(n => "{n}")
     }
   }
 

@@ -94,12 +94,12 @@ test "a door opens in a fresh browser, and shares its work with the same door by
   friend.visit(send(setter, name: "Ben"))
   expect shown(friend).starts_with("12345 21..5") and friend.texts(css(".house")) == ["Ben"]
   follow_every_hint(friend)
-  expect friend.texts(css(".house.opened")) == ["Ben"] and friend.is_visible("Gentle · 0/30")
+  expect friend.texts(css(".house.solved")) == ["Ben"] and friend.is_visible("Gentle · 0/30")
 
   setter.click(square(4, 1))
   friend.visit(send(setter))
   expect shown(friend) == "12345 .1..5 1..5. 2...3 .2... .1.4. 12345"
-  expect friend.texts(css(".house:not(.opened)")) == ["A friend's door"]
+  expect friend.texts(css(".house:not(.solved)")) == ["A friend's door"]
 }
 
 test "changing the draft never changes a door that was sent, and playing it leaves the draft" {

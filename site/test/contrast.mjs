@@ -149,7 +149,7 @@ const marks = [
   [".set[aria-current]", "aria-current"],
   ["[role=tab][aria-selected=true]", "aria-selected"],
   [".house[aria-current]", "aria-current"],
-  [".house.opened", "opened"],
+  [".house.solved", "solved"],
 ]
 
 // Takes the mark off the element, or puts it back.

@@ -28,7 +28,7 @@ pub fn Friends.sheet_at(self, design: Design) -> Sheet { @doors.get(design)?.she
 pub fn Friends.is_solved(self, design: Design) -> Bool { @doors.get(design)?.is_solved else false }
 
 // Lists the door under this name, and changes no work.
-pub fn Friends.open(edit self, invitation: Invitation) {
+pub fn Friends.list(edit self, invitation: Invitation) {
   claim @doors.get(invitation.design)?.name == invitation.name
   claim every design: Design {
     @sheet_at(design) == old @sheet_at(design) and @is_solved(design) == old @is_solved(design)

@@ -59,7 +59,7 @@ small { color: inherit; font-size: clamp(0.65rem, 2.8vw, 0.75rem); font-weight: 
 .windows, .entrance { fill: #0d1126; transition: fill 0.8s; }
 .house:hover .walls { fill: color-mix(in oklab, var(--walls), white 18%); }
 .begun .entrance { fill: #b98542; }
-.opened .windows, .opened .entrance { fill: var(--lamp); filter: drop-shadow(0 0 3px #ffb84d); }
+.solved .windows, .solved .entrance { fill: var(--lamp); filter: drop-shadow(0 0 3px #ffb84d); }
 
 .house[aria-current] .walls { stroke: var(--brass); stroke-width: 1.5; stroke-linejoin: round; }
 .house[aria-current] span { background: var(--brass); color: #241a05; font-weight: 700; }

@@ -51,7 +51,7 @@ pub view Streets() {
 view Sign(quarter: Quarter) {
   if quarter is :street(street) {
     <span class="name">{street.title}</span>
-    <small>"{street.level} · {game.progress.opened_on(street)}/{doors_per_street}"</small>
+    <small>"{street.level} · {game.progress.solved_on(street)}/{doors_per_street}"</small>
   } else {
     <span class="name">"Friends' doors"</span>
   }
@@ -71,7 +71,7 @@ view House(door: Door) {
     title={door.address()}
     plate="{door.number}"
     style_number={door.number * 3 + door.number / 4 + Int(door.street)}
-    is_opened={game.progress.opened.has(door)}
+    is_solved={game.progress.is_solved(door)}
     is_begun={not game.progress.sheet_at(door).is_blank()}
     is_current={game.scene == :street(door)}
     link={address.link_to(door)}
@@ -88,7 +88,7 @@ view FriendsDoors() {
           title={title_for(friend.name)}
           plate={title_for(friend.name)}
           style_number={gaps_in(design.givens)}
-          is_opened={friend.is_solved}
+          is_solved={friend.is_solved}
           is_begun={not friend.sheet.is_blank()}
           is_current={game.scene is :friend(it) and it.design == design}
           link={address.link_to_friend(Invitation { design, name: friend.name })}
@@ -102,16 +102,16 @@ view Facade(
   title: Text,
   plate: Text,
   style_number: Int,
-  is_opened: Bool,
+  is_solved: Bool,
   is_begun: Bool,
   is_current: Bool,
   link: Href,
 ) {
-  live state = if is_opened { ", solved" } else if is_begun { ", begun" } else { "" }
+  live state = if is_solved { ", solved" } else if is_begun { ", begun" } else { "" }
 
   <a
     class="house"
-    class.opened={is_opened}
+    class.solved={is_solved}
     class.begun={is_begun}
     href={link}
     aria-label="{title}{@state}"

@@ -23,7 +23,7 @@ pub view Welcome() {
 }
 
 view WayOn(door: Door) {
-  if game.progress.next_closed(door) is some(next) {
+  if game.progress.next_unsolved(door) is some(next) {
     <a class="button primary" href={address.link_to(next)}>
       "On to {next.address()}"<Icon name={icons.arrow_right}/>
     </a>
