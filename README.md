@@ -172,7 +172,7 @@ rules/plain.tests has the rules a second time, sharing none of the page's reason
 | rules/street_solver | The solver that makes the doors on the streets, which mustn't change |
 | rules/hint_solver, hint | The solver behind hints, verdicts and links, which mustn't get weaker |
 | rules/following | The proof that the solver does what following the Hint button does |
-| rules/puzzle, compose, door | Making each door's puzzle from its number |
+| rules/puzzle, street_puzzle, door | Making each door's puzzle from its number |
 | rules/head_start | Choosing the row that a head start gives |
 | rules/search | Finding a table by trial, for decoys, verdicts and "Bring it home" |
 | rules/draft, plan | The setter's table, and the verdict on what they show |
@@ -182,7 +182,7 @@ rules/plain.tests has the rules a second time, sharing none of the page's reason
 | speaker | The synthesizer |
 | views | What's drawn, with a style sheet beside each file |
 
-On the streets, saves and links name only a door. So a change to the composer or the solver can change the puzzle under someone's saved work, and compose.tests pins all 120 doors to catch that. A save says only that a head start was taken, so rules/head_start.tests pins their rows too. A friend's link holds its whole puzzle, but opens only if hints finish it, so hints must never be made weaker.
+On the streets, saves and links name only a door. So a change to rules/street_puzzle or the street solver can change the puzzle under someone's saved work, and street_puzzle.tests pins all 120 doors to catch that. A save says only that a head start was taken, so rules/head_start.tests pins their rows too. A friend's link holds its whole puzzle, but opens only if hints finish it, so hints must never be made weaker.
 
 The page uses Stet's look, icons, dialog, menus, tabs, toasts, tooltips, shortcuts and extra/undo. It leaves out these parts:
 

@@ -4,7 +4,6 @@ import widgets/toasts
 import ./address
 import ./ringing
 import ./rules/clue { Clue }
-import ./rules/compose { puzzle_at }
 import ./rules/cursor { Direction, first_gap, gap_after, gap_nearest, moved }
 import ./rules/design { RowCount }
 import ./rules/draft { Draft }
@@ -16,6 +15,7 @@ import ./rules/plan { Plan }
 import ./rules/puzzle { Puzzle }
 import ./rules/scene { Scene }
 import ./rules/sheet { Sheet }
+import ./rules/street_puzzle { puzzle_at }
 import ./rules/tune { Chime }
 import ./saving
 

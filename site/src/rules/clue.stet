@@ -11,7 +11,25 @@ pub type Clue =
 
 pub Clue is Json
 
-// Every clue that could be given about a table of this many rows, once each, and kind by kind.
+pub table ClueKind | title: Str {
+  apart            | "Kept apart"
+  ahead            | "In order"
+  never_at         | "Never there"
+  restless         | "On the move"
+  swaps            | "Swap marks"
+}
+
+pub table kind_of(clue: Clue) -> ClueKind {
+  :apart(_, _)    => :apart
+  :ahead(_, _)    => :ahead
+  :never_at(_, _) => :never_at
+  :restless(_)    => :restless
+  :swaps(_, _)    => :swaps
+}
+
+// Every clue that could be given about a table of this many rows, once each, and kind by kind. The
+// order mustn't change, since the streets' doors draw their clues from this list by position, and a
+// friend's door is saved under its clues in this order.
 pub fn possible_clues(row_count: Size) -> List<Clue> {
   var clues = List<Clue>()
   for a in all_chimes {

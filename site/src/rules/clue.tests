@@ -1,9 +1,9 @@
 import random
-import ./compose { puzzle_at }
 import ./door { all_doors }
 import ./grid { line_of }
 import ./plain { ordinal_of, places }
 import ./samples { rows_of, tune, tunes }
+import ./street_puzzle { puzzle_at }
 
 test "each clue about one tune allows just what its words say" {
   expect Clue.apart(2, 5).text() == "Chimes 2 and 5 are never side by side in a tune."

@@ -1,7 +1,7 @@
-import ./compose { puzzle_at }
 import ./door { Door, Street, doors_per_street }
 import ./plain { has_no_repeat, tables_fitting }
 import ./samples { lines, rows_of }
+import ./street_puzzle { puzzle_at }
 
 fn head_start_at(door: Door) -> HeadStart {
   head_start_for(puzzle_at(door)) else panic("no head start")

@@ -1,6 +1,5 @@
 import random
 import ./clue { Clue }
-import ./compose { puzzle_at }
 import ./door { Door, Street, all_doors }
 import ./grid { tune_in }
 import ./head_start { head_start_for }
@@ -8,6 +7,7 @@ import ./hint_solver { easiest_basic_step }
 import ./samples { lines }
 import ./shortlist { Option }
 import ./step { merged }
+import ./street_puzzle { puzzle_at }
 import ./street_solver { solve_for_street }
 
 test "there's a next step whatever order the right chimes go in" (street: Street, seed: u32) {

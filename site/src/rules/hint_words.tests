@@ -1,6 +1,5 @@
 import random
 import ./clue { Clue }
-import ./compose { puzzle_at }
 import ./door { Door, all_doors }
 import ./grid { Line, line_of }
 import ./hint { hint_for }
@@ -8,6 +7,7 @@ import ./plain { can_be, dead_ends_of, objections_to, ordinal_of, places, tunes_
 import ./puzzle { Puzzle }
 import ./samples { digits_of, rows_of }
 import ./step { merged }
+import ./street_puzzle { puzzle_at }
 import ./tune { chime_count }
 
 test "each objection says what's wrong with the tune" {

@@ -1,10 +1,10 @@
 import random { Rng }
-import ./compose { puzzle_at }
 import ./door { all_doors }
 import ./grid { gaps_in }
 import ./plain { complaints_about }
 import ./puzzle { Puzzle }
 import ./samples { lines, rows_of }
+import ./street_puzzle { puzzle_at }
 import ./tune { Change, Place, home_tune }
 
 fn complaints(rows: Str, clues: [Clue] = []) -> List<Text> {

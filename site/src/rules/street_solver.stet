@@ -3,7 +3,7 @@
 //
 // It mustn't change, even for the better, and nor must what it uses in step, shortlist and reach. A
 // save or a link names only a door, so other results here would put another puzzle under someone's
-// work. compose.tests pins all 120 doors.
+// work. street_puzzle.tests pins all 120 doors.
 import ./clue { Clue }
 import ./grid { Line }
 import ./judge { answers }

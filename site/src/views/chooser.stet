@@ -1,7 +1,7 @@
 // What a setter has while they choose the clues.
 import icons { Icon }
 import widgets/menus
-import ../rules/clue { Clue, ordinal }
+import ../rules/clue { Clue, ClueKind, kind_of, ordinal }
 import ../rules/plan { Plan, Verdict }
 import ../setting
 import ./board { focus_selection }
@@ -49,22 +49,6 @@ fn advice_on(verdict: Verdict) -> Text {
   }
 }
 
-table Kind | title: Str {
-  apart    | "Kept apart"
-  ahead    | "In order"
-  never_at | "Never there"
-  restless | "On the move"
-  swaps    | "Swap marks"
-}
-
-table kind_of(clue: Clue) -> Kind {
-  :apart(_, _)    => :apart
-  :ahead(_, _)    => :ahead
-  :never_at(_, _) => :never_at
-  :restless(_)    => :restless
-  :swaps(_, _)    => :swaps
-}
-
 pub view CluePicker(plan: Plan) {
   live offered = plan.true_clues().filter(clue => not plan.design.clues.has(clue))
 
@@ -72,7 +56,7 @@ pub view CluePicker(plan: Plan) {
   <section class="clues picker" tabindex="-1">
     <h2>"Add a clue"</h2>
     <div class="kinds">
-      for kind in Kind.all {
+      for kind in ClueKind.all {
         <Offers kind={kind} clues={@offered.filter(clue => kind_of(clue) == kind)}/>
       }
     </div>
@@ -93,7 +77,7 @@ pub view CluePicker(plan: Plan) {
   </section>
 }
 
-view Offers(kind: Kind, clues: List<Clue>) {
+view Offers(kind: ClueKind, clues: List<Clue>) {
   <menus.Menu popup_label={kind.title}>
     view label() { <Icon name={icons.plus}/>{kind.title} }
     for clue in clues key clue {

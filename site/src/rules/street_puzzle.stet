@@ -1,7 +1,8 @@
-// Makes each door's puzzle. The door is the seed, so everyone gets the same one. The work here only
-// proposes, and `Puzzle.for_street` decides.
+// Makes the puzzle for each door on the streets. The door is the seed, so everyone gets the same
+// one, and any change in what's drawn at random would change it. The work here only proposes, and
+// `Puzzle.for_street` decides.
 import random { Rng }
-import ./clue { Clue, chimes_moved }
+import ./clue { Clue, ClueKind, chimes_moved, kind_of, possible_clues }
 import ./door { Door, Street }
 import ./grid { Cell, Line, empty_line, gaps_in, line_of }
 import ./peal { Peal }
@@ -72,22 +73,14 @@ fn marks_for(rows: [Tune]) -> List<Clue> {
 
 // Picks true clues, each of a different kind. Two chimes that keep apart come first, if any do.
 fn pick_sentences(rows: [Tune], count: Int, edit rng: Rng) -> List<Clue> {
-  var apart = List<Clue>(), ahead = List<Clue>(), never_at = List<Clue>(), restless = List<Clue>()
-  for chime in all_chimes {
-    restless.push(:restless(chime))
-    for place in 0..chime_count { never_at.push(:never_at(chime, place)) }
-    for other in chime + 1..=chime_count {
-      apart.push(:apart(chime, other))
-      ahead.push(:ahead(chime, other))
-    }
-  }
-
-  var kinds = [apart, ahead, never_at, restless]
+  possible = possible_clues(rows.size)
+  var kinds: List<ClueKind> = [:apart, :ahead, :never_at, :restless]
   rng.shuffle(edit kinds[1..])
   var picked = List<Clue>()
   for kind in kinds {
     if picked.size == count { break }
-    if rng.choice(kind.filter(clue => clue.holds_in(rows))) is some(clue) { picked.push(clue) }
+    choices = possible.filter(clue => kind_of(clue) == kind and clue.holds_in(rows))
+    if rng.choice(choices) is some(clue) { picked.push(clue) }
   }
 
   picked
