@@ -23,7 +23,7 @@ import ./views/welcome { Welcome }
 
 // Work is saved only by recording it at one door or the draft. The rest save a name or a choice.
 claim never uses Storage.set except [
-  saving.record,
+  saving.record_street,
   saving.record_friend,
   saving.record_draft,
   saving.list_friend,
@@ -67,7 +67,7 @@ view Play() {
         <HintCard/>
       </div>
       if game.is_solved { <Welcome/> }
-      if game.plan is some(plan) { <CluePicker plan={plan}/> }
+      if setting.plan is some(plan) { <CluePicker plan={plan}/> }
     </div>
   </main>
 }

@@ -5,19 +5,18 @@ import ./address
 import ./ringing
 import ./rules/clue { Clue }
 import ./rules/cursor { Direction, first_gap, gap_after, gap_nearest, moved }
-import ./rules/design { RowCount }
-import ./rules/draft { Draft }
 import ./rules/grid { Cell, Line, chime_at }
 import ./rules/head_start { HeadStart, head_start_for }
 import ./rules/hint { Hint }
 import ./rules/judge { faults_in, solved_rows }
-import ./rules/plan { Plan }
 import ./rules/puzzle { Puzzle }
 import ./rules/scene { Scene }
 import ./rules/sheet { Sheet }
 import ./rules/street_puzzle { puzzle_at }
 import ./rules/tune { Chime }
+import ./rules/work { Work }
 import ./saving
+import ./setting
 
 pub var scene = address.wanted_scene()
 
@@ -42,25 +41,29 @@ fn puzzle_under(written: Sheet) -> Puzzle? {
   if written.has_head_start and @head_start is some(it) { it.puzzle } else { @posed }
 }
 
-// The draft, while its clues are being chosen. Its table is full then, and can't be changed.
-pub live plan: Plan? = if @scene == :draft { saving.draft.plan() } else { none }
-pub live is_choosing = @plan is not none
-
-pub live givens: List<Line> = if @scene == :draft {
-  @plan?.design.givens else saving.draft.ends()
-} else {
-  @puzzle?.givens else []
+pub fn is_solved_by(written: Sheet) -> Bool {
+  puzzle_under(written) is some(it) and solved_rows(written.over(it.givens), it.clues) is not none
 }
 
-pub live clues: List<Clue> = @puzzle?.clues else @plan?.design.clues else []
+// What the table has before anything is written on it. While it's frozen, nothing can be.
+pub data Frame { givens: List<Line> = [], clues: List<Clue> = [], is_frozen: Bool = false }
 
-// What Undo brings back. Only the draft's rows ever change.
-data Work { rows: Size, sheet: Sheet }
+live frame = if @puzzle is some(it) {
+  Frame { givens: it.givens, clues: it.clues }
+} else {
+  setting.frame else Frame {}
+}
 
-live work = Work { rows: @givens.size, sheet: @sheet }
+pub live givens = @frame.givens
+pub live clues = @frame.clues
+pub live is_frozen = @frame.is_frozen
+
+pub live work = saving.work_at(@scene)
+pub live sheet = @work?.sheet() else Sheet {}
+
 var history = undo.History<Work>.new()
-pub live can_undo = @history.can_undo() and not @is_choosing
-pub live can_redo = @history.can_redo() and not @is_choosing
+pub live can_undo = @history.can_undo() and not @is_frozen
+pub live can_redo = @history.can_redo() and not @is_frozen
 
 // Whether this tab's last save was Start over.
 var has_just_started_over = false
@@ -71,19 +74,10 @@ task forget_history {
   @history.clear()
 }
 
-pub live progress = saving.progress
-
-pub live sheet = match @scene {
-  :street(door) => @progress.sheet_at(door)
-  :friend(invitation) => saving.friends.sheet_at(invitation.design)
-  :draft => saving.draft.sheet
-  :bad_link => Sheet {}
-}
-
 pub live grid = @sheet.over(@givens)
 pub live faults = faults_in(@grid, @clues)
 pub live is_solved = @puzzle is not none and solved_rows(@grid, @clues) is not none
-pub live is_locked = @is_solved or @is_choosing
+pub live is_locked = @is_solved or @is_frozen
 
 var picked = starting_cell()
 
@@ -191,31 +185,33 @@ task promise_undo {
 
 pub fn undo_change() {
   @trail.clear()
-  var earlier = copy @work
+  var earlier = copy (@work else return)
   if @can_undo and @history.undo(edit earlier) { save(earlier) }
 }
 
 pub fn redo_change() {
   @trail.clear()
-  var later = copy @work
+  var later = copy (@work else return)
   if @can_redo and @history.redo(edit later) { save(later) }
 }
 
-// Replaces the draft's table, as one step of Undo.
-pub fn rewrite(rows: RowCount, sheet: Sheet) {
+// Replaces the whole table, as one step of Undo.
+pub fn rewrite(changed: Work) {
   @trail.clear()
-  take_step(Work { rows, sheet })
+  take_step(changed)
 }
 
 fn change(make_change: fn(edit Sheet), is_same_step: Bool = false) {
-  var changed = copy @work
-  make_change(edit changed.sheet)
-  take_step(changed, is_same_step: is_same_step)
+  before = @work else return
+  var changed = copy @sheet
+  make_change(edit changed)
+  take_step(before.with_sheet(changed), is_same_step: is_same_step)
 }
 
 fn take_step(changed: Work, is_same_step: Bool = false) {
-  if changed == @work { return }
-  if not is_same_step { @history.record(@work) }
+  before = @work else return
+  if changed == before { return }
+  if not is_same_step { @history.record(before) }
   save(changed)
   if @is_solved { celebrate() }
 }
@@ -232,17 +228,5 @@ action celebrate() {
 
 fn save(changed: Work) {
   @has_just_started_over = false
-  solves = puzzle_under(changed.sheet) is some(it)
-    and solved_rows(changed.sheet.over(it.givens), it.clues) is not none
-  match @scene {
-    :street(door) => saving.record(door, changed.sheet, solves)
-    :friend(invitation) => saving.record_friend(invitation, changed.sheet, solves)
-    :draft => saving.record_draft(Draft {
-      ..saving.draft,
-      rows: changed.rows,
-      sheet: changed.sheet,
-      is_choosing: false,
-    })
-    :bad_link => {}
-  }
+  saving.record(changed, is_solved_by(changed.sheet()))
 }

@@ -9,6 +9,7 @@ import ./rules/invitation { Invitation }
 import ./rules/progress { Progress }
 import ./rules/scene { Scene }
 import ./rules/sheet { Sheet }
+import ./rules/work { Work }
 
 var street_changes = 0
 var friend_changes = 0
@@ -53,8 +54,26 @@ fn warn_of_lost(work: Str) {
   toasts.show(words, kind: :warning, duration: 0s)
 }
 
+pub fn work_at(scene: Scene) -> Work? {
+  match scene {
+    :street(door) => Work.street(door, @progress.sheet_at(door))
+    :friend(invitation) => Work.friend(invitation, @friends.sheet_at(invitation.design))
+    :draft => Work.draft(@draft.rows, @draft.sheet)
+    :bad_link => none
+  }
+}
+
+// `solves` says whether the work finishes its puzzle.
+pub fn record(work: Work, solves: Bool) {
+  match work {
+    :street(door, sheet) => record_street(door, sheet, solves)
+    :friend(invitation, sheet) => record_friend(invitation, sheet, solves)
+    :draft(rows, sheet) => record_draft(@draft.with_table(rows, sheet))
+  }
+}
+
 // This changes the newest save and not `progress`, which may be behind what another tab has done.
-pub fn record(door: Door, sheet: Sheet, solves: Bool) {
+pub fn record_street(door: Door, sheet: Sheet, solves: Bool) {
   claim Progress.record called
 
   seen = @progress.sheet_at(door)

@@ -1,19 +1,33 @@
 // What the setter does to the draft, apart from the moves that are the same as at any door.
-import ./game
+import ./game { Frame }
 import ./rules/clue { Clue }
 import ./rules/design { RowCount }
 import ./rules/draft { Draft }
 import ./rules/grid { Cell }
 import ./rules/invitation { Invitation, name_from }
+import ./rules/plan { Plan }
 import ./rules/scene { Scene }
 import ./saving
 
-pub live is_composing = game.scene == :draft and not game.is_choosing
+// The draft, while its clues are being chosen.
+pub live plan: Plan? = if game.scene == :draft { saving.draft.plan() } else { none }
+pub live is_choosing = @plan is not none
+pub live is_composing = game.scene == :draft and not @is_choosing
+
+// The draft has this in place of a puzzle. Its table can't be changed while clues are being chosen.
+pub live frame: Frame? = if @plan is some(it) {
+  Frame { givens: it.design.givens, clues: it.design.clues, is_frozen: true }
+} else if @is_composing {
+  Frame { givens: saving.draft.ends() }
+} else {
+  none
+}
+
 pub live answer = saving.draft.answer()
-pub live verdict = game.plan.map(plan => plan.verdict())
+pub live verdict = @plan?.verdict()
 
 // Only a door that's ready has one.
-pub live invitation: Invitation? = if game.plan is some(plan) and @verdict == :ready {
+pub live invitation: Invitation? = if @plan is some(plan) and @verdict == :ready {
   Invitation { design: plan.design, name: saving.draft.name }
 } else {
   none
@@ -29,12 +43,12 @@ task forget_when_changed {
   @is_stuck = false
 }
 
-pub fn choose_rows(rows: RowCount) { game.rewrite(rows, saving.draft.sheet_for(rows)) }
+pub fn choose_rows(rows: RowCount) { game.rewrite(:draft(rows, saving.draft.sheet_for(rows))) }
 
 pub fn bring_home() {
   sheet = saving.draft.brought_home()
   @is_stuck = sheet is none
-  if sheet is some(full) { game.rewrite(saving.draft.rows, full) }
+  if sheet is some(full) { game.rewrite(:draft(saving.draft.rows, full)) }
 }
 
 pub fn start_choosing() {
@@ -45,7 +59,7 @@ pub fn start_choosing() {
 pub fn go_back() { change(it => it.is_choosing = false) }
 
 pub fn toggle_shown(cell: Cell) {
-  if game.is_choosing { change(it => it.toggle_shown(cell)) }
+  if @is_choosing { change(it => it.toggle_shown(cell)) }
 }
 
 pub fn add_clue(clue: Clue) { change(it => it.clues.push(clue)) }
@@ -53,8 +67,7 @@ pub fn add_clue(clue: Clue) { change(it => it.clues.push(clue)) }
 pub fn remove_clue(clue: Clue) { change(it => it.clues.retain(other => other != clue)) }
 
 pub fn show_enough() {
-  plan = game.plan else return
-  cells = plan.enough()
+  cells = @plan?.enough() else return
   change(it => for cell in cells { it.shown.add(cell) })
 }
 

@@ -74,6 +74,11 @@ pub fn Draft.brought_home(self) -> Sheet? {
   sheet
 }
 
+// A change to the table goes back to composing, and keeps all that was chosen.
+pub fn Draft.with_table(self, rows: RowCount, sheet: Sheet) -> Draft {
+  Draft { ..self, rows, sheet, is_choosing: false }
+}
+
 // It's none while the table is being composed.
 pub fn Draft.plan(self) -> Plan? {
   if @is_choosing { Plan(try @answer(), @shown, @clues) } else { none }

@@ -16,11 +16,11 @@ pub view Board() {
   <div
     class="board light"
     class.solved={game.is_solved}
-    class.choosing={game.is_choosing}
+    class.choosing={setting.is_choosing}
     style.--rows="{game.grid.size}"
   >
-    <div class="loom" class.faint={game.is_choosing}><Braid grid={game.grid}/></div>
-    if game.is_choosing { <div class="loom"><Braid grid={game.givens}/></div> }
+    <div class="loom" class.faint={setting.is_choosing}><Braid grid={game.grid}/></div>
+    if setting.is_choosing { <div class="loom"><Braid grid={game.givens}/></div> }
     <div role="grid" aria-label="Tunes">
       for row in 0..game.grid.size { <Row row={row}/> }
     </div>
@@ -74,7 +74,7 @@ view Square(cell: Cell) {
   live is_wrong = @placed is some(chime) and game.faults.any(fault => fault.involves(cell, chime))
   live notes = game.sheet.notes_at(cell)
   live is_in_doubt = setting.verdict == :ambiguous(cell)
-  live choice = if game.is_choosing { choice_text(@is_given, @is_in_doubt) } else { "" }
+  live choice = if setting.is_choosing { choice_text(@is_given, @is_in_doubt) } else { "" }
 
   <div
     role="gridcell"
@@ -94,7 +94,7 @@ view Square(cell: Cell) {
       setting.toggle_shown(cell)
     }
     on.keydown={
-      if game.is_choosing and event.key is "Enter" | " " {
+      if setting.is_choosing and event.key is "Enter" | " " {
         event.prevent_default()
         if not event.repeat { setting.toggle_shown(cell) }
       }

@@ -1,6 +1,7 @@
 // What the player has to go on: this door's clues, and the rules of every door.
 import ../game
 import ../rules/clue { Clue }
+import ../setting
 import ./disc { Sentence }
 
 pub view Clues() {
@@ -28,7 +29,7 @@ pub view Clues() {
 
 // The draft has this in place of its clues.
 pub view Guide() {
-  if game.is_choosing {
+  if setting.is_choosing {
     <section class="guide">
       <h2>"Step 2 · Choose the clues"</h2>
       <p class="key">"Press a chime to show or hide it. Your friend has to find the faint ones."</p>

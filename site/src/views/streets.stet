@@ -51,7 +51,7 @@ pub view Streets() {
 view Sign(quarter: Quarter) {
   if quarter is :street(street) {
     <span class="name">{street.title}</span>
-    <small>"{street.level} · {game.progress.solved_on(street)}/{doors_per_street}"</small>
+    <small>"{street.level} · {saving.progress.solved_on(street)}/{doors_per_street}"</small>
   } else {
     <span class="name">"Friends' doors"</span>
   }
@@ -71,8 +71,8 @@ view House(door: Door) {
     title={door.address()}
     plate="{door.number}"
     style_number={door.number * 3 + door.number / 4 + Int(door.street)}
-    is_solved={game.progress.is_solved(door)}
-    is_begun={not game.progress.sheet_at(door).is_blank()}
+    is_solved={saving.progress.is_solved(door)}
+    is_begun={not saving.progress.sheet_at(door).is_blank()}
     is_current={game.scene == :street(door)}
     link={address.link_to(door)}
   />

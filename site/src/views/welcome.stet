@@ -3,6 +3,7 @@ import icons { Icon }
 import ../address
 import ../game
 import ../rules/door { Door }
+import ../saving
 import ./residents { resident_at }
 
 pub view Welcome() {
@@ -23,7 +24,7 @@ pub view Welcome() {
 }
 
 view WayOn(door: Door) {
-  if game.progress.next_unsolved(door) is some(next) {
+  if saving.progress.next_unsolved(door) is some(next) {
     <a class="button primary" href={address.link_to(next)}>
       "On to {next.address()}"<Icon name={icons.arrow_right}/>
     </a>
