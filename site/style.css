@@ -80,7 +80,7 @@
 [role="menu"], [role="listbox"] { max-width: calc(100vw - 1rem); background: #1c2245; }
 [role="menuitem"], [role="option"] { height: auto; min-height: 2.25rem; white-space: normal; }
 
-/* Start over's notice has a blank button, with a key for it. game.stet says why. */
+/* Start over's notice has a blank button, with a key for it. starting_over.stet says why. */
 .toast button:empty, .toast button:empty + kbd { display: none; }
 
 /* A tablet has the table on the left, and all the rest in one column beside it. */

@@ -2,13 +2,11 @@
 import browser
 import router
 import ./choices
-import ./game
 import ./rules/door { Door }
 import ./rules/invitation { Invitation }
 import ./rules/scene { Scene }
-import ./saving
 
-live asked_for: Scene? = if router.query("friend") is some(code) {
+pub live asked_for: Scene? = if router.query("friend") is some(code) {
   Scene.from_link(code)
 } else if router.url.cut('?').1 is some(query) and is_cut_link(query) {
   Scene.bad_link
@@ -32,22 +30,3 @@ pub fn link_to_friend(invitation: Invitation) -> Href { "?friend={invitation.cod
 pub fn whole_address() -> Text { "{window.origin}{window.location.pathname}" }
 
 pub const link_to_draft: Href = "?door=draft"
-
-task follow_address {
-  restart on @asked_for
-
-  scene = wanted_scene()
-  match scene {
-    :street(door) => {
-      if @asked_for is none { router.replace(link_to(door)) }
-      choices.remember_door(door)
-    }
-    :friend(invitation) => saving.list_friend(invitation)
-    :draft | :bad_link => {}
-  }
-
-  if scene != game.scene {
-    game.visit(scene)
-    Window.scroll_to("top")
-  }
-}

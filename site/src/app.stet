@@ -20,6 +20,7 @@ import ./views/status { Status }
 import ./views/streets { Streets }
 import ./views/tools { Tools }
 import ./views/welcome { Welcome }
+import ./visiting  // Nothing calls it, but its task has to run.
 
 // Work is saved only by recording it at one door or the draft. The rest save a name or a choice.
 claim never uses Storage.set except [

@@ -1,5 +1,6 @@
 // The hint that the player has asked for.
 import ./game
+import ./moves
 import ./rules/grid { Line }
 import ./rules/hint { Hint, hint_for, is_right }
 import ./rules/scene { Scene }
@@ -75,7 +76,7 @@ task keep_in_view {
 }
 
 pub fn follow() {
-  if @current is some(hint) { game.follow(hint) }
+  if @current is some(hint) { moves.follow(hint) }
 }
 
 pub fn dismiss() { @asked = none }

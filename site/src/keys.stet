@@ -2,9 +2,12 @@
 import widgets/shortcuts { Command }
 import ./game
 import ./hints
+import ./history
+import ./moves
 import ./ringing
 import ./rules/cursor { Direction }
 import ./rules/tune { Chime }
+import ./selection
 import ./views/board
 
 pub type Shortcut =
@@ -56,16 +59,16 @@ pub fn press(event: KeyEvent) {
   shortcut = @listener.press(event, typing + others) else return
   if event.repeat and shortcut is not :move(_) | :undo | :redo { return }
   match shortcut {
-    :enter(chime) => game.enter(chime)
-    :move(direction) => game.move_selection(direction)
-    :backspace => game.backspace()
-    :erase => game.erase()
-    :ring_row => ringing.ring_row(game.selected.row)
+    :enter(chime) => moves.enter(chime)
+    :move(direction) => selection.move(direction)
+    :backspace => moves.backspace()
+    :erase => moves.erase()
+    :ring_row => ringing.ring_row(selection.cell.row)
     :ring_table => ringing.toggle_table()
-    :pencil => game.toggle_pencil()
+    :pencil => moves.toggle_pencil()
     :hint => return hints.ask()
-    :undo => game.undo_change()
-    :redo => game.redo_change()
+    :undo => history.undo_step()
+    :redo => history.redo_step()
   }
 
   board.focus_selection()

@@ -1,5 +1,6 @@
 // What the setter does to the draft, apart from the moves that are the same as at any door.
-import ./game { Frame }
+import ./game
+import ./moves
 import ./rules/clue { Clue }
 import ./rules/design { RowCount }
 import ./rules/draft { Draft }
@@ -8,21 +9,12 @@ import ./rules/invitation { Invitation, name_from }
 import ./rules/plan { Plan }
 import ./rules/scene { Scene }
 import ./saving
+import ./selection
 
 // The draft, while its clues are being chosen.
 pub live plan: Plan? = if game.scene == :draft { saving.draft.plan() } else { none }
 pub live is_choosing = @plan is not none
 pub live is_composing = game.scene == :draft and not @is_choosing
-
-// The draft has this in place of a puzzle. Its table can't be changed while clues are being chosen.
-pub live frame: Frame? = if @plan is some(it) {
-  Frame { givens: it.design.givens, clues: it.design.clues, is_frozen: true }
-} else if @is_composing {
-  Frame { givens: saving.draft.ends() }
-} else {
-  none
-}
-
 pub live answer = saving.draft.answer()
 pub live verdict = @plan?.verdict()
 
@@ -43,17 +35,17 @@ task forget_when_changed {
   @is_stuck = false
 }
 
-pub fn choose_rows(rows: RowCount) { game.rewrite(:draft(rows, saving.draft.sheet_for(rows))) }
+pub fn choose_rows(rows: RowCount) { moves.rewrite(:draft(rows, saving.draft.sheet_for(rows))) }
 
 pub fn bring_home() {
   sheet = saving.draft.brought_home()
   @is_stuck = sheet is none
-  if sheet is some(full) { game.rewrite(:draft(saving.draft.rows, full)) }
+  if sheet is some(full) { moves.rewrite(:draft(saving.draft.rows, full)) }
 }
 
 pub fn start_choosing() {
   change(it => it.start_choosing())
-  game.select(Cell { row: 1, place: 0 })
+  selection.pick(Cell { row: 1, place: 0 })
 }
 
 pub fn go_back() { change(it => it.is_choosing = false) }

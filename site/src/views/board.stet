@@ -6,6 +6,7 @@ import ../ringing
 import ../rules/clue { Clue, ordinal }
 import ../rules/grid { Cell, chime_at }
 import ../rules/tune { Chime, chime_count }
+import ../selection
 import ../setting
 import ../weaving { Drag }
 import ./braid { Braid }
@@ -28,7 +29,7 @@ pub view Board() {
 }
 
 pub fn focus_selection() {
-  Window.focus("square-{game.selected.row}-{game.selected.place}")
+  Window.focus("square-{selection.cell.row}-{selection.cell.place}")
 }
 
 view Row(row: Size) {
@@ -70,7 +71,7 @@ view Square(cell: Cell) {
   var drag: Drag? = none
   live placed = chime_at(game.grid, cell)
   live is_given = game.is_given(cell)
-  live is_selected = game.selected == cell
+  live is_selected = selection.cell == cell
   live is_wrong = @placed is some(chime) and game.faults.any(fault => fault.involves(cell, chime))
   live notes = game.sheet.notes_at(cell)
   live is_in_doubt = setting.verdict == :ambiguous(cell)
@@ -90,7 +91,7 @@ view Square(cell: Cell) {
     aria-selected={@is_selected}
     aria-invalid={@is_wrong}
     on.click={
-      game.select(cell)
+      selection.pick(cell)
       setting.toggle_shown(cell)
     }
     on.keydown={

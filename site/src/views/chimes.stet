@@ -1,5 +1,5 @@
 // The doorbell's five chimes, which are also the buttons that place them.
-import ../game
+import ../moves
 import ../ringing
 import ../rules/tune { Chime, all_chimes }
 import ./disc { Disc }
@@ -7,7 +7,7 @@ import ./disc { Disc }
 pub view Chimes() {
   <div class="chimes" role="group" aria-label="Chimes">
     for chime in all_chimes {
-      <button class="plain hanger" aria-label="Chime {chime}" on.click={game.enter(chime)}>
+      <button class="plain hanger" aria-label="Chime {chime}" on.click={moves.enter(chime)}>
         <Tube key={ringing.strikes[chime - 1]} chime={chime}/>
       </button>
     }

@@ -1,5 +1,6 @@
 // Offers a door's head start, and then says which row it gave.
 import ../game
+import ../moves
 import ./board { focus_selection }
 
 pub view HeadStart() {
@@ -17,7 +18,7 @@ pub view HeadStart() {
 
 // Showing the rows on each side shows this one too, and the gap that's picked.
 fn take_it() {
-  game.take_head_start()
+  moves.take_head_start()
   focus_selection()
   row = game.head_start_row else return
   for beside in [row + 1, row - 1] { Window.scroll_into_view("row-{beside}") }

@@ -3,6 +3,7 @@ import icons { Icon }
 import ../address
 import ../game
 import ../ringing
+import ../starting_over
 import ./help { Help }
 
 pub view Masthead() {
@@ -34,7 +35,7 @@ pub view Masthead() {
         aria-label="Start over"
         data-tip="Start over"
         disabled={game.sheet.is_blank()}
-        on.click={game.start_over()}
+        on.click={starting_over.start_over()}
       >
         <Icon name={icons.rotate_ccw}/>
       </button>

@@ -1,5 +1,6 @@
 // One line that says how things stand.
 import ../game
+import ../moves
 import ../rules/grid { gaps_in }
 import ../setting
 import ./disc { Sentence }
@@ -17,7 +18,7 @@ pub view Status() {
     } else if game.faults.first() is some(fault) {
       <Sentence text={fault.text()}/>
       if @others > 0 { " There's more to mend, too." }
-    } else if game.is_penciling {
+    } else if moves.is_penciling {
       "The pencil is on, so a chime that you strike in an empty spot is only a note."
     } else if game.grid == game.givens {
       "Pick an empty spot and strike a chime, or drag a chime along its path."

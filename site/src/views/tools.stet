@@ -2,20 +2,22 @@
 import icons { Icon }
 import ../game
 import ../hints
+import ../history
+import ../moves
 import ../ringing
 
 pub view Tools() {
   <div class="tools">
-    <button aria-pressed={game.is_penciling} on.click={game.toggle_pencil()}>
+    <button aria-pressed={moves.is_penciling} on.click={moves.toggle_pencil()}>
       <Icon name={icons.pencil}/>"Pencil"
     </button>
-    <button disabled={not game.can_erase} on.click={game.erase()}>
+    <button disabled={not moves.can_erase} on.click={moves.erase()}>
       <Icon name={icons.eraser}/>"Erase"
     </button>
-    <button disabled={not game.can_undo} on.click={game.undo_change()}>
+    <button disabled={not history.can_undo} on.click={history.undo_step()}>
       <Icon name={icons.undo_2}/>"Undo"
     </button>
-    <button disabled={not game.can_redo} on.click={game.redo_change()}>
+    <button disabled={not history.can_redo} on.click={history.redo_step()}>
       <Icon name={icons.redo_2}/>"Redo"
     </button>
     if game.puzzle is not none {
