@@ -1,4 +1,5 @@
 @import "stet/look";
+@import "./screens.css";
 
 @palette { color: #e0b050; gray: cool }
 
@@ -6,6 +7,7 @@
   --font-heading: "Iowan Old Style", "Palatino Linotype", Palatino, Georgia, serif;
   --radius: 0.6rem;
   --night: #141a33;
+  --midnight: #0d1126;
   --brass: #e9c46f;
   --lamp: #ffd98a;
   --paper: #fbf4e4;
@@ -103,7 +105,7 @@
 }
 
 /* A phone has one column, and the chimes stay at the bottom of the screen. */
-@media (max-width: 47rem), (35rem <= width <= 62rem) and (height <= 30rem) {
+@variant phone {
   :root {
     --head-start-line: 0rem;
     --dock-height: calc(12rem + var(--head-start-line));
@@ -138,14 +140,14 @@
     margin-inline: -0.75rem;
     padding: 0.4rem 0.75rem 0.5rem;
     border-radius: 0.9rem 0.9rem 0 0;
-    background: #0d1126;
+    background: var(--midnight);
   }
 }
 
 /* An upright phone keeps a hint there too, on top of the chimes. hints.stet scrolls the hint's row
    to --hinted-top, and the tray can't grow over that row. The longest hint, its row and the dock
    fit in 37rem, and the rest of the screen shows the rows around it. */
-@media (max-width: 47rem) and (orientation: portrait) {
+@variant upright {
   .play {
     --hinted-top: clamp(0.25rem, 100dvh - 37rem - var(--head-start-line), 25dvh);
     --tray-room: calc(100dvh - var(--hinted-top) - 3.25rem);
@@ -163,7 +165,7 @@
     max-height: var(--tray-room);
     margin-inline: -0.75rem;
     border-radius: 0.9rem 0.9rem 0 0;
-    background: #0d1126;
+    background: var(--midnight);
   }
 
   .dock { position: static; margin-inline: 0; }
@@ -185,9 +187,8 @@
 }
 
 /* A phone on its side scrolls that column in the left half of the screen. The right half stays put,
-   with the chimes at the bottom, then any hint or welcome, and the clues in the room that's left.
-   hints.stet and several views have the same query. */
-@media (35rem <= width <= 62rem) and (height <= 30rem) {
+   with the chimes at the bottom, then any hint or welcome, and the clues in the room that's left. */
+@variant sideways {
   :root { scroll-padding: 0; }
   .page { --aids-height: calc(10.75rem + var(--head-start-line)); padding-right: 50%; }
   .page:has(.bad-link) { padding-right: 0; }
@@ -206,7 +207,7 @@
     justify-content: end;
     min-height: var(--aids-height);
     max-height: 100dvh;
-    background: #0d1126;
+    background: var(--midnight);
   }
 
   .dock { position: static; margin: 0; padding: 0.15rem 0.4rem 0.35rem; }
@@ -222,7 +223,7 @@
     overflow-y: auto;
     overscroll-behavior: contain;
     padding: 0.5rem 0.4rem 0.75rem;
-    background: #0d1126;
+    background: var(--midnight);
   }
 
   .page .toasts {

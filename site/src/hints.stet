@@ -4,6 +4,7 @@ import ./moves
 import ./rules/grid { Line }
 import ./rules/hint { Hint, hint_for, is_right }
 import ./rules/scene { Scene }
+import ./screens
 
 // Taking a head start changes the givens, and so ends a hint.
 data Asked { scene: Scene, givens: List<Line>, grid: List<Line>, hint: Hint }
@@ -50,13 +51,9 @@ pub fn explain() {
   bring_into_view()
 }
 
-// style.css has the same queries.
-const upright_phone = "(max-width: 47rem) and (orientation: portrait)"
-const sideways_phone = "(35rem <= width <= 62rem) and (height <= 30rem)"
-
 // On a phone the hint stays on the screen with the chimes, so it's the row that has to come.
 fn bring_into_view() {
-  if Window.matches_media("{upright_phone}, {sideways_phone}") {
+  if screens.is_upright() or screens.is_sideways() {
     if @current is some(hint) { Window.scroll_to("row-{hint.row()}") }
   } else {
     Window.scroll_into_view("hint")
@@ -69,9 +66,9 @@ task keep_in_view {
   run while @current is not none
 
   loop {
-    was_sideways = Window.matches_media(sideways_phone)
+    was_sideways = screens.is_sideways()
     await Window.wait_for(["resize"])
-    if Window.matches_media(sideways_phone) != was_sideways { bring_into_view() }
+    if screens.is_sideways() != was_sideways { bring_into_view() }
   }
 }
 

@@ -189,11 +189,11 @@
 .sounding :global(.disc) { scale: 1.3; transition-duration: 0.04s; }
 .sounding .gap { background: #bfae8a66; }
 
-@media (max-width: 47rem), (35rem <= width <= 62rem) and (height <= 30rem) {
+@variant phone {
   .board { --row-height: 3.1rem; --padding: 0.4rem; }
 }
 
-@media (35rem <= width <= 62rem) and (height <= 30rem) {
+@variant sideways {
   .board { --square-width: min(7vw, 4.1rem); --gutter: min(5.75vw, 3.4rem); --row-height: 2.9rem; }
 }
 

@@ -76,7 +76,7 @@
   72% { rotate: -1deg; }
 }
 
-@media (max-width: 47rem), (35rem <= width <= 62rem) and (height <= 30rem) {
+@variant phone {
   .chimes { padding-top: 0.45rem; }
   .chimes::before { height: 0.45rem; }
 
@@ -88,6 +88,6 @@
   }
 }
 
-@media (35rem <= width <= 62rem) and (height <= 30rem) {
+@variant sideways {
   .tube { height: calc(2.1rem + var(--length) * 0.12rem); font-size: 1.25rem; }
 }

@@ -63,7 +63,7 @@ ul {
 
 .chosen button { color: var(--soft); }
 
-@media (max-width: 47rem), (35rem <= width <= 62rem) and (height <= 30rem) {
+@variant phone {
   .judgment { gap: 0.3rem; padding: 0; border: 0; background: none; }
   [role="status"] { min-height: 3.75rem; }
   .verdict { font-size: 1.05rem; }

@@ -39,7 +39,7 @@ li, p { margin: 0; }
   border-left: 2px solid #ffffff26;
 }
 
-@media (35rem <= width <= 62rem) and (height <= 30rem) {
+@variant sideways {
   h2 { margin-bottom: 0.3rem; }
   ul { gap: 0.25rem; }
   .clue { padding: 0.2rem 0.5rem; font-size: 0.85rem; }

@@ -11,7 +11,7 @@
   background-color: #ffffff0f;
 }
 
-@media (max-width: 47rem), (35rem <= width <= 62rem) and (height <= 30rem) {
+@variant phone {
   .composer { flex-wrap: nowrap; gap: 0.25rem; }
   .composer > :global(button) { gap: 0.15rem; padding-inline: 0.3rem; font-size: 0.775rem; }
 }

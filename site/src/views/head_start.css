@@ -17,7 +17,7 @@
 }
 
 /* A phone has the button beside the status line, and the row's name above it. */
-@media (max-width: 47rem), (35rem <= width <= 62rem) and (height <= 30rem) {
+@variant phone {
   .offer { height: 2.15rem; margin: 0 0 0 0.35rem; padding-inline: 0.35rem; font-size: 0.775rem; }
   .named { order: -1; grid-column: 1 / -1; }
   .head-start { font-size: 0.8rem; line-height: var(--head-start-line); }

@@ -44,7 +44,7 @@ li {
 }
 
 /* It shares the screen with its row, and scrolls only if the screen is too short for both. */
-@media (max-width: 47rem) and (orientation: portrait) {
+@variant upright {
   .slot { overflow-y: auto; }
 
   .hint {
@@ -58,7 +58,7 @@ li {
 }
 
 /* On a phone on its side only the list scrolls, so the sentences and the button stay in sight. */
-@media (35rem <= width <= 62rem) and (height <= 30rem) {
+@variant sideways {
   .slot { display: flex; flex-direction: column; min-height: 0; padding: 0.25rem 0.4rem 0; }
 
   .hint {

@@ -30,7 +30,7 @@ button { color: var(--soft); font-size: 1.15rem; }
   .tagline { display: none; }
 }
 
-@media (max-width: 47rem), (35rem <= width <= 62rem) and (height <= 30rem) {
+@variant phone {
   .masthead { gap: 0; padding: 0.5rem 0.25rem 0.5rem 0.75rem; }
 
   .set {
@@ -45,13 +45,13 @@ button { color: var(--soft); font-size: 1.15rem; }
 }
 
 /* The buttons go under the title if there's no room for both. */
-@media (max-width: 22rem), (35rem <= width <= 62rem) and (height <= 30rem) {
+@variant narrowest {
   .masthead { flex-wrap: wrap; row-gap: 0.15rem; }
   h1, .buttons { flex: 1 1 min-content; }
   .buttons { display: flex; align-items: center; justify-content: end; }
 }
 
-@media (35rem <= width <= 62rem) and (height <= 30rem) {
+@variant sideways {
   h1 { font-size: 2.5vw; }
 }
 

@@ -1,7 +1,7 @@
 .porch {
   overflow: hidden;
   border-radius: 0.9rem;
-  background: #0d1126;
+  background: var(--midnight);
   box-shadow: 0 0 0 1px #ffffff1a;
 }
 

@@ -7,7 +7,7 @@
 h2 { color: var(--lamp); font: 500 1.5rem / 1.2 var(--font-heading); }
 
 label { margin-top: 0.75rem; }
-input { width: 100%; border-color: #ffffff38; background: #0d1126; }
+input { width: 100%; border-color: #ffffff38; background: var(--midnight); }
 input[readonly], small { color: var(--soft); }
 
 p { min-height: 2.8em; margin: 0.75rem 0 0; color: var(--soft); font-size: 0.875rem; line-height: 1.4; }

@@ -9,7 +9,7 @@
 
 .wrong { color: #ffb3ba; }
 
-@media (max-width: 47rem), (35rem <= width <= 62rem) and (height <= 30rem) {
+@variant phone {
   .standing {
     align-content: center;
     min-height: 2.7em;

@@ -24,7 +24,7 @@
 }
 
 .streets :global([role="tab"][aria-selected="true"]) {
-  background: #0d112680;
+  background: color-mix(in srgb, var(--midnight) 50%, transparent);
   color: var(--lamp);
 }
 
@@ -53,10 +53,10 @@ small { color: inherit; font-size: clamp(0.65rem, 2.8vw, 0.75rem); font-weight: 
 }
 
 .house svg { display: block; width: 100%; max-height: 6.5rem; }
-.house span { padding: 0.2rem 0 0.35rem; background: #0d1126; }
+.house span { padding: 0.2rem 0 0.35rem; background: var(--midnight); }
 
 .walls { fill: var(--walls); transition: fill 0.2s; }
-.windows, .entrance { fill: #0d1126; transition: fill 0.8s; }
+.windows, .entrance { fill: var(--midnight); transition: fill 0.8s; }
 .house:hover .walls { fill: color-mix(in oklab, var(--walls), white 18%); }
 .begun .entrance { fill: #b98542; }
 .solved .windows, .solved .entrance { fill: var(--lamp); filter: drop-shadow(0 0 3px #ffb84d); }
@@ -71,7 +71,7 @@ small { color: inherit; font-size: clamp(0.65rem, 2.8vw, 0.75rem); font-weight: 
   display: flex;
   flex-wrap: wrap;
   justify-content: center;
-  background: linear-gradient(transparent 4.5rem, #0d1126 0) top / 100% 7.75rem;
+  background: linear-gradient(transparent 4.5rem, var(--midnight) 0) top / 100% 7.75rem;
 }
 
 .friends .house { grid-template: 4.5rem 3.25rem / minmax(0, 1fr); width: min(50%, 9rem); }
@@ -99,7 +99,7 @@ small { color: inherit; font-size: clamp(0.65rem, 2.8vw, 0.75rem); font-weight: 
   .houses { grid-template-columns: repeat(15, 1fr); }
 }
 
-@media (max-width: 34rem), (35rem <= width <= 62rem) and (height <= 30rem) {
+@variant narrow {
   .houses { grid-template-columns: repeat(10, 1fr); }
 
   /* There's room for just the four streets in a line. */
@@ -107,7 +107,7 @@ small { color: inherit; font-size: clamp(0.65rem, 2.8vw, 0.75rem); font-weight: 
   .streets :global([role="tab"]:last-of-type) { grid-column: 1 / -1; min-height: 2.25rem; }
 }
 
-@media (35rem <= width <= 62rem) and (height <= 30rem) {
+@variant sideways {
   .name { font-size: 0.8rem; }
   small { font-size: 0.65rem; }
 }

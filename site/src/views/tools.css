@@ -28,7 +28,7 @@ button:hover:enabled { background: #ffffff24; }
   .tools { grid-template-columns: repeat(3, 1fr); grid-auto-flow: row; }
 }
 
-@media (35rem <= width <= 62rem) and (height <= 30rem) {
+@variant sideways {
   .tools { grid-template-columns: none; grid-auto-flow: column; gap: 0.25rem; }
   button { gap: 0; padding-block: 0.3rem; }
 }

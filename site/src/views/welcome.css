@@ -15,7 +15,7 @@
 h2 { margin: 0; color: var(--lamp); font: 500 1.5rem / 1.2 var(--font-heading); }
 p { margin: 0 0 0.4rem; }
 
-@media (35rem <= width <= 62rem) and (height <= 30rem) {
+@variant sideways {
   .welcome { gap: 0.2rem; margin-inline: 0.4rem; padding: 0.4rem 0.25rem; }
   .welcome > :global(svg) { display: none; }
   h2 { font-size: 1.2rem; }
