@@ -1,7 +1,8 @@
 /* The table is a paper card. Its rows shrink until the longest puzzle fits the window. */
 .board {
   --square-width: min(14vw, 4.1rem);
-  --row-height: clamp(2.9rem, (100dvh - 17.5rem) / var(--rows), 4.3rem);
+  --around-height: 17.5rem;  /* The masthead above, and the streets below. */
+  --row-height: clamp(2.9rem, (100dvh - var(--around-height)) / var(--rows), 4.3rem);
   --gutter: min(11.5vw, 3.4rem);
   --padding: 0.75rem;
 

@@ -53,7 +53,7 @@ pub view CluePicker(plan: Plan) {
   live offered = plan.true_clues().filter(clue => not plan.design.clues.has(clue))
 
   // It takes the focus when a clue's button goes.
-  <section class="clues picker" tabindex="-1">
+  <section class="picker side-panel" tabindex="-1">
     <h2>"Add a clue"</h2>
     <div class="kinds">
       for kind in ClueKind.all {

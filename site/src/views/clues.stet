@@ -5,7 +5,7 @@ import ../setting
 import ./disc { Sentence }
 
 pub view Clues() {
-  <section class="clues">
+  <section class="clues side-panel">
     <h2>"Clues for this door"</h2>
     <ul>
       for clue in game.clues if not clue.is_mark() key clue {
@@ -27,15 +27,16 @@ pub view Clues() {
   </section>
 }
 
-// The draft has this in place of its clues.
+// The draft has this in place of its clues. At the second step it's CluePicker that has to stay at
+// hand, so that becomes the side panel, and this scrolls with the page.
 pub view Guide() {
   if setting.is_choosing {
-    <section class="guide">
+    <section>
       <h2>"Step 2 · Choose the clues"</h2>
       <p class="key">"Press a chime to show or hide it. Your friend has to find the faint ones."</p>
     </section>
   } else {
-    <section class="clues">
+    <section class="side-panel">
       <h2>"Step 1 · Compose"</h2>
       <p class="key">
         "Weave any braid that keeps the rules. “Bring it home” fills the gaps that you leave."
