@@ -1,10 +1,9 @@
 import test_tabs { css, open_tab, wait }
-import ./player { SilentSpeaker, fill, first_answer, first_givens, put, shown, square }
+import ./fixtures { echo, first_answer, first_givens, friends_link, market_givens, second_givens }
+import ./player { SilentSpeaker, fill, put, shown, square }
 import ./speaker { Speaker }
 
 with test_tabs, Speaker = SilentSpeaker {}
-
-const market_givens = "12345 ...3. ..... 4..2. 4.... ..... .2..3 .1... 12345"
 
 test "a link opens its door, and a bad one opens the first" {
   expect shown(open_tab("/?door=market-1", browser: "friend")) == market_givens
@@ -42,7 +41,7 @@ test "the page opens at the door that was visited last" {
 test "the draft and a friend's door never count as the last door" {
   tab = open_tab("/?door=market-3")
   tab.click("Set a door")
-  tab.visit("/?friend=12345-00000-00030-10005-12345...ca8c35b4")
+  tab.visit(friends_link)
   expect shown(tab) == "12345 ..... ...3. 1...5 12345"
   tab.visit("/")
   expect tab.address() == "/?door=market-3"
@@ -85,12 +84,11 @@ test "a solved door opens, and leads on to the next" {
   fill(tab, first_answer)
   expect tab.count(css(".porch.open")) == 1 and tab.is_visible("The door opens")
   tab.click("On to 2 Larkspur Lane")
-  expect shown(tab) == "12345 2.... .2... .15.. .2.5. ...35 12345"
+  expect shown(tab) == second_givens
   expect tab.count(css(".porch.open")) == 0 and tab.texts(css(".numeral")) == ["2"]
 }
 
 test "only a hard door says that it hangs on an earlier tune" {
-  words = "At least one step here depends on avoiding an earlier tune."
-  expect open_tab("/?door=echo-1").is_visible(words)
-  expect not open_tab("/?door=market-1").is_visible(words)
+  expect open_tab("/?door=echo-1").is_visible(echo)
+  expect not open_tab("/?door=market-1").is_visible(echo)
 }

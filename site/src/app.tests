@@ -1,5 +1,6 @@
 import test_tabs { css, open_tab, role, wait }
-import ./player { first_givens, shown }
+import ./fixtures { apart, first_givens }
+import ./player { shown }
 
 with test_tabs
 
@@ -7,7 +8,7 @@ test "the first door shows its chimes and its clue" {
   tab = open_tab("/")
   expect tab.is_visible("1 Larkspur Lane")
   expect shown(tab) == first_givens
-  expect tab.texts(css(".clue")) == ["Chimes 2 and 5 are never side by side in a tune."]
+  expect tab.texts(css(".clue")) == [apart]
   expect tab.texts(css(".clue .disc")) == ["2", "5"]
 }
 

@@ -1,7 +1,8 @@
 // What the player sees when a door is solved.
 import json
 import test_tabs { BrowserTab, css, open_tab }
-import ./player { SilentSpeaker, fill, first_answer, follow_every_hint }
+import ./fixtures { first_answer }
+import ./player { SilentSpeaker, fill, follow_every_hint }
 import ./rules/door { all_doors, first_door }
 import ./speaker { Speaker }
 

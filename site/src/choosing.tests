@@ -1,15 +1,14 @@
 // Choosing what a door shows.
-import test_tabs { BrowserTab, css, open_tab, role, wait }
+import test_tabs { BrowserTab, css, open_tab, wait }
+import ./fixtures { ahead, apart, first_answer, first_givens }
 import ./player {
-  SilentSpeaker, add_clue, choose, choose_rows, chosen, compose, fill, first_answer, first_givens,
-  set_door, shown, square, verdict,
+  SilentSpeaker, add_clue, choose, choose_rows, chosen, compose, fill, set_door, shown, square,
+  verdict,
 }
 import ./speaker { Speaker }
 
 with test_tabs, Speaker = SilentSpeaker {}
 
-const apart = "Chimes 2 and 5 are never side by side in a tune."
-const ahead = "Chime 1 always sounds somewhere before chime 5."
 const several = "More than one table fits."
 const ready = "Ready to send."
 

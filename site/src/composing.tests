@@ -1,7 +1,8 @@
 // Composing the draft's table.
 import test_tabs { css, open_tab, wait }
+import ./fixtures { first_givens }
 import ./player {
-  SilentSpeaker, choose_rows, compose, fill, first_givens, link_for, put, shown, square, status,
+  SilentSpeaker, choose_rows, compose, fill, link_for, miss_save, put, shown, square, status,
 }
 import ./rules/plain { complaints_about }
 import ./speaker { Speaker }
@@ -117,9 +118,7 @@ test "two tabs share the draft, and one that has missed a save doesn't wipe it" 
   tab.press("3")
   expect shown(tab) == "12345 ..... ..... ..... 12345" and tab.is_disabled("Undo")
 
-  elsewhere = open_tab("/?door=draft", browser: "elsewhere")
-  put(elsewhere, 4, 4, 3)
-  other.store(:local, "draft", elsewhere.stored(:local, "draft"), is_heard: false)
+  elsewhere = miss_save(other, "draft", it => put(it, 4, 4, 3))
   match each("rows", "Undo", "Bring it home") {
     "rows" => choose_rows(other, 9)
     label => other.click(label)

@@ -1,15 +1,14 @@
 // Doors that come in links.
 import test_tabs { BrowserTab, css, open_tab, wait }
+import ./fixtures { ahead, apart, echo, first_answer, first_givens }
 import ./player {
-  SilentSpeaker, fill, first_answer, first_givens, follow_every_hint, link_for, put, saves, shown,
-  status,
+  SilentSpeaker, fill, follow_every_hint, link_for, miss_save, put, saves, shown, status,
 }
 import ./speaker { Speaker }
 
 with test_tabs, Speaker = SilentSpeaker {}
 
 const refusal = "This link doesn't hold a door that can be played."
-const echo = "At least one step here depends on avoiding an earlier tune."
 
 // It has the same chimes and clue as 1 Larkspur Lane.
 fn anns_link() -> Text {
@@ -21,7 +20,7 @@ test "a link's door has its name as plain text, and plays with hints, sound and 
   expect tab.texts(css(".plate h2")) == ["Ann's <b>door</b>"] and tab.count(css("b")) == 0
   expect tab.title() == "Ann's <b>door</b> · The Doorbell Never Repeats"
   expect shown(tab) == first_givens and not tab.is_visible(echo)
-  expect tab.texts(css(".clues li")) == ["Chimes 2 and 5 are never side by side in a tune."]
+  expect tab.texts(css(".clues li")) == [apart]
   put(tab, 2, 1, 2)
   expect status(tab) == "16 chimes to place." and Speaker.strike.calls.size == 1
   tab.reload()
@@ -93,9 +92,7 @@ test "two tabs share a friend's door, and one that has missed a save doesn't wip
   wait(1s)
   expect shown(tab).starts_with("12345 21..5 12.5.") and tab.is_disabled("Undo")
 
-  elsewhere = open_tab(anns_link(), browser: "elsewhere")
-  fill(elsewhere, "12345 214.5")
-  other.store(:local, "friends", elsewhere.stored(:local, "friends"), is_heard: false)
+  elsewhere = miss_save(other, "friends", it => fill(it, "12345 214.5"))
   other.click("Start over")
   expect shown(other) == shown(elsewhere) and other.is_disabled("Undo")
 }
@@ -155,5 +152,5 @@ test "the save of friends' doors is written as it always was, and is read back" 
   expect listed(fresh) == ["Ann, solved"] and fresh.count(css(".toast")) == 0
   fresh.click("Ann, solved")
   expect shown(fresh) == "12345 21345 2.... 12435 12345"
-  expect fresh.texts(css(".clue")) == ["Chime 1 always sounds somewhere before chime 5."]
+  expect fresh.texts(css(".clue")) == [ahead]
 }

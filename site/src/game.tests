@@ -1,6 +1,7 @@
 import test_tabs { css, open_tab }
+import ./fixtures { apart, echo, first_answer, first_givens }
+import ./player { SilentSpeaker, fill, put, shown, square, status }
 import ./speaker { Speaker }
-import ./player { SilentSpeaker, fill, first_answer, first_givens, put, shown, square, status }
 
 with test_tabs, Speaker = SilentSpeaker {}
 
@@ -69,7 +70,7 @@ test "a broken clue is marked in the list" {
 
 test "the first clue says that it's about one tune, so row 2 may start on 2 after row 1 ends on 5" {
   tab = open_tab("/")
-  expect tab.texts(css(".clue")) == ["Chimes 2 and 5 are never side by side in a tune."]
+  expect tab.texts(css(".clue")) == [apart]
   put(tab, 2, 1, 2)
   expect tab.count(css("[aria-invalid=true], .broken")) == 0
     and status(tab) == "16 chimes to place."

@@ -1,15 +1,15 @@
 import test_tabs { BrowserTab, css, open_tab, wait }
+import ./fixtures {
+  apart, echo, first_givens, market_answer, market_givens, one_placed, second_answer, second_givens,
+}
 import ./player {
-  SilentSpeaker, first_givens, follow_every_hint, link_for, put, saves, shown, square, status,
+  SilentSpeaker, follow_every_hint, link_for, miss_save, put, saves, shown, square, status,
 }
 import ./speaker { Speaker }
 
 with test_tabs, Speaker = SilentSpeaker {}
 
 const first_started = "12345 .1..5 1..5. 21453 .2... .1.4. 12345"
-const second_givens = "12345 2.... .2... .15.. .2.5. ...35 12345"
-const market_givens = "12345 ...3. ..... 4..2. 4.... ..... .2..3 .1... 12345"
-const market_answer = "12345 12435 14253 41523 41253 14235 12453 21435 12345"
 
 fn is_offered(tab: BrowserTab) -> Bool { tab.count(css("button", text: "Head start")) > 0 }
 
@@ -37,7 +37,7 @@ test "a head start gives one row, leaves the clue, and is one step of Undo" {
   expect_untouched(tab, first_givens)
   tab.click("Head start")
   expect_started(tab)
-  expect tab.texts(css(".clues li")) == ["Chimes 2 and 5 are never side by side in a tune."]
+  expect tab.texts(css(".clues li")) == [apart]
   tab.click("Undo")
   expect_untouched(tab, first_givens)
   expect tab.is_disabled("Undo")
@@ -144,7 +144,7 @@ test "Start over takes it away, Undo brings it back, and solving the door counts
 test "on a hard street the clues stay as they are, with the line about an earlier tune" {
   tab = open_tab("/?door=echo-12")
   clues = tab.texts(css(".clues li"))
-  expect clues.has("At least one step here depends on avoiding an earlier tune.")
+  expect clues.has(echo)
   tab.click("Head start")
   expect tab.texts(css(".clues li")) == clues and named(tab) == ["Head start: row 3 is given."]
 }
@@ -162,11 +162,10 @@ test "another tab shows it, but the draft and a friend's door like this one neve
 }
 
 test "a tab that has missed a head start doesn't save over it, and nor does one over missed work" {
-  (tab, elsewhere) = (open_tab("/"), open_tab("/", browser: "elsewhere"))
-  is_taken_here = each(true, false)
-  elsewhere.click(if is_taken_here { "Chime 2" } else { "Head start" })
-  tab.store(:local, "progress", elsewhere.stored(:local, "progress"), is_heard: false)
-  tab.click(if is_taken_here { "Head start" } else { "Chime 2" })
+  tab = open_tab("/")
+  (missed, pressed) = each(("Chime 2", "Head start"), ("Head start", "Chime 2"))
+  elsewhere = miss_save(tab, "progress", it => it.click(missed))
+  tab.click(pressed)
   expect shown(tab) == shown(elsewhere) and named(tab) == named(elsewhere)
   expect tab.is_disabled("Undo")
 }
@@ -187,10 +186,10 @@ test "a save from before head starts is as it was, and has none" {
   tab = open_tab("/")
   tab.store(:local, "progress", old_save)
   tab.reload()
-  expect shown(tab) == "12345 21..5 1..5. ....3 .2... .1.4. 12345"
+  expect shown(tab) == one_placed
   expect not is_offered(tab) and named(tab).is_empty()
   tab.click("2 Larkspur Lane, solved")
-  expect shown(tab) == "12345 21354 12534 21543 12453 12435 12345"
+  expect shown(tab) == second_answer
   expect not is_offered(tab) and named(tab).is_empty() and tab.is_visible("The door opens")
   tab.click("3 Larkspur Lane")
   expect is_offered(tab)

@@ -1,6 +1,7 @@
 // A head start by keys, and on small screens.
 import test_tabs { css, wait }
 import ./device { open_device }
+import ./fixtures { longest_status }
 import ./player { SilentSpeaker, fill, shown, square, status, table_row }
 import ./speaker { Speaker }
 
@@ -69,10 +70,10 @@ test "on a small phone, every hint is in sight with its row, and the head start'
 
 test "on a small phone, the longest status has room beside the head start's name" {
   set_time_limit(120s)
-  device = open_device("/?door=belfry-7", each((360, 640), (640, 360)))
+  device = open_device(longest_status.address, each((360, 640), (640, 360)))
   tab = device.tab
   tab.click("Head start")
-  fill(tab, "12345 ..24. ..... ..... 1.... ..... ..... ..... ..... 5.2.. 52... ..... 12345")
+  fill(tab, longest_status.table)
   expect status(tab).size > 90
   tab.click(square(1, 1))
   for number in 2..=13 {

@@ -1,6 +1,7 @@
 import random
 import test_tabs { BrowserTab, css, open_tab, wait }
-import ./player { SilentSpeaker, fill, first_answer, first_givens, put, shown, square }
+import ./fixtures { first_answer, first_givens, four_tunes }
+import ./player { SilentSpeaker, fill, follow_every_hint, put, shown, square }
 import ./speaker { Speaker }
 
 with test_tabs, Speaker = SilentSpeaker {}
@@ -50,8 +51,8 @@ test "a hard door's hint crosses out a tune that has already rung" {
 }
 
 test "a hint crosses out tunes that have rung, even where its step doesn't depend on that" {
-  tab = open_tab("/?door=echo-26")
-  fill(tab, "12345 21435 24153 42153 42135 24315 42315 ..... ..... ..... 12345")
+  tab = open_tab(four_tunes.address)
+  fill(tab, four_tunes.table)
   tab.click("Hint")
   tab.click("Show me")
   expect listed(tab) == [
@@ -120,8 +121,8 @@ test "a hint names the row that a tune would leave with nothing, above or below"
 }
 
 test "a list takes no notice of notes, or of a row that's filled after the hint is asked for" {
-  tab = open_tab("/?door=echo-26")
-  fill(tab, "12345 21435 24153 42153 42135 24315 42315 ..... ..... ..... 12345")
+  tab = open_tab(four_tunes.address)
+  fill(tab, four_tunes.table)
   tab.click("Pencil")
   for at, chime in [2, 4, 1, 3, 5] { put(tab, 9, at + 1, chime) }
   tab.click("Pencil")
@@ -213,10 +214,7 @@ test "a hint about a mistake stays behind, even if the next door has that chime 
 test "hints alone finish one of the hardest doors" {
   set_time_limit(120s)
   tab = open_tab("/?door=belfry-2")
-  while tab.is_enabled("Hint") {
-    for label in ["Hint", "Show me", "Fill it in"] { tab.click(label) }
-  }
-
+  follow_every_hint(tab)
   expect shown(tab)
     == "12345 21435 24135 42315 24351 23415 23451 24315 42135 24153 21453 12435 12345"
 }

@@ -1,5 +1,6 @@
 // Undo and Redo.
 import test_tabs { open_tab }
+import ./fixtures { one_placed, two_placed }
 import ./player { SilentSpeaker, put, shown }
 import ./speaker { Speaker }
 
@@ -11,7 +12,7 @@ test "a move after Undo ends Redo, and is one step of Undo itself" {
   tab.click("Undo")
   expect tab.is_enabled("Redo")
   put(tab, 3, 2, 2)
-  expect shown(tab) == "12345 21..5 12.5. ....3 .2... .1.4. 12345" and tab.is_disabled("Redo")
+  expect shown(tab) == two_placed and tab.is_disabled("Redo")
   tab.click("Undo")
-  expect shown(tab) == "12345 21..5 1..5. ....3 .2... .1.4. 12345"
+  expect shown(tab) == one_placed
 }

@@ -1,12 +1,11 @@
 // Which keys reach the table, wherever the focus is.
 import test_tabs { BrowserTab, css, open_tab, wait }
 import ./device { open_device }
+import ./fixtures { friends_link }
 import ./player { SilentSpeaker, choose_rows, chosen, picked, saves, shown, square }
 import ./speaker { Speaker }
 
 with test_tabs, Speaker = SilentSpeaker {}
-
-const friends_link = "/?friend=12345-00000-00030-10005-12345...ca8c35b4"
 
 fn press_each(tab: BrowserTab, keys: [Str]) {
   for key in keys { tab.press(key) }

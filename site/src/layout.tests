@@ -1,7 +1,8 @@
 // Screens of any size, and an upright phone above all.
 import test_tabs { css, wait }
 import ./device { Device, open_device }
-import ./player { SilentSpeaker, fill, put, shown, square }
+import ./fixtures { four_tunes, longest_hint_at_bottom, longest_hint_at_top }
+import ./player { SilentSpeaker, fill, follow_every_hint, put, shown, square }
 import ./speaker { Speaker }
 
 with test_tabs, Speaker = SilentSpeaker {}
@@ -56,9 +57,9 @@ test "on a phone, a hint's row is in sight, and a chime can be placed in it" {
 
 test "on a small phone, a list of tunes is in sight with its row" {
   set_time_limit(120s)
-  phone = open_device("/?door=echo-26", (360, 640))
+  phone = open_device(four_tunes.address, (360, 640))
   tab = phone.tab
-  fill(tab, "12345 21435 24153 42153 42135 24315 42315 ..... ..... ..... 12345")
+  fill(tab, four_tunes.table)
   tab.click("Hint")
   tab.click("Show me")
   expect tab.texts(css(".hinted .row-number")) == ["8"]
@@ -102,17 +103,12 @@ test "on a phone, every hint of a long door is in sight with its row" {
   }
 }
 
-// No hint has more than seven tunes and five chimes to place. These are for rows 2 and 12.
 test "on any upright phone, the longest hints are in sight with their rows" {
   set_time_limit(240s)
-  (door, table) = each(
-    ("market-21", "12345 ..... ....5 ..1.5 ....5 32415 23145 21345 12345"),
-    ("belfry-10", "12345 21354 12354 13245 31254 31245 3...5 ..... ..... ..... 1.... ..... 12345"),
-  )
-
-  var phone = open_device("/?door={door}", (360, 640))
+  longest = each(longest_hint_at_top, longest_hint_at_bottom)
+  var phone = open_device(longest.address, (360, 640))
   tab = phone.tab
-  fill(tab, table)
+  fill(tab, longest.table)
   for size in [(360, 640), (375, 667), (360, 800), (412, 915), (600, 640), (744, 1133)] {
     phone.resize(size)
     for scroll in [-3000.0, 3000.0] {
@@ -163,10 +159,7 @@ test "on a phone, the arrows don't take the selection behind a hint" {
 test "on a phone, the way to the next door comes into view when a hint finishes the table" {
   set_time_limit(120s)
   tab = open_device("/", (390, 700)).tab
-  while tab.is_enabled("Hint") {
-    for label in ["Hint", "Show me", "Fill it in"] { tab.click(label) }
-  }
-
+  follow_every_hint(tab)
   wait(1s)
   link = tab.bounding_box("On to 2 Larkspur Lane")
   expect link.y >= 0.0 and link.y + link.height <= tab.bounding_box(css(".dock")).y

@@ -100,14 +100,20 @@ pub fn add_clue(tab: BrowserTab, kind: Str, sentence: Str) {
 
 pub fn verdict(tab: BrowserTab) -> Text { tab.texts(css(".verdict")).join("") }
 
+// Has the tab miss a save, as one does that's frozen, or in the back/forward cache. Another browser
+// opens the tab's address and plays there, and its save under this key is then slipped into the
+// tab's storage unheard. Returns the other browser's tab.
+pub fn miss_save(tab: BrowserTab, key: Str, play: fn(BrowserTab)) -> ignorable BrowserTab {
+  elsewhere = open_tab(tab.address(), browser: "elsewhere")
+  play(elsewhere)
+  tab.store(:local, key, elsewhere.stored(:local, key), is_heard: false)
+  elsewhere
+}
+
 // All that the browser has saved.
 pub fn saves(tab: BrowserTab) -> List<(Text, Text?)> {
   tab.stored_keys(:local).sorted().map(key => (key, tab.stored(:local, key)))
 }
-
-// These are for 1 Larkspur Lane.
-pub const first_givens = "12345 .1..5 1..5. ....3 .2... .1.4. 12345"
-pub const first_answer = "12345 21435 12453 21453 12435 21345 12345"
 
 pub data SilentSpeaker {}
 

@@ -1,5 +1,6 @@
 import test_tabs { css, open_tab, wait }
-import ./player { SilentSpeaker, fill, first_answer, square }
+import ./fixtures { first_answer }
+import ./player { SilentSpeaker, fill, square }
 
 with test_tabs, Speaker = SilentSpeaker {}
 

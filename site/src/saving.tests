@@ -1,12 +1,12 @@
 import random { Rng }
 import test_tabs { BrowserTab, css, open_tab, wait }
-import ./player { SilentSpeaker, fill, first_answer, first_givens, put, shown, square }
+import ./fixtures {
+  first_answer, first_givens, one_placed, second_answer, second_givens, two_placed,
+}
+import ./player { SilentSpeaker, fill, miss_save, put, saves, shown, square }
 import ./speaker { Speaker }
 
 with test_tabs, Speaker = SilentSpeaker {}
-
-const one_placed = "12345 21..5 1..5. ....3 .2... .1.4. 12345"
-const two_placed = "12345 21..5 12.5. ....3 .2... .1.4. 12345"
 
 test "Undo and Redo go a chime at a time, and a move that changes nothing isn't a step" {
   tab = open_tab("/")
@@ -111,12 +111,13 @@ test "a save can't cover a given chime, or add a row" {
   expect shown(tab) == one_placed
 }
 
-// A tab that's frozen, or in the back/forward cache, doesn't hear what the others save.
 test "a tab that has missed a save keeps that work and its lit house when it saves its own" {
-  elsewhere = open_tab("/", browser: "elsewhere")
-  fill(elsewhere, first_answer)
   tab = open_tab("/?door=larkspur-2")
-  tab.store(:local, "progress", elsewhere.stored(:local, "progress"), is_heard: false)
+  miss_save(tab, "progress", elsewhere => {
+    elsewhere.visit("/?door=larkspur-1")
+    fill(elsewhere, first_answer)
+  })
+
   expect tab.count(css(".house.solved")) == 0
   put(tab, 2, 2, 1)
   tab.visit("/?door=larkspur-1")
@@ -128,9 +129,7 @@ test "a tab that has missed a save keeps that work and its lit house when it sav
 test "a tab that has missed a save at its own door shows that work, and doesn't save over it" {
   tab = open_tab("/")
   put(tab, 2, 1, 2)
-  elsewhere = open_tab("/", browser: "elsewhere")
-  fill(elsewhere, two_placed)
-  tab.store(:local, "progress", elsewhere.stored(:local, "progress"), is_heard: false)
+  miss_save(tab, "progress", elsewhere => fill(elsewhere, two_placed))
   match each("place", "Undo", "Start over") {
     "place" => put(tab, 6, 1, 2)
     label => tab.click(label)
@@ -172,8 +171,8 @@ test "a solved door is still saved as opened, which a tab from an earlier releas
 }
 
 // The model has the first two doors on Larkspur Lane, and two tabs that are each at one of them.
-const givens: List<Text> = [first_givens, "12345 2.... .2... .15.. .2.5. ...35 12345"]
-const answers: List<Text> = [first_answer, "12345 21354 12534 21543 12453 12435 12345"]
+const givens: List<Text> = [first_givens, second_givens]
+const answers: List<Text> = [first_answer, second_answer]
 
 data Visit { door: Int, earlier: List<Text> = [] }
 data Town { tables: List<Text>, lit: [Bool; 2], visits: List<Visit> }

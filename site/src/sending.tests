@@ -1,16 +1,13 @@
 // Sending a door, from the setter's browser to a friend's.
 import test_tabs { BrowserTab, css, open_tab, role, wait }
+import ./fixtures { ahead, apart, echo, first_answer, first_givens }
 import ./player {
-  SilentSpeaker, add_clue, choose, fill, first_answer, first_givens, follow_every_hint, put,
-  set_door, shown, square, status, verdict,
+  SilentSpeaker, add_clue, choose, fill, follow_every_hint, put, set_door, shown, square, status,
+  verdict,
 }
 import ./speaker { Speaker }
 
 with test_tabs, Speaker = SilentSpeaker {}
-
-const apart = "Chimes 2 and 5 are never side by side in a tune."
-const ahead = "Chime 1 always sounds somewhere before chime 5."
-const echo = "At least one step here depends on avoiding an earlier tune."
 
 fn ready_door() -> BrowserTab {
   tab = set_door(first_answer, first_givens)

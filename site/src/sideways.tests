@@ -1,7 +1,8 @@
 // A phone on its side.
 import test_tabs { BoundingBox, css, wait }
 import ./device { Device, open_device }
-import ./player { SilentSpeaker, fill, first_answer, put, shown, square, status, table_row }
+import ./fixtures { first_answer, longest_hint_at_bottom, longest_hint_at_top, longest_status }
+import ./player { SilentSpeaker, fill, put, shown, square, status, table_row }
 import ./speaker { Speaker }
 
 with test_tabs, Speaker = SilentSpeaker {}
@@ -63,8 +64,8 @@ test "every hint of a long door is in sight with its row, and then the way to th
 
 test "on the smallest screen, seven tunes can be read while their row stays in sight" {
   set_time_limit(120s)
-  phone = open_device("/?door=market-21", (640, 360))
-  fill(phone.tab, "12345 ..... ....5 ..1.5 ....5 32415 23145 21345 12345")
+  phone = open_device(longest_hint_at_top.address, (640, 360))
+  fill(phone.tab, longest_hint_at_top.table)
   ask_for_whole_hint(phone)
   expect phone.tab.count(css(".hint li")) == 7
   read_through(phone, css(".hint ul"), css(".hint li"), [table_row(2), "Fill it in"])
@@ -79,13 +80,10 @@ test "on the smallest screen, seven tunes can be read while their row stays in s
 // The corners of the range, and each side of the width where upright phones end and tablets begin.
 const sizes = [(640, 360), (640, 430), (752, 360), (753, 360), (932, 360), (932, 430)]
 
-// At 7 Belfry Close, this gives the status line as much as it ever has to say.
-const faulty = "12345 ..24. ..... ..... 1.... ..... ..... ..... ..... 5.2.. 52... ..... 12345"
-
 test "at any size, every row is big enough, and is in sight with the chimes wherever it's put" {
   set_time_limit(240s)
-  var phone = open_device("/?door=belfry-7", sizes[0])
-  fill(phone.tab, faulty)
+  var phone = open_device(longest_status.address, sizes[0])
+  fill(phone.tab, longest_status.table)
   expect status(phone.tab).size > 90
   for size in sizes {
     phone.resize(size)
@@ -103,13 +101,9 @@ test "at any size, every row is big enough, and is in sight with the chimes wher
 
 test "at any size, the longest hints are in sight with their rows, however the page was scrolled" {
   set_time_limit(240s)
-  (door, table) = each(
-    ("market-21", "12345 ..... ....5 ..1.5 ....5 32415 23145 21345 12345"),
-    ("belfry-10", "12345 21354 12354 13245 31254 31245 3...5 ..... ..... ..... 1.... ..... 12345"),
-  )
-
-  var phone = open_device("/?door={door}", sizes[0])
-  fill(phone.tab, table)
+  longest = each(longest_hint_at_top, longest_hint_at_bottom)
+  var phone = open_device(longest.address, sizes[0])
+  fill(phone.tab, longest.table)
   for size in sizes {
     phone.resize(size)
     for y in [0.0, -3000.0] {
@@ -168,8 +162,8 @@ fn read_clues(phone: Device) {
 
 test "the clues, the rules and the streets can be reached, with a hint up or without" {
   set_time_limit(120s)
-  phone = open_device("/?door=belfry-10", each((640, 360), (932, 430)))
-  fill(phone.tab, "12345 21354 12354 13245 31254 31245 3...5 ..... ..... ..... 1.... ..... 12345")
+  phone = open_device(longest_hint_at_bottom.address, each((640, 360), (932, 430)))
+  fill(phone.tab, longest_hint_at_bottom.table)
   read_clues(phone)
   for label in ["Hint", "Show me"] {
     phone.click_in_sight(label)

@@ -1,6 +1,7 @@
 import sim { always }
 import test_tabs { BrowserTab, css, open_tab, role, wait }
-import ./player { SilentSpeaker, fill, put, shown }
+import ./fixtures { two_placed }
+import ./player { SilentSpeaker, fill, miss_save, put, shown }
 import ./speaker { Speaker }
 
 with test_tabs, Speaker = SilentSpeaker {}
@@ -59,14 +60,11 @@ test "the notice goes when another tab's save ends Undo" {
 }
 
 test "there's no notice when Start over is dropped for being out of date" {
-  newer = "12345 21..5 12.5. ....3 .2... .1.4. 12345"
   tab = open_tab("/")
   put(tab, 2, 1, 2)
-  elsewhere = open_tab("/", browser: "elsewhere")
-  fill(elsewhere, newer)
-  tab.store(:local, "progress", elsewhere.stored(:local, "progress"), is_heard: false)
+  miss_save(tab, "progress", elsewhere => fill(elsewhere, two_placed))
   tab.click("Start over")
-  expect shown(tab) == newer and notices(tab).is_empty()
+  expect shown(tab) == two_placed and notices(tab).is_empty()
 }
 
 type Step =
@@ -135,12 +133,12 @@ test "after any steps, the notice shows just while its promise is new and Undo w
 test "after a missed save, there's a notice only if Undo would bring the work back" {
   tab = open_tab("/")
   put(tab, 2, 1, 2)
-  elsewhere = open_tab("/", browser: "elsewhere")
-  put(elsewhere, 2, 1, 2)
   missed = each("nothing", "Start over", "Chime 4", "2 Larkspur Lane")
-  if missed != "nothing" { elsewhere.click(missed) }
-  if missed == "2 Larkspur Lane" { elsewhere.press("1") }
-  tab.store(:local, "progress", elsewhere.stored(:local, "progress"), is_heard: false)
+  miss_save(tab, "progress", elsewhere => {
+    put(elsewhere, 2, 1, 2)
+    if missed != "nothing" { elsewhere.click(missed) }
+    if missed == "2 Larkspur Lane" { elsewhere.press("1") }
+  })
 
   // It mustn't show for even a moment, or a screen reader would say it.
   always(() => notices(tab).is_empty() or tab.is_enabled("Undo"), () => tab.click("Start over"))

@@ -1,6 +1,7 @@
 import test_tabs { BrowserTab, css, open_blank_tab, open_tab }
 import ./device { open_device }
-import ./player { SilentSpeaker, first_givens, put, shown, square }
+import ./fixtures { first_givens, one_placed }
+import ./player { SilentSpeaker, put, shown, square }
 import ./speaker { Speaker }
 
 with test_tabs, Speaker = SilentSpeaker {}
@@ -66,7 +67,7 @@ test "a finger lays a thread, and keeps what it laid if it's interrupted" {
   tab.finger_move(square(2, 1), box.width / 2.0, box.height / 2.0)
   tab.cancel_touch()
   tab.tap(square(3, 2))
-  expect shown(tab) == "12345 21..5 1..5. ....3 .2... .1.4. 12345"
+  expect shown(tab) == one_placed
   expect tab.attribute(square(3, 2), "aria-selected") == "true"
 }
 
