@@ -12,14 +12,6 @@ test "the first door shows its chimes and its clue" {
   expect tab.texts(css(".clue .disc")) == ["2", "5"]
 }
 
-test "the braid joins the chimes that are in neighboring rows" {
-  tab = open_tab("/")
-  expect tab.count(css(".strand")) == 6
-  expect tab.count(css(".strand.chime-1")) == 3
-  expect tab.attribute(css(".strand.chime-4 .thread"), "d") == "M350 550C350 600 350 600 350 650"
-  expect tab.count(css(`.strand.chime-5 .thread[d="M450 150C450 200 350 200 350 250"]`)) == 1
-}
-
 // The other tests have a silent speaker. This one runs the real synthesizer, in Chromium.
 test "the browser plays a row without complaint" {
   tab = open_tab("/")

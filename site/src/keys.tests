@@ -11,6 +11,14 @@ fn press_each(tab: BrowserTab, keys: [Str]) {
   for key in keys { tab.press(key) }
 }
 
+test "a key that's held down places its chime once" {
+  tab = open_tab("/")
+  tab.key_down("2")
+  tab.key_repeat("2")
+  tab.key_up("2")
+  expect shown(tab).starts_with("12345 21..5")
+}
+
 test "the arrows move about the table once a house is chosen, even the one that's open" {
   laptop = open_device(each("/", "/?door=larkspur-2"), (1366, 650))
   tab = laptop.tab
@@ -35,6 +43,13 @@ test "they do after a friend's house too" {
   if each(true, false) { tab.click(house) } else { tab.press_in(house, "enter") }
   press_each(tab, ["down", "right", "1"])
   expect shown(tab) == "12345 ..... .1.3. 1...5 12345"
+}
+
+test "the arrows change streets without moving about the table" {
+  tab = open_tab("/")
+  tab.press_in(css("[role=tab]:nth-child(1)"), "right")
+  expect tab.is_focused(css("[role=tab]:nth-child(2)")) and tab.is_visible("30 Market Row")
+  expect tab.attribute(square(2, 1), "aria-selected") == "true"
 }
 
 // A digit reaches the table from anywhere, so an arrow that didn't would send it to the wrong spot.

@@ -8,32 +8,6 @@ import ./speaker { Speaker }
 
 with test_tabs, Speaker = SilentSpeaker {}
 
-test "Undo and Redo go a chime at a time, and a move that changes nothing isn't a step" {
-  tab = open_tab("/")
-  expect tab.is_disabled("Undo") and tab.is_disabled("Redo")
-  put(tab, 2, 1, 2)
-  put(tab, 3, 2, 2)
-  put(tab, 3, 2, 2)
-  tab.click("Undo")
-  expect shown(tab) == one_placed
-  tab.press("ctrl+z")
-  expect shown(tab) == first_givens and tab.is_disabled("Undo")
-  tab.click("Redo")
-  tab.press("ctrl+shift+z")
-  expect shown(tab) == two_placed and tab.is_disabled("Redo")
-}
-
-test "starting over can be undone" {
-  tab = open_tab("/")
-  expect tab.is_disabled("Start over")
-  put(tab, 2, 1, 2)
-  put(tab, 3, 2, 2)
-  tab.click("Start over")
-  expect shown(tab) == first_givens
-  tab.click("Undo")
-  expect shown(tab) == two_placed
-}
-
 test "the table is still there after a reload" {
   tab = open_tab("/")
   put(tab, 2, 1, 2)

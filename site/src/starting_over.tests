@@ -1,6 +1,6 @@
 import sim { always }
 import test_tabs { BrowserTab, css, open_tab, role, wait }
-import ./fixtures { two_placed }
+import ./fixtures { first_givens, two_placed }
 import ./player { SilentSpeaker, fill, miss_save, put, shown }
 import ./speaker { Speaker }
 
@@ -16,6 +16,17 @@ fn start_over_with_a_chime() -> BrowserTab {
   put(tab, 2, 1, 2)
   tab.click("Start over")
   tab
+}
+
+test "starting over can be undone" {
+  tab = open_tab("/")
+  expect tab.is_disabled("Start over")
+  put(tab, 2, 1, 2)
+  put(tab, 3, 2, 2)
+  tab.click("Start over")
+  expect shown(tab) == first_givens
+  tab.click("Undo")
+  expect shown(tab) == two_placed
 }
 
 test "Start over's notice warns of Undo's limit, goes with Undo, and never shows twice" {
