@@ -1,7 +1,7 @@
 // Placing and erasing chimes. pencil.tests has the notes, and weaving.tests the drags.
 import test_tabs { css, open_tab }
-import ./fixtures { first_givens }
-import ./player { SilentSpeaker, put, shown, status }
+import ./fixtures { first_answer, first_givens }
+import ./player { SilentSpeaker, put, shown, square, status }
 import ./speaker { Speaker }
 
 with test_tabs, Speaker = SilentSpeaker {}
@@ -31,4 +31,15 @@ test "a chime that's put in a row again moves there" {
   put(tab, 4, 1, 2)
   put(tab, 4, 2, 2)
   expect shown(tab) == "12345 .1..5 1..5. .2..3 .2... .1.4. 12345"
+}
+
+test "the README's example solves the first door, a row at a time" {
+  tab = open_tab("/?door=larkspur-1")
+  expect shown(tab) == first_givens
+  for at, (first_gap, digits) in [(1, "243"), (2, "243"), (1, "2145"), (1, "1435"), (1, "235")] {
+    tab.click(square(at + 2, first_gap))
+    for digit in digits.chars { tab.press("{digit}") }
+  }
+
+  expect shown(tab) == first_answer and tab.is_visible("The door opens")
 }
