@@ -1,4 +1,5 @@
-// Keeps the door in the page's address, so that Back, a bookmark and a shared link all work.
+// Reads and writes the address, which names the scene so that Back, a bookmark and a shared link
+// all work. visiting.stet follows it.
 import browser
 import router
 import ./choices
